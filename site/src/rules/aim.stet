@@ -1,0 +1,106 @@
+// Where the marks fall. They're aimed at the duchess, but a refuge is set aside for her first.
+import random { Rng }
+import ./envelope { Postmark, has_room_at }
+import ./frame { Spot }
+import ./marks { Die, Mark }
+
+// She gets this many ticks to notice an outline, on top of the time that her escape takes.
+pub const reaction_ticks = 18
+
+// These marks come down together, after their outlines have shown for `warning` ticks.
+pub data Volley { marks: List<Mark>, refuge: Spot, warning: Int }
+
+// What an office or its clerk would like to do, if it didn't have to be fair.
+pub data Intent { dies: List<Die>, target: Spot, warning: u8 }
+
+pub fn plan(
+  intent: Intent,
+  head: Spot,
+  ink: [Postmark],
+  last_refuge: Spot,
+  edit rng: Rng,
+) -> Volley {
+  proved require has_room_at(ink, last_refuge)
+  claim has_room_at(ink, result.refuge)
+  claim every mark in result.marks { mark.leaves_room_at(result.refuge) }
+  claim result.warning >= reaction_ticks + frame.ticks_to_reach(head, result.refuge)
+  claim result.warning >= intent.warning and result.marks.size == intent.dies.size
+
+  aimed = scatter(intent.dies, intent.target, edit rng)
+  refuge = choose_refuge(aimed, head, ink) else last_refuge
+  Volley {
+    marks: aimed.map(mark => nudge(mark, refuge)),
+    refuge,
+    warning: max(Int(intent.warning), reaction_ticks + frame.ticks_to_reach(head, refuge)),
+  }
+}
+
+// The first die goes on the target, and the others go around it to cut off some ways out.
+fn scatter(dies: [Die], target: Spot, edit rng: Rng) -> List<Mark> {
+  claim result.size == dies.size
+
+  var aimed = List<Mark>()
+  first_side = rng.below(flanks.size)
+  for i, die in dies {
+    (across, down) = if i == 0 { (0, 0) } else { flanks[(first_side + 3 * i) % flanks.size] }
+    aimed.push(Mark {
+      die,
+      x: target.x + across,
+      y: target.y + down,
+      tilt: i8(rng.between(-32, 32)),
+    })
+  }
+
+  aimed
+}
+
+const flanks: List<(Int, Int)> = [
+  (125, 0), (85, 75), (0, 100), (-85, 75), (-125, 0), (-85, -75), (0, -100), (85, -75),
+]
+
+// Picks the nearest clean spot that the marks would miss. If they would take all the room that's
+// left, it picks the farthest, so that they have to give way as little as they can.
+fn choose_refuge(aimed: [Mark], head: Spot, ink: [Postmark]) -> Spot? {
+  claim if result is some(spot) { has_room_at(ink, spot) }
+
+  clean = candidates.filter(spot => has_room_at(ink, spot))
+  missed = clean.filter(spot => aimed.all(mark => mark.leaves_room_at(spot)))
+  if missed.is_empty() { return clean.max_by(spot => frame.gap(head, spot)) }
+  missed.min_by(spot => frame.gap(head, spot))
+}
+
+const candidates: List<Spot> = grid_of_spots()
+
+fn grid_of_spots() -> List<Spot> {
+  var spots = List<Spot>()
+  for y in frame.highest..=frame.lowest by 14 {
+    for x in frame.leftmost..=frame.rightmost by 14 { spots.push(Spot { x, y }) }
+  }
+
+  spots
+}
+
+// At this distance along either axis, any mark leaves room.
+const clearance = marks.longest_reach + frame.head_radius + marks.margin
+
+// Moves a mark straight away from the refuge, until it leaves room there.
+fn nudge(mark: Mark, refuge: Spot) -> Mark {
+  claim result.leaves_room_at(refuge) and result.die == mark.die
+  claim if mark.leaves_room_at(refuge) { result == mark }
+
+  if mark.leaves_room_at(refuge) { return mark }
+  (across, down) = (mark.x - refuge.x, mark.y - refuge.y)
+  apart = max(1, max(across.abs(), down.abs()))
+  for distance in apart..=clearance {
+    moved = Mark {
+      ..mark,
+      x: refuge.x + across * distance / apart,
+      y: refuge.y + down * distance / apart,
+    }
+
+    if moved.leaves_room_at(refuge) { return moved }
+  }
+
+  // The mark is exactly on the refuge, so it goes toward the middle of the stamp.
+  Mark { ..mark, y: refuge.y + (if refuge.y < frame.sitting.y { clearance } else { -clearance }) }
+}
