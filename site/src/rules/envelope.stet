@@ -24,12 +24,13 @@ pub type Envelope {
 
 pub fn Envelope.new() -> Envelope { Envelope {} }
 
-// Adds a mark, in the name of the office where the letter is now.
-pub fn Envelope.press(edit self, mark: Mark) {
-  claim @postmarks == old @postmarks + [Postmark { mark, office: @office, day: @day }]
+// Adds marks, in the name of the office where the letter is now.
+pub fn Envelope.press(edit self, fresh: [Mark]) {
+  claim @postmarks
+    == old @postmarks + fresh.map(mark => Postmark { mark, office: @office, day: @day })
   claim @office == old @office and @day == old @day
 
-  @postmarks.push(Postmark { mark, office: @office, day: @day })
+  @postmarks.append(fresh.map(mark => Postmark { mark, office: @office, day: @day }))
 }
 
 pub fn Envelope.is_marked_here(self) -> Bool { @postmarks.last()?.office == @office }

@@ -20,12 +20,12 @@ test "ink that falls off the stamp doesn't count" {
 
 test "each postmark has the office and the day on which it was made" {
   var letter = Envelope()
-  letter.press(circle(1, 1))
-  letter.press(circle(2, 2))
+  letter.press([circle(1, 1)])
+  letter.press([circle(2, 2)])
   letter.forward(4)
   expect not letter.is_marked_here()
-  letter.press(circle(3, 3))
+  letter.press([circle(3, 3)])
   letter.forward(3)
-  letter.press(circle(4, 4))
+  letter.press([circle(4, 4)])
   expect letter.postmarks.map(it => (it.office, it.day)) == [(0, 0), (0, 0), (1, 4), (2, 7)]
 }

@@ -56,6 +56,8 @@ fn share(length: Int, part: Int, whole: Int) -> Int {
 }
 
 // Whether she can get there in time, even if there's ink all the way.
-pub fn can_reach(from: Spot, to: Spot, ticks: Int) -> Bool { ticks_to_reach(from, to) <= ticks }
+pub spec fn can_reach(from: Spot, to: Spot, ticks: Int) -> Bool {
+  ticks_to_reach(from, to) <= ticks
+}
 
 pub fn ticks_to_reach(from: Spot, to: Spot) -> Int { gap(from, to).ceil_div(slowest_stride) }

@@ -6,41 +6,33 @@ pub const last_office = 5
 // An office is known by its place on the route.
 pub type Office = Int where 0 <= it <= last_office
 
+pub const shortest_warning = 36
+
+// The dies of one round come down together, and the first of them is aimed at her.
+pub type Round = List<Die> where it.size > 0
+
 pub data Regulations {
   // The percentage of the stamp that has to be inked by the time it leaves.
   quota: u8,
   // The least number of ticks for which a mark's outline shows.
-  warning: u8,
-  // The dies of one round come down together, and the first of them is aimed at her.
-  rounds: List<List<Die>>,
+  warning: u8 where it >= shortest_warning,
+  rounds: List<Round>,
 }
 
 pub const regulations: List<Regulations> = [
   Regulations { quota: 8, warning: 85, rounds: [[:date_circle], [:wavy_lines], [:hand_stamp]] },
+  Regulations { quota: 16, warning: 66, rounds: [[:date_circle], [:cork], [:wavy_lines]] },
+  Regulations { quota: 23, warning: 56, rounds: [[:date_circle], [:cork], [:hand_stamp, :cork]] },
+  Regulations { quota: 30, warning: 50, rounds: [[:cork, :cork], [:date_circle], [:hand_stamp]] },
   Regulations {
-    quota: 17,
-    warning: 68,
-    rounds: [[:date_circle], [:hand_stamp, :cork], [:wavy_lines]],
+    quota: 39,
+    warning: 45,
+    rounds: [[:hand_stamp], [:cork], [:date_circle, :wavy_lines]],
   },
   Regulations {
-    quota: 26,
-    warning: 58,
-    rounds: [[:date_circle, :wavy_lines], [:cork], [:hand_stamp, :cork]],
-  },
-  Regulations {
-    quota: 34,
-    warning: 52,
-    rounds: [[:cork, :cork], [:date_circle], [:hand_stamp], [:wavy_lines]],
-  },
-  Regulations {
-    quota: 42,
-    warning: 47,
-    rounds: [[:wavy_lines, :cork], [:hand_stamp], [:cork], [:date_circle, :cork]],
-  },
-  Regulations {
-    quota: 50,
-    warning: 43,
-    rounds: [[:cork, :cork, :cork], [:wavy_lines], [:date_circle, :wavy_lines], [:hand_stamp]],
+    quota: 46,
+    warning: 41,
+    rounds: [[:cork, :cork, :cork], [:hand_stamp], [:cork], [:date_circle, :wavy_lines]],
   },
 ]
 

@@ -1,0 +1,172 @@
+// One journey, tick by tick.
+import random { Rng }
+import ./aim { Intent, Volley }
+import ./envelope { Envelope, has_room_at, percent_inked }
+import ./face { Face, Outcome }
+import ./frame { Spot }
+import ./marks { Die }
+import ./route { Office }
+
+// In each round the dies stalk her, fall and lift. After the last round, the ink is inspected.
+pub type Phase = arriving | stalking | falling | lifting | inspecting | delivered
+
+pub const arriving_ticks = 110
+pub const stalking_ticks = 55
+pub const lifting_ticks = 25
+pub const inspecting_ticks = 75
+
+// The clerk gives up after this many tries at one office.
+pub const clerk_patience = 3
+
+// How the letter left an office.
+pub data Visit { key office: Office, day: Int, inked: Int, clerk_tries: Int }
+
+pub type Game {
+  pub readonly head: Spot = frame.sitting,
+  pub readonly face: Face = Face(),
+  pub readonly letter: Envelope = Envelope(),
+  pub readonly inked: Int,
+  pub readonly visits: List<Visit> = [],
+  pub readonly phase: Phase = :arriving,
+  pub readonly ticks_left: Int = arriving_ticks,
+  // This is the volley that's falling, or else the one that landed last.
+  pub readonly volley: Volley = Volley { marks: [], refuge: frame.sitting, warning: 0 },
+  pub readonly outcome: Outcome = :dodged,
+  // These two start again from zero at each office.
+  pub readonly rounds_done: Size = 0,
+  pub readonly clerk_tries: Int where 0 <= it <= clerk_patience = 0,
+  rng: Rng,
+}
+  claim @inked == percent_inked(@letter.postmarks)
+  // There's always clean room for her head, and no mark that's on its way will take it.
+  claim has_room_at(@letter.postmarks, @volley.refuge)
+  claim every mark in @volley.marks { mark.leaves_room_at(@volley.refuge) }
+  // Whenever the clerk is aiming, the ink is short.
+  claim if @is_clerk_here() and @phase is :arriving | :stalking | :falling { @is_short() }
+  // Every office marks the letter, and it isn't delivered before the last one has.
+  claim if @phase == :falling { not @volley.marks.is_empty() }
+  claim if @phase is :lifting | :inspecting | :delivered { @letter.is_marked_here() }
+  claim if @phase == :delivered { @letter.office == route.last_office }
+
+pub fn Game.new(seed: Int) -> Game {
+  letter = Envelope()
+  Game { inked: percent_inked(letter.postmarks), letter, rng: random.new(seed) }
+}
+
+pub fn Game.quota(self) -> Int { route.quota(@letter.office) }
+pub fn Game.is_short(self) -> Bool { @inked < @quota() }
+pub fn Game.is_clerk_here(self) -> Bool { @clerk_tries > 0 }
+pub fn Game.needs_clerk(self) -> Bool { @is_short() and @clerk_tries < clerk_patience }
+
+// The dies of the round that's under way.
+pub fn Game.dies(self) -> List<Die> {
+  claim not result.is_empty()
+
+  if @is_clerk_here() { return [:obliterator] }
+  route.regulations[@letter.office].rounds[@rounds_done]
+}
+
+// Advances the game by one tick, in which she slides toward `target`.
+pub fn Game.tick(edit self, target: Spot) {
+  if @phase == :delivered { return }
+  @head = frame.slide(@head, target, envelope.is_in_ink(@letter.postmarks, @head))
+  if @ticks_left > 1 {
+    @ticks_left -= 1
+    return
+  }
+
+  match @phase {
+    :arriving => @stalk()
+    :stalking => @show_outlines(target)
+    :falling => @land()
+    :lifting => @finish_round()
+    :inspecting => @finish_inspection()
+    :delivered => return
+  }
+}
+
+fn Game.stalk(edit self) {
+  proved require not @is_clerk_here() or @is_short()
+
+  @phase = :stalking
+  @ticks_left = stalking_ticks
+}
+
+fn Game.show_outlines(edit self, target: Spot) {
+  proved require @phase == :stalking
+
+  @volley = aim.plan(@intent(target), @head, @letter.postmarks, @volley.refuge, edit @rng)
+  @phase = :falling
+  @ticks_left = @volley.warning
+}
+
+// An office aims where she is. The clerk is quicker, and aims where she's going.
+fn Game.intent(self, target: Spot) -> Intent {
+  if not @is_clerk_here() {
+    return Intent {
+      dies: @dies(),
+      target: @head,
+      warning: route.regulations[@letter.office].warning,
+    }
+  }
+
+  var ahead = @head
+  for _ in 0..10 { ahead = frame.slide(ahead, target, false) }
+  Intent { dies: @dies(), target: ahead, warning: route.shortest_warning }
+}
+
+fn Game.land(edit self) {
+  proved require @phase == :falling
+
+  earlier = @letter.postmarks.size
+  @letter.press(@volley.marks)
+  @outcome = @face.endure(@head, @letter.postmarks[earlier..], @letter.postmarks[..earlier])
+  @inked = percent_inked(@letter.postmarks)
+  @rounds_done += 1
+  @phase = :lifting
+  @ticks_left = lifting_ticks
+}
+
+fn Game.finish_round(edit self) {
+  proved require @phase == :lifting
+
+  if not @is_clerk_here() and @rounds_done < route.regulations[@letter.office].rounds.size {
+    @stalk()
+  } else {
+    @phase = :inspecting
+    @ticks_left = inspecting_ticks
+  }
+}
+
+fn Game.finish_inspection(edit self) {
+  proved require @phase == :inspecting
+
+  if @needs_clerk() {
+    @clerk_tries += 1
+    @stalk()
+  } else {
+    @send_on()
+  }
+}
+
+fn Game.send_on(edit self) {
+  proved require @phase == :inspecting
+
+  @visits.push(Visit {
+    office: @letter.office,
+    day: @letter.day,
+    inked: @inked,
+    clerk_tries: @clerk_tries,
+  })
+
+  @rounds_done = 0
+  @clerk_tries = 0
+  if @letter.office == route.last_office {
+    @phase = :delivered
+    return
+  }
+
+  @letter.forward(u8(@rng.between(2, 11)))
+  @phase = :arriving
+  @ticks_left = arriving_ticks
+}

@@ -1,0 +1,67 @@
+// The rules of the game that compare one tick with the next. Each is proved for every state that a
+// game can be in, and for wherever the player steers.
+import ./envelope { Postmark, percent_inked }
+import ./frame { Spot, can_reach }
+import ./game { Game }
+import ./route
+
+fn after_tick(take now: Game, target: Spot) -> Game {
+  now.tick(target)
+  now
+}
+
+// Ink never moves or goes. The only new ink is that of the outlines whose time has run out.
+pub proof fn only_outlined_marks_land(now: Game, target: Spot) {
+  spec (office, day) = (now.letter.office, now.letter.day)
+  spec outlined = now.volley.marks.map(mark => Postmark { mark, office, day })
+  claim if after_tick(now, target) returns next {
+    if now.phase == :falling and now.ticks_left <= 1 {
+      next.letter.postmarks == now.letter.postmarks + outlined
+    } else {
+      next.letter.postmarks == now.letter.postmarks and next.face == now.face
+    }
+  }
+}
+
+pub proof fn outlines_appear_in_good_time(now: Game, target: Spot) {
+  claim if after_tick(now, target) returns next {
+    if now.phase != :falling and next.phase == :falling {
+      next.ticks_left * frame.tick_ms >= 700
+        and can_reach(next.head, next.volley.refuge, next.ticks_left - 360 / frame.tick_ms)
+    }
+  }
+}
+
+pub proof fn outlines_hold_still(now: Game, target: Spot) {
+  claim if after_tick(now, target) returns next {
+    if now.phase == :falling and now.ticks_left > 1 {
+      next.phase == :falling and next.volley == now.volley and next.ticks_left == now.ticks_left - 1
+    }
+  }
+}
+
+// If she makes for the refuge while it's in reach, it stays in reach, and no ink gets on her face.
+pub proof fn the_refuge_saves_her(now: Game) {
+  spec refuge = now.volley.refuge
+  claim if after_tick(now, refuge) returns next {
+    if now.phase == :falling and can_reach(now.head, refuge, now.ticks_left) {
+      next.face.is_as_clean_as(now.face)
+        and (next.phase != :falling or can_reach(next.head, refuge, next.ticks_left))
+    }
+  }
+}
+
+pub proof fn the_clerk_returns_just_when_ink_is_short(now: Game, target: Spot) {
+  spec is_judged = now.phase == :inspecting and now.ticks_left <= 1
+  spec is_short = percent_inked(now.letter.postmarks) < route.quota(now.letter.office)
+  claim if after_tick(now, target) returns next {
+    (next.clerk_tries > now.clerk_tries) == (is_judged and is_short and now.clerk_tries < 3)
+  }
+}
+
+pub proof fn a_delivered_letter_has_been_all_the_way(now: Game) {
+  spec postmarks = now.letter.postmarks
+  claim if now.phase == :delivered {
+    postmarks.first()?.office == 0 and postmarks.last()?.office == route.last_office
+  }
+}
