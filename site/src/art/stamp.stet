@@ -4,6 +4,8 @@ import ./colors { blush, carmine, paper }
 
 pub view Stamp() {
   <g class="stamp">
+    // These two keep her figure inside the picture, and her stains on her face.
+    <clipPath id="face"><circle r={frame.head_radius}/></clipPath>
     <clipPath id="picture"><rect x="24" y="54" width="412" height="454"/></clipPath>
     <path d={perforated_edge} fill="#4a2f10" opacity="0.22" transform="translate(2 4)"/>
     <path d={perforated_edge} fill={paper}/>
