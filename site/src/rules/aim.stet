@@ -23,6 +23,7 @@ pub fn plan(
   proved require has_room_at(ink, last_refuge)
   claim has_room_at(ink, result.refuge)
   claim every mark in result.marks { mark.leaves_room_at(result.refuge) }
+  claim every mark in result.marks { mark.is_centered_on_stamp() }
   claim result.warning >= reaction_ticks + frame.ticks_to_reach(head, result.refuge)
   claim result.warning >= intent.warning and result.marks.size == intent.dies.size
 
@@ -38,6 +39,7 @@ pub fn plan(
 // The first die goes on the target, and the others go around it to cut off some ways out.
 fn scatter(dies: [Die], target: Spot, edit rng: Rng) -> List<Mark> {
   claim result.size == dies.size
+  claim every mark in result { mark.is_centered_on_stamp() }
 
   var aimed = List<Mark>()
   first_side = rng.below(flanks.size)
@@ -45,8 +47,8 @@ fn scatter(dies: [Die], target: Spot, edit rng: Rng) -> List<Mark> {
     (across, down) = if i == 0 { (0, 0) } else { flanks[(first_side + 3 * i) % flanks.size] }
     aimed.push(Mark {
       die,
-      x: target.x + across,
-      y: target.y + down,
+      x: (target.x + across).clamp(0, frame.stamp_width),
+      y: (target.y + down).clamp(0, frame.stamp_height),
       tilt: i8(rng.between(-32, 32)),
     })
   }
@@ -87,6 +89,7 @@ const clearance = marks.longest_reach + frame.head_radius + marks.margin
 fn nudge(mark: Mark, refuge: Spot) -> Mark {
   claim result.leaves_room_at(refuge) and result.die == mark.die
   claim if mark.leaves_room_at(refuge) { result == mark }
+  claim if mark.is_centered_on_stamp() { result.is_centered_on_stamp() }
 
   if mark.leaves_room_at(refuge) { return mark }
   (across, down) = (mark.x - refuge.x, mark.y - refuge.y)
@@ -98,9 +101,9 @@ fn nudge(mark: Mark, refuge: Spot) -> Mark {
       y: refuge.y + down * distance / apart,
     }
 
-    if moved.leaves_room_at(refuge) { return moved }
+    if moved.leaves_room_at(refuge) and moved.is_centered_on_stamp() { return moved }
   }
 
-  // The mark is exactly on the refuge, so it goes toward the middle of the stamp.
+  // It was exactly on the refuge or would have left the stamp, so it goes toward the middle.
   Mark { ..mark, y: refuge.y + (if refuge.y < frame.sitting.y { clearance } else { -clearance }) }
 }

@@ -41,6 +41,7 @@ pub type Game {
   // There's always clean room for her head, and no mark that's on its way will take it.
   claim has_room_at(@letter.postmarks, @volley.refuge)
   claim every mark in @volley.marks { mark.leaves_room_at(@volley.refuge) }
+  claim every mark in @volley.marks { mark.is_centered_on_stamp() }
   // Whenever the clerk is aiming, the ink is short.
   claim if @is_clerk_here() and @phase is :arriving | :stalking | :falling { @is_short() }
   // Every office marks the letter, and it isn't delivered before the last one has.

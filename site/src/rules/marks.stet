@@ -18,6 +18,10 @@ pub type Coordinate = Int where -1000 <= it <= 1000
 // `tilt` is in degrees, clockwise. A mark may hang over the stamp's edge, onto the envelope.
 pub data Mark { die: Die, x: Coordinate, y: Coordinate, tilt: i8 = 0 }
 
+pub fn Mark.is_centered_on_stamp(self) -> Bool {
+  0 <= @x <= frame.stamp_width and 0 <= @y <= frame.stamp_height
+}
+
 // Whether any of the mark lies within `radius` of a point.
 pub fn Mark.comes_within(self, radius: u8, x: Coordinate, y: Coordinate) -> Bool {
   is_near = max((x - @x).abs(), (y - @y).abs()) < longest_reach + Int(radius)
