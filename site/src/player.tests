@@ -1,0 +1,44 @@
+// Helpers that play the game by what's on the screen.
+import test_tabs { BrowserTab, css, open_tab, wait }
+
+pub fn start_game() -> BrowserTab {
+  tab = open_tab("/")
+  tab.set_frame_rate(10)
+  tab.click("Post the letter")
+  tab
+}
+
+pub fn wait_for(tab: BrowserTab, selector: Str) {
+  for _ in 0..2000 {
+    if tab.count(css(selector)) > 0 { return }
+    wait(100ms)
+  }
+
+  panic("it never appeared")
+}
+
+pub fn number(text: Str?) -> F64 { text?.to_float() else panic("that isn't a number") }
+
+// Reads the start of a transform such as "translate(230 290) rotate(4)".
+pub fn position(tab: BrowserTab, selector: Str) -> (F64, F64) {
+  transform = tab.attribute(css(selector), "transform") else panic("it has no transform")
+  (x, y) = transform.cut(')').0.cut(' ')
+  (number(x.strip_prefix("translate(")), number(y))
+}
+
+pub fn head(tab: BrowserTab) -> (F64, F64) { position(tab, ".head") }
+
+pub fn expression(tab: BrowserTab, within: Str) -> Text {
+  tab.attribute(css("{within} .features"), "data-expression") else panic("she has no expression")
+}
+
+// Moves the mouse to a point of the stamp.
+pub fn point_at(tab: BrowserTab, x: F64, y: F64) {
+  scale = tab.bounding_box(css(".pad")).width / 540.0
+  tab.point_at(css(".pad"), (x + 40.0) * scale, (y + 40.0) * scale)
+}
+
+pub fn point_at_refuge(tab: BrowserTab) {
+  ring = css(".refuge")
+  point_at(tab, number(tab.attribute(ring, "cx")), number(tab.attribute(ring, "cy")))
+}

@@ -1,0 +1,57 @@
+// The game that's being played, and the clock that drives it.
+import ./rules/frame
+import ./rules/game { Game }
+import ./steering { Steering }
+
+pub type Screen = title | playing | delivered
+
+pub var screen = Screen.title
+pub var journey = Game(0)
+
+var controls = Steering()
+
+// Frames fall between ticks, so she's drawn this far along from where the tick before left her.
+var last_head = frame.sitting
+var tick_fraction = 0.0
+
+pub live head_x = between(@last_head.x, @journey.head.x)
+pub live head_y = between(@last_head.y, @journey.head.y)
+pub live speed_across = @journey.head.x - @last_head.x
+
+fn between(from: Int, to: Int) -> F64 { (F64(from) + F64(to - from) * @tick_fraction).round_to(1) }
+
+pub fn start() {
+  @journey = Game(Random.below(1 << 32))
+  @controls = Steering()
+  @last_head = @journey.head
+  @screen = :playing
+}
+
+pub fn press_key(code: Str) { @controls.press(code) }
+pub fn release_key(code: Str) { @controls.release(code) }
+pub fn point_at(x: F64, y: F64) { @controls.point_at(x, y) }
+
+// After a stall the game picks up where it was, so that no outline comes and goes unseen.
+const longest_frame_ms = 100.0
+
+task play {
+  run while @screen == :playing
+
+  var last_frame = await Window.next_frame()
+  while @journey.phase != :delivered {
+    now = await Window.next_frame()
+    @tick_fraction += min(now - last_frame, longest_frame_ms) / F64(frame.tick_ms)
+    last_frame = now
+    while @tick_fraction >= 1.0 {
+      @tick_fraction -= 1.0
+      tick()
+    }
+  }
+
+  @screen = :delivered
+}
+
+fn tick() {
+  @last_head = @journey.head
+  @journey.tick(@controls.next_target(@last_head))
+}

@@ -1,0 +1,105 @@
+// The stamp while the game is on.
+import ./art/duchess { Expression, Figure }
+import ./art/portrait { Portrait }
+import ./art/postmarks { Footprint, Ink, placement }
+import ./art/stamp { Stamp }
+import ./rules/envelope
+import ./rules/frame
+import ./session
+
+// This much of the envelope shows around the stamp.
+const border = 40
+const width = frame.stamp_width + 2 * border
+pub const view_box = "{-border} {-border} {width} {frame.stamp_height + 2 * border}"
+
+live phase = session.journey.phase
+
+live is_under_outline = @phase == :falling
+  and session.journey.volley.marks.any(mark => mark.touches(session.journey.head))
+
+live is_in_ink = envelope.is_in_ink(session.journey.letter.postmarks, session.journey.head)
+live her_place = "translate({session.head_x} {session.head_y})"
+
+pub live expression = current_expression()
+
+fn current_expression() -> Expression {
+  if @phase == :lifting and session.journey.outcome.cost > 0 { return :wincing }
+  if @is_under_outline { return :alarmed }
+  if @is_in_ink and @phase is :stalking | :falling { return :queasy }
+  portrait.expression_of(session.journey.face.mood())
+}
+
+// She looks where she's going, and up at anything that's about to come down.
+pub live gaze =
+  (2 * session.speed_across.sign(), if @phase is :stalking | :falling { -2 } else { 0 })
+
+// The layers are separate pictures, so that the browser needn't repaint the ink when she moves.
+pub view Stage() {
+  <div
+    class="stage"
+    class.thump={@phase == :lifting}
+    role="img"
+    aria-label="The duchess on her stamp"
+  >
+    <svg viewBox={view_box}><Stamp/></svg>
+    <svg viewBox={view_box}>
+      <g clip-path="url(#picture)">
+        <g transform={@her_place}><Figure lean={2 * session.speed_across}/></g>
+      </g>
+    </svg>
+    <svg viewBox={view_box}><Ink postmarks={session.journey.letter.postmarks}/></svg>
+    <svg viewBox={view_box}>
+      <g class="head" transform={@her_place}>
+        <Portrait face={session.journey.face} expression={@expression} gaze={@gaze}/>
+        if @is_under_outline or @is_in_ink { <circle class="peril" r={frame.head_radius}/> }
+      </g>
+      if @phase == :falling { <Outlines/> }
+    </svg>
+    <PointerPad/>
+  </div>
+}
+
+// Each outline fills from its middle, and the mark lands when it's full.
+view Outlines() {
+  volley = session.journey.volley
+  progress = 1.0 - F64(session.journey.ticks_left) / F64(volley.warning)
+
+  <circle class="refuge" cx={volley.refuge.x} cy={volley.refuge.y} r={frame.head_radius + 5}/>
+  for i, mark in volley.marks key i {
+    <g class="outline" transform={placement(mark)}>
+      <Footprint die={mark.die} class="halo"/>
+      <Footprint die={mark.die} class="edge"/>
+      <Footprint die={mark.die} class="filling" transform="scale({progress})"/>
+    </g>
+  }
+}
+
+// A finger that's down holds her at this offset from itself.
+data Grip { finger: Int, across: F64, down: F64 }
+
+// She goes to the mouse. A finger would hide her face, so it drags her from wherever it lands.
+view PointerPad() {
+  var grip: Grip? = none
+
+  fn take_hold(event: PointerEvent) {
+    (x, y) = on_stamp(event)
+    @grip = Grip { finger: event.id, across: session.head_x - x, down: session.head_y - y }
+    follow(event)
+  }
+
+  fn follow(event: PointerEvent) {
+    (x, y) = on_stamp(event)
+    if not event.touch {
+      session.point_at(x, y)
+    } else if @grip is some(grip) and grip.finger == event.id {
+      session.point_at(x + grip.across, y + grip.down)
+    }
+  }
+
+  <div class="pad" on.pointerdown={take_hold(event)} on.pointermove={follow(event)}></div>
+}
+
+fn on_stamp(event: PointerEvent) -> (F64, F64) {
+  scale = F64(width) / event.width
+  (event.x * scale - F64(border), event.y * scale - F64(border))
+}

@@ -1,0 +1,86 @@
+import test_tabs { css, open_blank_tab, wait }
+import ./player { head, start_game, wait_for }
+
+with test_tabs
+
+fn is_near(point: (F64, F64), x: F64, y: F64) -> Bool { (point.0 - x).hypot(point.1 - y) < 2.0 }
+
+test "a held key slides her as far as the frame" {
+  (key, x, y) =
+    each(("left", 62.0, 290.0), ("d", 398.0, 290.0), ("w", 230.0, 92.0), ("down", 230.0, 470.0))
+  tab = start_game()
+  tab.key_down(key)
+  wait(1s)
+  expect head(tab) == (x, y)
+}
+
+test "she stops when the key is let go" {
+  tab = start_game()
+  tab.key_down("right")
+  wait(300ms)
+  tab.key_up("right")
+  wait(100ms)
+  stopped = head(tab)
+  wait(1s)
+  expect head(tab) == stopped and 230.0 < stopped.0 < 398.0
+}
+
+test "she goes to the mouse, until a key takes over" {
+  tab = start_game()
+  player.point_at(tab, 100.0, 400.0)
+  wait(1s)
+  expect is_near(head(tab), 100.0, 400.0)
+  tab.key_down("left")
+  wait(500ms)
+  tab.key_up("left")
+  wait(500ms)
+  expect is_near(head(tab), 62.0, 400.0)
+}
+
+test "a finger drags her from wherever it lands" {
+  tab = open_blank_tab()
+  tab.add_touch_screen()
+  tab.visit("/")
+  tab.click("Post the letter")
+  scale = tab.bounding_box(css(".pad")).width / 540.0
+  tab.finger_down(css(".pad"), 50.0, 300.0)
+  wait(500ms)
+  expect is_near(head(tab), 230.0, 290.0)
+  tab.finger_move(css(".pad"), 50.0 + 80.0 * scale, 300.0 - 40.0 * scale)
+  wait(500ms)
+  expect is_near(head(tab), 310.0, 250.0)
+
+  // A touch that's interrupted and begun again elsewhere doesn't make her jump.
+  tab.cancel_touch()
+  tab.finger_down(css(".pad"), 20.0, 20.0)
+  wait(500ms)
+  expect is_near(head(tab), 310.0, 250.0)
+}
+
+test "a mark lands just where its outline was, and stains her if she stays" {
+  tab = start_game()
+  wait_for(tab, ".outline")
+  outline = tab.attribute(css(".outline"), "transform")
+  expect player.position(tab, ".outline") == (230.0, 290.0)
+  expect player.expression(tab, ".head") == "alarmed"
+  wait(1500ms)
+  expect tab.count(css(".ink .print")) == 0
+  wait(300ms)
+  expect tab.attribute(css(".ink .print"), "transform") == outline
+  expect tab.count(css(".outline")) == 0 and player.expression(tab, ".head") == "wincing"
+
+  // The stain goes with her, and the ink stays behind.
+  tab.key_down("left")
+  wait(1s)
+  expect player.position(tab, ".head .stains > g") == (-230.0, -290.0)
+  expect tab.attribute(css(".ink .print"), "transform") == outline
+}
+
+test "the green ring is a safe place" {
+  tab = start_game()
+  wait_for(tab, ".outline")
+  expect tab.count(css(".peril")) == 1
+  player.point_at_refuge(tab)
+  wait_for(tab, ".ink .print")
+  expect tab.count(css(".peril")) == 0 and tab.count(css(".stains > g")) == 0
+}
