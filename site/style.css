@@ -51,7 +51,7 @@ main {
 .stage > * { position: absolute; inset: 0; width: 100%; height: 100%; will-change: transform; }
 .trailing { transition: rotate 0.35s cubic-bezier(0.3, 1.9, 0.5, 1); }
 
-.desk .stage { width: min(100vw - 24px, (100dvh - 24px) * 540 / 640); }
+.blotter { position: relative; container-type: inline-size; width: min(100vw - 24px, (100dvh - 24px) * 540 / 640); }
 
 @media (prefers-reduced-motion: reduce) {
   * { animation: none !important; transition: none !important; }

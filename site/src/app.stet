@@ -1,3 +1,4 @@
+import ./notices { Notices }
 import ./session
 import ./stage { Stage }
 import ./steering
@@ -7,9 +8,18 @@ view Page() {
   <main class="light" on.keydown={press(event)} on.keyup={session.release_key(event.code)}>
     match session.screen {
       :title | :delivered => <Title/>
-      :playing => <div class="desk"><Stage/></div>
+      :playing => <Desk/>
     }
   </main>
+}
+
+view Desk() {
+  <div class="desk">
+    <div class="blotter">
+      <Stage/>
+      <Notices/>
+    </div>
+  </div>
 }
 
 fn press(event: KeyEvent) {

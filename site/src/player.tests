@@ -42,3 +42,13 @@ pub fn point_at_refuge(tab: BrowserTab) {
   ring = css(".refuge")
   point_at(tab, number(tab.attribute(ring, "cx")), number(tab.attribute(ring, "cy")))
 }
+
+// Lures the first office's marks to the top, the middle and the bottom, and dodges them all.
+pub fn spread_three_marks(tab: BrowserTab) {
+  for key in ["up", "down", "left"] {
+    wait_for(tab, ".outline")
+    tab.key_down(key)
+    wait_for(tab, ".thump")
+    tab.key_up(key)
+  }
+}

@@ -16,6 +16,7 @@ var tick_fraction = 0.0
 
 pub live head_x = between(@last_head.x, @journey.head.x)
 pub live head_y = between(@last_head.y, @journey.head.y)
+pub live time_left = F64(@journey.ticks_left) - @tick_fraction
 pub live speed_across = @journey.head.x - @last_head.x
 
 fn between(from: Int, to: Int) -> F64 { (F64(from) + F64(to - from) * @tick_fraction).round_to(1) }

@@ -1,8 +1,9 @@
 // The stamp while the game is on.
 import ./art/duchess { Expression, Figure }
 import ./art/portrait { Portrait }
-import ./art/postmarks { Footprint, Ink, placement }
+import ./art/postmarks { Ink }
 import ./art/stamp { Stamp }
+import ./attack { Attack }
 import ./rules/envelope
 import ./rules/frame
 import ./session
@@ -53,25 +54,10 @@ pub view Stage() {
         <Portrait face={session.journey.face} expression={@expression} gaze={@gaze}/>
         if @is_under_outline or @is_in_ink { <circle class="peril" r={frame.head_radius}/> }
       </g>
-      if @phase == :falling { <Outlines/> }
+      <Attack/>
     </svg>
     <PointerPad/>
   </div>
-}
-
-// Each outline fills from its middle, and the mark lands when it's full.
-view Outlines() {
-  volley = session.journey.volley
-  progress = 1.0 - F64(session.journey.ticks_left) / F64(volley.warning)
-
-  <circle class="refuge" cx={volley.refuge.x} cy={volley.refuge.y} r={frame.head_radius + 5}/>
-  for i, mark in volley.marks key i {
-    <g class="outline" transform={placement(mark)}>
-      <Footprint die={mark.die} class="halo"/>
-      <Footprint die={mark.die} class="edge"/>
-      <Footprint die={mark.die} class="filling" transform="scale({progress})"/>
-    </g>
-  }
 }
 
 // A finger that's down holds her at this offset from itself.
