@@ -12,9 +12,10 @@ test "with enough ink, the letter goes on and the clerk stays away" {
   tab = start_game()
   player.spread_three_marks(tab)
 
-  // The three marks cover 9,161 + 9,881 + 6,843 of the stamp's 257,600.
+  // The marks' areas are 9,161, 9,881 and 6,843, and 1,000 to 1,900 of that hangs over the edge.
+  // That leaves between 9.3% and 9.7% of the stamp's 257,600.
   wait_for(tab, ".verdict")
-  expect tab.texts(css(".notice > *")) == ["Passed", "10% inked, and 8% required"]
+  expect tab.texts(css(".notice > *")) == ["Passed", "9% inked, and 8% required"]
   wait(2s)
   expect tab.texts(css(".notice b")) == ["Port Drizzle"]
   wait_for(tab, ".stalker")

@@ -43,9 +43,9 @@ pub fn point_at_refuge(tab: BrowserTab) {
   point_at(tab, number(tab.attribute(ring, "cx")), number(tab.attribute(ring, "cy")))
 }
 
-// Lures the first office's marks to the top, the middle and the bottom, and dodges them all.
+// Dodges the first office's marks, and lures them to the middle, the left edge and the bottom left.
 pub fn spread_three_marks(tab: BrowserTab) {
-  for key in ["up", "down", "left"] {
+  for key in ["left", "down", "right"] {
     wait_for(tab, ".outline")
     tab.key_down(key)
     wait_for(tab, ".thump")

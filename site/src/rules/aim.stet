@@ -28,7 +28,10 @@ pub fn plan(
   claim result.warning >= intent.warning and result.marks.size == intent.dies.size
 
   aimed = scatter(intent.dies, intent.target, edit rng)
-  refuge = choose_refuge(aimed, head, ink) else last_refuge
+
+  // The search starts a little to one side of her, or ties would always go the same way.
+  beside_her = Spot.nearest(head.x + rng.between(-20, 20), head.y + rng.between(-20, 20))
+  refuge = choose_refuge(aimed, beside_her, ink) else last_refuge
   Volley {
     marks: aimed.map(mark => nudge(mark, refuge)),
     refuge,
@@ -62,13 +65,13 @@ const flanks: List<(Int, Int)> = [
 
 // Picks the nearest clean spot that the marks would miss. If they would take all the room that's
 // left, it picks the farthest, so that they have to give way as little as they can.
-fn choose_refuge(aimed: [Mark], head: Spot, ink: [Postmark]) -> Spot? {
+fn choose_refuge(aimed: [Mark], from: Spot, ink: [Postmark]) -> Spot? {
   claim if result is some(spot) { has_room_at(ink, spot) }
 
   clean = candidates.filter(spot => has_room_at(ink, spot))
   missed = clean.filter(spot => aimed.all(mark => mark.leaves_room_at(spot)))
-  if missed.is_empty() { return clean.max_by(spot => frame.gap(head, spot)) }
-  missed.min_by(spot => frame.gap(head, spot))
+  if missed.is_empty() { return clean.max_by(spot => frame.gap(from, spot)) }
+  missed.min_by(spot => frame.gap(from, spot))
 }
 
 const candidates: List<Spot> = grid_of_spots()
