@@ -30,6 +30,8 @@ main {
   outline: none;
 }
 
+h1, h2, p { margin: 0; }
+
 .sheet {
   padding: 1rem;
   border-radius: 3px;
@@ -48,10 +50,32 @@ main {
 
 /* A stage is a stack of pictures that share one view box. */
 .stage { position: relative; aspect-ratio: 540 / 640; user-select: none; }
-.stage > * { position: absolute; inset: 0; width: 100%; height: 100%; will-change: transform; }
+.stage > * { position: absolute; inset: 0; width: 100%; height: 100%; }
 .trailing { transition: rotate 0.35s cubic-bezier(0.3, 1.9, 0.5, 1); }
 
-.blotter { position: relative; container-type: inline-size; width: min(100vw - 24px, (100dvh - 24px) * 540 / 640); }
+.letter-token { transition: translate 1.4s ease-in-out; }
+
+.desk {
+  --stage-width: min(52vw, (100dvh - 24px) * 540 / 640);
+  display: grid;
+  grid-template:
+    "itinerary stamp mirror" 3fr
+    "buttons stamp gauge" 1.4fr / minmax(0, 17.5rem) var(--stage-width) minmax(0, 17.5rem);
+  gap: 1rem;
+}
+
+.blotter { grid-area: stamp; position: relative; align-self: center; container-type: inline-size; }
+
+@media (orientation: portrait) {
+  .desk {
+    --stage-width: min(100vw - 24px, (100dvh - 276px) * 540 / 640);
+    grid-template: "itinerary buttons" "gauge gauge" "stamp stamp" "mirror mirror" / 1fr auto;
+    gap: 6px;
+    width: min(100%, max(22rem, var(--stage-width)));
+  }
+
+  .blotter { justify-self: center; width: var(--stage-width); }
+}
 
 @media (prefers-reduced-motion: reduce) {
   * { animation: none !important; transition: none !important; }

@@ -1,4 +1,5 @@
 import ./notices { Notices }
+import ./panels { InkGauge, Itinerary, Mirror }
 import ./session
 import ./stage { Stage }
 import ./steering
@@ -15,10 +16,13 @@ view Page() {
 
 view Desk() {
   <div class="desk">
+    <Itinerary/>
     <div class="blotter">
       <Stage/>
       <Notices/>
     </div>
+    <Mirror/>
+    <InkGauge/>
   </div>
 }
 
