@@ -1,5 +1,7 @@
+import widgets/shortcuts
 import ./notices { Notices }
 import ./panels { InkGauge, Itinerary, Mirror }
+import ./pause { Pause }
 import ./session
 import ./stage { Stage }
 import ./steering
@@ -23,12 +25,22 @@ view Desk() {
     </div>
     <Mirror/>
     <InkGauge/>
+    <Pause/>
   </div>
 }
 
+const pause_keys = [
+  shortcuts.Command { id: 0, label: "Pause", keys: "p" },
+  shortcuts.Command { id: 1, label: "Pause", keys: "escape" },
+]
+
+var listener = shortcuts.Listener()
+
 fn press(event: KeyEvent) {
   if session.screen != :playing or event.ctrl or event.meta or event.alt { return }
-  if steering.direction_of(event.code) is none { return }
-  event.prevent_default()
-  session.press_key(event.code)
+  if @listener.press(event, pause_keys) is not none { session.pause() }
+  if steering.direction_of(event.code) is not none {
+    event.prevent_default()
+    session.press_key(event.code)
+  }
 }

@@ -4,6 +4,7 @@ import ./art/tools { Stamper }
 import ./rules/frame
 import ./rules/game
 import ./rules/marks { Mark }
+import ./saved
 import ./session
 
 pub view Attack() {
@@ -63,7 +64,9 @@ view Outlines() {
   volley = session.journey.volley
   progress = 1.0 - F64(session.journey.ticks_left) / F64(volley.warning)
 
-  <circle class="refuge" cx={volley.refuge.x} cy={volley.refuge.y} r={frame.head_radius + 5}/>
+  if saved.shows_refuge {
+    <circle class="refuge" cx={volley.refuge.x} cy={volley.refuge.y} r={frame.head_radius + 5}/>
+  }
   for i, mark in volley.marks key i {
     <g class="outline" transform={placement(mark)}>
       <Footprint die={mark.die} class="halo"/>

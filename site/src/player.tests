@@ -1,8 +1,13 @@
 // Helpers that play the game by what's on the screen.
 import test_tabs { BrowserTab, css, open_tab, wait }
 
-pub fn start_game() -> BrowserTab {
+// Sound needs Chromium, which is much slower than the simulated browser.
+pub fn start_game(has_sound: Bool = false) -> BrowserTab {
   tab = open_tab("/")
+  if not has_sound {
+    tab.store(:local, "dodging-the-postmark", `{"has_sound":false}`)
+  }
+
   tab.set_frame_rate(10)
   tab.click("Post the letter")
   tab

@@ -1,11 +1,13 @@
 // The game that's being played, and the clock that drives it.
 import ./rules/frame
 import ./rules/game { Game }
+import ./sound
 import ./steering { Steering }
 
 pub type Screen = title | playing | delivered
 
 pub var screen = Screen.title
+pub var is_paused = false
 pub var journey = Game(0)
 
 var controls = Steering()
@@ -26,6 +28,26 @@ pub fn start() {
   @controls = Steering()
   @last_head = @journey.head
   @screen = :playing
+  resume()
+  sound.announce(@journey)
+}
+
+// A key that's let go during a pause may never be reported, so this lets go of them all.
+pub fn pause() {
+  @is_paused = @screen == :playing
+  @controls = Steering()
+}
+
+pub fn resume() {
+  @is_paused = false
+  sound.wake()
+}
+
+task pause_when_left {
+  loop {
+    await Window.wait_for(["blur", "visibilitychange"])
+    pause()
+  }
 }
 
 pub fn press_key(code: Str) { @controls.press(code) }
@@ -36,7 +58,7 @@ pub fn point_at(x: F64, y: F64) { @controls.point_at(x, y) }
 const longest_frame_ms = 100.0
 
 task play {
-  run while @screen == :playing
+  run while @screen == :playing and not @is_paused
 
   var last_frame = await Window.next_frame()
   while @journey.phase != :delivered {
@@ -54,5 +76,7 @@ task play {
 
 fn tick() {
   @last_head = @journey.head
+  phase_before = @journey.phase
   @journey.tick(@controls.next_target(@last_head))
+  if @journey.phase != phase_before { sound.announce(@journey) }
 }

@@ -32,7 +32,7 @@ pub view Title() {
         </li>
         <li>
           <b>"Then dodge. "</b>
-          "Get her face out of the red outline and onto clean paper. Old ink is sticky, and splashes her at each thump."
+          "Get her face out of the red outline and onto clean paper, such as the green ring. Old ink slows her, and splashes her if she’s in it at the thump."
         </li>
         <li>
           <b>"Mind the clerk. "</b>

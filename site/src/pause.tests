@@ -1,0 +1,68 @@
+import test_tabs { css, role, wait }
+import ./player { head, start_game, wait_for }
+
+with test_tabs
+
+test "a pause holds a falling mark in the air" {
+  tab = start_game()
+  wait_for(tab, ".outline")
+  tab.press(each("p", "escape"))
+  wait(1m)
+  tab.click("Carry on")
+  wait(1s)
+  expect tab.count(css(".outline")) == 1 and tab.count(css(".ink .print")) == 0
+  wait(1s)
+  expect tab.count(css(".outline")) == 0 and tab.count(css(".ink .print")) == 1
+}
+
+test "leaving the tab pauses the game, and lets go of a held key" {
+  tab = start_game()
+  tab.key_down("right")
+  wait(200ms)
+  tab.hide()
+  tab.show()
+  tab.click("Carry on")
+  wait(1s)
+  expect 230.0 < head(tab).0 < 300.0
+}
+
+test "Escape ends a pause, and the keys steer again" {
+  tab = start_game()
+  tab.click("Pause")
+  expect tab.is_visible(role(:dialog))
+  tab.press("escape")
+  expect not tab.is_visible(role(:dialog))
+  tab.key_down("left")
+  wait(1s)
+  expect head(tab) == (62.0, 290.0)
+}
+
+test "starting again brings a fresh stamp and a clean face" {
+  tab = start_game()
+  wait_for(tab, ".stains .print")
+  tab.click("Pause")
+  tab.click("Start again")
+  expect tab.count(css(".print")) == 0 and tab.texts(css(".poise b")) == ["100"]
+  wait_for(tab, ".outline")
+}
+
+test "the options are remembered, and the green ring can be turned off" {
+  tab = start_game(has_sound: true)
+  tab.click("Pause")
+  expect tab.is_checked("Sound")
+  tab.click("Sound")
+  tab.click("Ring a safe spot in green")
+  tab.reload()
+  tab.click("Post the letter")
+  wait_for(tab, ".outline")
+  expect tab.count(css(".refuge")) == 0
+  tab.click("Pause")
+  expect not tab.is_checked("Sound")
+}
+
+test "a round plays through with the sound on" {
+  tab = start_game(has_sound: true)
+  wait_for(tab, ".thump")
+  wait_for(tab, ".stalker")
+  expect tab.browser_messages().is_empty()
+}
