@@ -1,4 +1,5 @@
 import widgets/shortcuts
+import ./ending { Ending }
 import ./notices { Notices }
 import ./panels { InkGauge, Itinerary, Mirror }
 import ./pause { Pause }
@@ -10,8 +11,9 @@ import ./title { Title }
 view Page() {
   <main class="light" on.keydown={press(event)} on.keyup={session.release_key(event.code)}>
     match session.screen {
-      :title | :delivered => <Title/>
+      :title => <Title/>
       :playing => <Desk/>
+      :delivered => <Ending/>
     }
   </main>
 }

@@ -67,11 +67,13 @@ view Outlines() {
   if saved.shows_refuge {
     <circle class="refuge" cx={volley.refuge.x} cy={volley.refuge.y} r={frame.head_radius + 5}/>
   }
-  for i, mark in volley.marks key i {
-    <g class="outline" transform={placement(mark)}>
-      <Footprint die={mark.die} class="halo"/>
-      <Footprint die={mark.die} class="edge"/>
-      <Footprint die={mark.die} class="filling" transform="scale({progress})"/>
-    </g>
-  }
+  <g>
+    for i, mark in volley.marks key i {
+      <g class="outline" transform={placement(mark)}>
+        <Footprint die={mark.die} class="halo"/>
+        <Footprint die={mark.die} class="edge"/>
+        <Footprint die={mark.die} class="filling" transform="scale({progress})"/>
+      </g>
+    }
+  </g>
 }

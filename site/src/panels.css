@@ -7,9 +7,11 @@ time { margin-left: auto; font-size: 0.85rem; white-space: nowrap; }
 
 .mirror { grid-area: mirror; display: grid; gap: 0.6rem; align-self: end; }
 
-.mirror svg {
-  justify-self: center;
-  width: min(80%, 27dvh);
+.likeness { justify-self: center; width: min(80%, 27dvh); }
+
+.reflection {
+  display: block;
+  width: 100%;
   border: 7px ridge var(--gold);
   border-radius: 50%;
   background: linear-gradient(130deg, #eef6f8, #b5ced9);
@@ -36,7 +38,8 @@ q { align-content: center; min-height: 2.6em; font-size: 1.1rem; font-style: ita
   li:not([aria-current]) { display: none; }
   li[aria-current] { padding: 0; background: none; }
   .mirror { grid-template-columns: 4.2rem 1fr; align-items: center; gap: 0 0.7rem; }
-  .mirror svg { grid-row: span 2; width: 100%; border-width: 3px; }
+  .likeness { grid-row: span 2; width: 100%; }
+  .reflection { border-width: 3px; }
   q { font-size: 0.95rem; text-align: start; }
   .gauge { grid-template-columns: 3.4rem 1fr; }
   .reading { gap: 0.15rem; }

@@ -35,16 +35,20 @@ pub view Mirror() {
   live poise = session.journey.face.poise
 
   <section class="sheet mirror" aria-label="Her mirror">
-    <svg viewBox="-70 -88 140 164" aria-hidden="true">
-      <Figure lean={session.speed_across}/>
-      <Portrait face={session.journey.face} expression={stage.expression} gaze={stage.gaze}/>
-    </svg>
+    <div class="likeness"><Reflection/></div>
     <q>{remarks.latest(session.journey)}</q>
     <div class="reading poise">
       <p>"Poise " <b>{@poise}</b></p>
       <div class="bar"><div class="level" style.width="{@poise}%"></div></div>
     </div>
   </section>
+}
+
+pub view Reflection() {
+  <svg class="reflection" viewBox="-70 -88 140 164" aria-hidden="true">
+    <Figure lean={session.speed_across}/>
+    <Portrait face={session.journey.face} expression={stage.expression} gaze={stage.gaze}/>
+  </svg>
 }
 
 // The gauge is full at this percentage, which is more than any office asks for.

@@ -57,3 +57,21 @@ pub fn spread_three_marks(tab: BrowserTab) {
     tab.key_up(key)
   }
 }
+
+// Taps the arrow keys, a tick at a time, until she's in the green ring.
+pub fn walk_to_refuge(tab: BrowserTab) {
+  ring = css(".refuge")
+  (ring_x, ring_y) = (number(tab.attribute(ring, "cx")), number(tab.attribute(ring, "cy")))
+  tab.set_frame_rate(50)
+  while tab.count(ring) > 0 {
+    (x, y) = head(tab)
+    ways = [("left", x - ring_x), ("right", ring_x - x), ("up", y - ring_y), ("down", ring_y - y)]
+    needed = ways.filter(way => way.1 > 4.0)
+    if needed.is_empty() { break }
+    for (key, _) in needed { tab.key_down(key) }
+    wait(20ms)
+    for (key, _) in needed { tab.key_up(key) }
+  }
+
+  tab.set_frame_rate(10)
+}

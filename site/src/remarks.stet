@@ -1,5 +1,5 @@
 // What the duchess has to say about it all.
-import ./rules/face { Outcome }
+import ./rules/face { Mood, Outcome }
 import ./rules/game { Game }
 import ./world { Place }
 
@@ -28,4 +28,12 @@ table on_outcome(outcome: Outcome) -> List<Text> {
   :splashed    => ["I have been spattered.", "Who left that puddle there?", "Freckles! At my rank!"]
   :grazed      => ["That was my good side!", "My cheek! The cheek of it!", "It will powder over. Surely."]
   :struck      => ["Right on the ancestral nose!", "I have been cancelled!", "The King shall hear of this!"]
+}
+
+pub table last_word(mood: Mood) -> Str {
+  :radiant      => "Not a speck. You may frame me now."
+  :haughty      => "It is a beauty spot. Everyone will want one."
+  :miffed       => "Next time I shall insist on a coin."
+  :furious      => "Bring me the Postmaster General."
+  :inconsolable => "Don’t look at me. No, do. But sadly."
 }

@@ -71,6 +71,7 @@ task play {
     }
   }
 
+  @last_head = @journey.head
   @screen = :delivered
 }
 

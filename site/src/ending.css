@@ -1,0 +1,27 @@
+.ending {
+  display: grid;
+  grid-template-columns: minmax(0, 1fr) 20rem;
+  align-items: center;
+  gap: 1.5rem;
+  width: min(100%, 88rem);
+  padding: 0 0.5rem;
+}
+
+.keepsake { box-shadow: var(--lifted); animation: arrive 0.9s cubic-bezier(0.2, 0.8, 0.3, 1); }
+.sheet { display: grid; gap: 0.6rem; padding: 1.3rem; text-align: center; }
+.likeness { justify-self: center; width: 8.5rem; }
+h1 { outline: none; font-size: 1.55rem; font-style: italic; line-height: 1.1; }
+q { font-style: italic; }
+
+dl { display: grid; grid-template-columns: 1fr auto; gap: 0.15rem 0; margin: 0.3rem 0; font-size: 0.95rem; }
+dt { color: inherit; font: inherit; text-align: start; white-space: nowrap; }
+dd { margin: 0; font-variant-numeric: lining-nums tabular-nums; text-align: end; white-space: nowrap; }
+.total { margin-top: 0.2rem; padding-top: 0.3rem; border-top: 3px double; color: var(--carmine); font-weight: bold; }
+
+@keyframes arrive {
+  from { opacity: 0; scale: 1.6; translate: -20% 0; rotate: -4deg; }
+}
+
+@media (max-width: 900px) {
+  .ending { grid-template-columns: minmax(0, 1fr); gap: 0.8rem; padding: 0; }
+}

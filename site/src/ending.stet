@@ -1,0 +1,40 @@
+// The last screen: the envelope, and what it's worth.
+import extra/zoomable { Zoomable }
+import ./art/cover { Cover }
+import ./panels { Reflection }
+import ./remarks
+import ./rules/appraisal
+import ./session
+
+pub view Ending() {
+  mood = session.journey.face.mood()
+
+  <div class="ending">
+    <div class="keepsake">
+      <Zoomable label="The finished envelope"><Cover journey={session.journey}/></Zoomable>
+    </div>
+    <div class="sheet">
+      <p class="kicker">"Delivered after {session.journey.letter.day} days"</p>
+      <div class="likeness"><Reflection/></div>
+      <h1 tabindex="-1" autofocus>"Her Grace is {mood.name}"</h1>
+      <q>{remarks.last_word(mood)}</q>
+      <Valuation/>
+      <button class="primary" on.click={session.start()}>"Post another"</button>
+    </div>
+  </div>
+}
+
+view Valuation() {
+  worth = appraisal.appraise(session.journey.face, session.journey.visits)
+
+  <dl>
+    <dt>"Poise of {worth.poise}"</dt>
+    <dd>{worth.for_poise().with_commas()}</dd>
+    <dt>"{worth.offices_passed.with_noun("office")} without the clerk"</dt>
+    <dd>{worth.for_offices()}</dd>
+    <dt>{worth.close_shaves.with_noun("close shave")}</dt>
+    <dd>{worth.for_daring()}</dd>
+    <dt class="total">"A collector offers"</dt>
+    <dd class="total">"{worth.total().with_commas()} crowns"</dd>
+  </dl>
+}

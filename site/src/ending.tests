@@ -1,0 +1,81 @@
+import test_tabs { BrowserTab, css, wait }
+import ./player { start_game, wait_for }
+
+with test_tabs
+
+const towns = [
+  "Great Ormolu", "Port Drizzle", "Upper Yodel", "Mirage Wells", "Isle of Sulk", "Far Utterly",
+]
+
+fn placements(tab: BrowserTab, selector: Str) -> List<Text> {
+  List.filled_by(
+    tab.count(css(selector)),
+    i => tab.attribute(css("{selector}:nth-child({i + 1})"), "transform")
+      else panic("it has no transform"),
+  )
+}
+
+// Counts a date such as "3 APR" from the start of March.
+fn day_of(date: Str) -> F64 {
+  (day, month) = date.cut(' ')
+  player.number(day) + match month else "" {
+    "MAR" => 0.0
+    "APR" => 31.0
+    "MAY" => 61.0
+    else => panic("the journey can't last that long")
+  }
+}
+
+// Plays to the end by following the green ring, and returns where each outline was.
+fn dodge_everything(tab: BrowserTab) -> List<Text> {
+  var outlines = List<Text>()
+  loop {
+    wait_for(tab, ".outline, #cover")
+    if tab.count(css("#cover")) > 0 { return outlines }
+    outlines.append(placements(tab, ".outline"))
+    player.walk_to_refuge(tab)
+    wait_for(tab, ".thump")
+  }
+}
+
+test "a flawless journey leaves her radiant, on an envelope with every mark in order" {
+  set_time_limit(4m)
+
+  tab = start_game()
+  outlines = dodge_everything(tab)
+  expect outlines.size >= 25 and placements(tab, "#cover .ink .print") == outlines
+  expect tab.texts(css("h1")) == ["Her Grace is radiant"]
+  expect player.expression(tab, "#cover") == "radiant" and tab.count(css(".stains > g")) == 0
+
+  expect tab.texts(css(".town text")).join("") == towns.join("").replace(" ", "").upper_ascii()
+  expect tab.texts(css(".forwarding text:first-child")).join(",") == towns.join(",")
+  dates = tab.texts(css(".ink .date"))
+  days = dates.map(date => day_of(date))
+  for i, note in tab.texts(css(".forwarding text:nth-child(2)")) {
+    expect note.upper_ascii().ends_with(". {dates[i]}")
+    expect i == 0 or days[i - 1] < days[i]
+  }
+
+  expect tab.texts(css(".kicker")) == ["Delivered after {(days[5] - 28.0).to_fixed(0)} days"]
+
+  counts = tab.texts(css("dt"))[1..3].map(line => player.number(line.cut(' ').0))
+  sums = tab.texts(css("dd")).map(line => player.number(line.replace(",", "").cut(' ').0))
+  expect counts[0] >= 1.0 and counts[1] >= 1.0
+  expect sums == [1000.0, 100.0 * counts[0], 20.0 * counts[1], sums[0] + sums[1] + sums[2]]
+}
+
+test "if she never moves she's inconsolable and worthless, and can be posted again" {
+  set_time_limit(4m)
+
+  tab = start_game()
+  wait(3m)
+  expect tab.texts(css("h1")) == ["Her Grace is inconsolable"]
+  expect player.expression(tab, "#cover") == "inconsolable"
+  expect tab.count(css("#cover .ink .print")) == 25 + 6 * 3
+  expect tab.count(css("#cover .stains .die-obliterator")) == 18
+  expect tab.texts(css("dd")) == ["0", "0", "0", "0 crowns"]
+
+  tab.click("Post another")
+  expect tab.count(css(".print")) == 0 and tab.texts(css(".poise b, .gauge b")) == ["100", "0%"]
+  wait_for(tab, ".outline")
+}

@@ -1,0 +1,20 @@
+// What a collector would pay for the finished envelope, in crowns.
+import ./face { Face }
+import ./game { Visit }
+
+pub data Appraisal { poise: Int, offices_passed: Int, close_shaves: Int }
+
+pub fn appraise(face: Face, visits: [Visit]) -> Appraisal {
+  Appraisal {
+    poise: face.poise,
+    offices_passed: visits.count(visit => visit.clerk_tries == 0),
+    close_shaves: face.close_shaves,
+  }
+}
+
+pub fn Appraisal.for_poise(self) -> Int { 10 * @poise }
+pub fn Appraisal.for_offices(self) -> Int { 100 * @offices_passed }
+pub fn Appraisal.for_daring(self) -> Int { 20 * @close_shaves }
+pub fn Appraisal.total(self) -> Int { @for_poise() + @for_offices() + @for_daring() }
+
+expect Appraisal { poise: 85, offices_passed: 4, close_shaves: 3 }.total() == 1310
