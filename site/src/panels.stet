@@ -52,7 +52,7 @@ pub view Reflection() {
 }
 
 // The gauge is full at this percentage, which is more than any office asks for.
-const full_gauge = 50
+const full_gauge = 60
 
 pub view InkGauge() {
   live inked = session.journey.inked

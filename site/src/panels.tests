@@ -9,8 +9,8 @@ test "the gauge shows the ink against the quota, and the clerk dozes once it's m
   expect tab.attribute(css(".clerk"), "data-temper") == "suspicious"
   player.spread_three_marks(tab)
   expect tab.texts(css(".enough b")) == ["9%"]
-  expect tab.attribute(css(".gauge .level"), "style") == "width: 18%;"
-  expect tab.attribute(css(".gauge .quota"), "style") == "left: 16%;"
+  expect tab.attribute(css(".gauge .level"), "style") == "width: 15%;"
+  expect tab.attribute(css(".gauge .quota"), "style") == "left: 13%;"
   expect tab.attribute(css(".clerk"), "data-temper") == "dozing"
   wait(3s)
   expect tab.texts(css(".gauge b, .gauge small")) == ["9%", "The clerk wants 16%."]

@@ -27,11 +27,12 @@ pub fn plan(
   claim result.warning >= reaction_ticks + frame.ticks_to_reach(head, result.refuge)
   claim result.warning >= intent.warning and result.marks.size == intent.dies.size
 
-  aimed = scatter(intent.dies, intent.target, edit rng)
+  clean = candidates.filter(spot => has_room_at(ink, spot))
+  aimed = scatter(intent, ink, clean, edit rng)
 
   // The search starts a little to one side of her, or ties would always go the same way.
   beside_her = Spot.nearest(head.x + rng.between(-20, 20), head.y + rng.between(-20, 20))
-  refuge = choose_refuge(aimed, beside_her, ink) else last_refuge
+  refuge = choose_refuge(aimed, beside_her, clean) else last_refuge
   Volley {
     marks: aimed.map(mark => nudge(mark, refuge)),
     refuge,
@@ -39,24 +40,46 @@ pub fn plan(
   }
 }
 
-// The first die goes on the target, and the others go around it to cut off some ways out.
-fn scatter(dies: [Die], target: Spot, edit rng: Rng) -> List<Mark> {
-  claim result.size == dies.size
+// The first die goes on the target, and the others go around it.
+fn scatter(intent: Intent, ink: [Postmark], clean: [Spot], edit rng: Rng) -> List<Mark> {
+  claim result.size == intent.dies.size
   claim every mark in result { mark.is_centered_on_stamp() }
 
   var aimed = List<Mark>()
-  first_side = rng.below(flanks.size)
-  for i, die in dies {
-    (across, down) = if i == 0 { (0, 0) } else { flanks[(first_side + 3 * i) % flanks.size] }
-    aimed.push(Mark {
-      die,
-      x: (target.x + across).clamp(0, frame.stamp_width),
-      y: (target.y + down).clamp(0, frame.stamp_height),
-      tilt: i8(rng.between(-32, 32)),
-    })
+  for i, die in intent.dies {
+    mark = Mark { die, x: intent.target.x, y: intent.target.y, tilt: i8(rng.between(-32, 32)) }
+    aimed.push(
+      if i == 0 {
+        mark
+      } else {
+        move_to_flank(mark, ink.map(it => it.mark) + copy aimed, clean)
+      }
+    )
   }
 
   aimed
+}
+
+// A flanking mark looks for a gap in the ink that's too small for her anyway. If it fell at random,
+// her room would run out before the last office.
+fn move_to_flank(mark: Mark, others: [Mark], clean: [Spot]) -> Mark {
+  claim result.is_centered_on_stamp()
+
+  choices = flanks.map(((across, down)) => Mark {
+    ..mark,
+    x: (mark.x + across).clamp(0, frame.stamp_width),
+    y: (mark.y + down).clamp(0, frame.stamp_height),
+  })
+
+  choices.min_by(choice => waste(choice, others, clean)) else panic("there are no flanks")
+}
+
+// Printing over another mark counts as much as taking this many clean spots.
+const overprint_waste = 30
+
+fn waste(mark: Mark, others: [Mark], clean: [Spot]) -> Int {
+  overprinted = others.count(other => other.comes_within(mark.die.half_height, mark.x, mark.y))
+  clean.count(spot => not mark.leaves_room_at(spot)) + overprint_waste * overprinted
 }
 
 const flanks: List<(Int, Int)> = [
@@ -65,10 +88,9 @@ const flanks: List<(Int, Int)> = [
 
 // Picks the nearest clean spot that the marks would miss. If they would take all the room that's
 // left, it picks the farthest, so that they have to give way as little as they can.
-fn choose_refuge(aimed: [Mark], from: Spot, ink: [Postmark]) -> Spot? {
-  claim if result is some(spot) { has_room_at(ink, spot) }
+fn choose_refuge(aimed: [Mark], from: Spot, clean: [Spot]) -> Spot? {
+  claim if result is some(spot) { clean.has(spot) }
 
-  clean = candidates.filter(spot => has_room_at(ink, spot))
   missed = clean.filter(spot => aimed.all(mark => mark.leaves_room_at(spot)))
   if missed.is_empty() { return clean.max_by(spot => frame.gap(from, spot)) }
   missed.min_by(spot => frame.gap(from, spot))

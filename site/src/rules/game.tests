@@ -43,7 +43,7 @@ test "wherever she lures the marks, she can finish with a clean face" (
 }
 
 test "luring the marks onto fresh paper keeps the clerk away" {
-  journey = play(each(1, 2, 4), fresh_paper)
+  journey = play(each(1, 3, 4), fresh_paper)
   expect journey.visits.all(visit => visit.clerk_tries == 0)
   expect journey.letter.postmarks.size == 25
 }

@@ -22,15 +22,15 @@ pub data Regulations {
 pub const regulations: List<Regulations> = [
   Regulations { quota: 8, warning: 85, rounds: [[:date_circle], [:wavy_lines], [:hand_stamp]] },
   Regulations { quota: 16, warning: 66, rounds: [[:date_circle], [:cork], [:wavy_lines]] },
-  Regulations { quota: 23, warning: 56, rounds: [[:date_circle], [:cork], [:hand_stamp, :cork]] },
-  Regulations { quota: 30, warning: 50, rounds: [[:cork, :cork], [:date_circle], [:hand_stamp]] },
+  Regulations { quota: 24, warning: 56, rounds: [[:date_circle], [:cork], [:hand_stamp, :cork]] },
+  Regulations { quota: 32, warning: 50, rounds: [[:cork, :cork], [:date_circle], [:hand_stamp]] },
   Regulations {
-    quota: 39,
+    quota: 41,
     warning: 45,
     rounds: [[:hand_stamp], [:cork], [:date_circle, :wavy_lines]],
   },
   Regulations {
-    quota: 46,
+    quota: 50,
     warning: 41,
     rounds: [[:cork, :cork, :cork], [:hand_stamp], [:cork], [:date_circle, :wavy_lines]],
   },
