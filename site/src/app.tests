@@ -1,4 +1,5 @@
 import test_tabs { css, open_tab }
+import ./player
 
 with test_tabs
 
@@ -12,3 +13,13 @@ test "a postmark gives its town and its date" {
   expect tab.texts(css(".town text")).join("") == "PORTDRIZZLE"
   expect tab.texts(css(".date")) == ["3 APR"]
 }
+
+test "the first screen fits a phone" {
+  tab = open_tab("/")
+  tab.resize(360, 740)
+  expect not tab.overflows_horizontally(css("html"))
+  button = tab.bounding_box("Post the letter")
+  expect button.y + button.height <= 740.0
+}
+
+test "pressing things at random breaks nothing" { player.start_game().run_random_steps(60) }

@@ -1,9 +1,10 @@
 // The last screen: the envelope, and what it's worth.
+import browser
 import extra/zoomable { Zoomable }
 import ./art/cover { Cover }
 import ./panels { Reflection }
 import ./remarks
-import ./rules/appraisal
+import ./saved
 import ./session
 
 pub view Ending() {
@@ -20,12 +21,13 @@ pub view Ending() {
       <q>{remarks.last_word(mood)}</q>
       <Valuation/>
       <button class="primary" on.click={session.start()}>"Post another"</button>
+      <button on.click={save_envelope()}>"Save the envelope"</button>
     </div>
   </div>
 }
 
 view Valuation() {
-  worth = appraisal.appraise(session.journey.face, session.journey.visits)
+  worth = session.worth
 
   <dl>
     <dt>"Poise of {worth.poise}"</dt>
@@ -37,4 +39,10 @@ view Valuation() {
     <dt class="total">"A collector offers"</dt>
     <dd class="total">"{worth.total().with_commas()} crowns"</dd>
   </dl>
+  <small class="best">"Your best offer is {saved.best_offer.with_commas()} crowns."</small>
+}
+
+fn save_envelope() {
+  picture = XMLSerializer().serialize_to_string(document.element("svg#cover"))
+  Files.download(Files.from_bytes("dodging-the-postmark.svg", "image/svg+xml", picture))
 }

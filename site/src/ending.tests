@@ -62,6 +62,7 @@ test "a flawless journey leaves her radiant, on an envelope with every mark in o
   sums = tab.texts(css("dd")).map(line => player.number(line.replace(",", "").cut(' ').0))
   expect counts[0] >= 1.0 and counts[1] >= 1.0
   expect sums == [1000.0, 100.0 * counts[0], 20.0 * counts[1], sums[0] + sums[1] + sums[2]]
+  expect tab.texts(css(".best")) == ["Your best offer is {tab.texts(css("dd"))[3]}."]
 }
 
 test "if she never moves she's inconsolable and worthless, and can be posted again" {
@@ -78,4 +79,26 @@ test "if she never moves she's inconsolable and worthless, and can be posted aga
   tab.click("Post another")
   expect tab.count(css(".print")) == 0 and tab.texts(css(".poise b, .gauge b")) == ["100", "0%"]
   wait_for(tab, ".outline")
+}
+
+test "a worse journey doesn't replace the best offer" {
+  set_time_limit(4m)
+
+  tab = start_game()
+  tab.store(:local, "dodging-the-postmark", `{"has_sound":false,"best_offer":1234}`)
+  wait(3m)
+  expect tab.texts(css(".best")) == ["Your best offer is 1,234 crowns."]
+}
+
+test "the saved envelope is a picture that stands alone" {
+  set_time_limit(5m)
+
+  tab = start_game()
+  wait(3m)
+  tab.click("Save the envelope")
+  expect tab.downloads().map(file => file.name) == ["dodging-the-postmark.svg"]
+  picture = tab.downloads()[0].text()
+  expect picture.starts_with("<svg") and picture.contains(`xmlns="http://www.w3.org/2000/svg"`)
+  expect picture.contains(`data-expression="inconsolable"`) and picture.contains("LAST POST")
+  for id in ["face", "picture", "worn"] { expect picture.contains("id=\"{id}\"") }
 }

@@ -2,13 +2,18 @@
 import json { Json }
 import storage
 
-data Saved { has_sound: Bool = true, shows_refuge: Bool = true }
+data Saved { has_sound: Bool = true, shows_refuge: Bool = true, best_offer: Int = 0 }
 Saved is Json
 
 live slot = storage.slot("dodging-the-postmark", Saved {})
 
 pub live has_sound = @slot.value.has_sound
 pub live shows_refuge = @slot.value.shows_refuge
+pub live best_offer = @slot.value.best_offer
 
 pub fn set_sound(is_on: Bool) { @slot.change(it => it.has_sound = is_on) }
 pub fn set_shows_refuge(is_on: Bool) { @slot.change(it => it.shows_refuge = is_on) }
+
+pub fn record_offer(crowns: Int) {
+  @slot.change(it => it.best_offer = max(it.best_offer, crowns))
+}

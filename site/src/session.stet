@@ -1,6 +1,8 @@
 // The game that's being played, and the clock that drives it.
+import ./rules/appraisal
 import ./rules/frame
 import ./rules/game { Game }
+import ./saved
 import ./sound
 import ./steering { Steering }
 
@@ -9,6 +11,7 @@ pub type Screen = title | playing | delivered
 pub var screen = Screen.title
 pub var is_paused = false
 pub var journey = Game(0)
+pub live worth = appraisal.appraise(@journey.face, @journey.visits)
 
 var controls = Steering()
 
@@ -73,6 +76,7 @@ task play {
 
   @last_head = @journey.head
   @screen = :delivered
+  saved.record_offer(@worth.total())
 }
 
 fn tick() {
