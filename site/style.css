@@ -53,14 +53,15 @@ h1, h2, p { margin: 0; }
 .stage > * { position: absolute; inset: 0; width: 100%; height: 100%; }
 .trailing { transition: rotate 0.35s cubic-bezier(0.3, 1.9, 0.5, 1); }
 
+.chart { width: 100%; max-height: 28dvh; background: #c4dcd8; }
 .letter-token { transition: translate 1.4s ease-in-out; }
 
 .desk {
   --stage-width: min(52vw, (100dvh - 24px) * 540 / 640);
   display: grid;
   grid-template:
-    "itinerary stamp mirror" 3fr
-    "buttons stamp gauge" 1.4fr / minmax(0, 17.5rem) var(--stage-width) minmax(0, 17.5rem);
+    "itinerary stamp mirror" auto
+    "buttons stamp gauge" auto / minmax(0, 17.5rem) var(--stage-width) minmax(0, 17.5rem);
   gap: 1rem;
 }
 

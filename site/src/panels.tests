@@ -37,7 +37,8 @@ test "the map and the itinerary follow the letter, and agree with its postmarks"
 }
 
 test "the whole desk fits the window, so that nobody has to scroll while dodging" {
-  (width, height) = each((1280, 720), (1024, 768), (390, 700), (820, 1100), (844, 390))
+  (width, height) =
+    each((1280, 720), (1366, 620), (1280, 560), (1024, 768), (390, 700), (820, 1100), (844, 390))
   tab = start_game()
   tab.resize(width, height)
   for box in tab.bounding_boxes(css(".desk > *")) {

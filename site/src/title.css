@@ -10,7 +10,7 @@ h1 { font-size: clamp(2rem, 4vw, 2.7rem); font-style: italic; line-height: 1; }
 .lede { font-size: 1.15rem; }
 .how-to { display: grid; gap: 0.6rem; margin: 0; padding-left: 1.3rem; }
 .how-to b, .how-to li::marker { color: var(--carmine); font-weight: bold; }
-button { height: 3.2rem; font-size: 1.25rem; }
+button { margin-top: 0.4rem; height: 3.2rem; font-size: 1.25rem; }
 .muted { font-size: 0.9rem; text-align: center; }
 
 .poster { rotate: 3deg; }
@@ -23,7 +23,7 @@ button { height: 3.2rem; font-size: 1.25rem; }
 
 @media (max-width: 760px) {
   .title-screen { grid-template-columns: minmax(0, 31rem); gap: 0; }
-  .poster { order: -1; justify-self: center; height: 30dvh; }
+  .poster { order: -1; justify-self: center; height: 28dvh; }
   .sheet { gap: 0.6rem; padding: 1.2rem; font-size: 0.95rem; }
   .lede { font-size: 1rem; }
 }
