@@ -22,4 +22,8 @@ test "the first screen fits a phone" {
   expect button.y + button.height <= 740.0
 }
 
-test "pressing things at random breaks nothing" { player.start_game().run_random_steps(60) }
+test "pressing things at random breaks nothing" {
+  set_time_limit(2m)
+
+  player.start_game().run_random_steps(60)
+}

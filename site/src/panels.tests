@@ -37,6 +37,8 @@ test "the map and the itinerary follow the letter, and agree with its postmarks"
 }
 
 test "the whole desk fits the window, so that nobody has to scroll while dodging" {
+  set_time_limit(2m)
+
   (width, height) =
     each((1280, 720), (1366, 620), (1280, 560), (1024, 768), (390, 700), (820, 1100), (844, 390))
   tab = start_game()

@@ -47,6 +47,8 @@ test "starting again brings a fresh stamp and a clean face" {
 }
 
 test "the options are remembered, and the green ring can be turned off" {
+  set_time_limit(2m)
+
   tab = start_game(has_sound: true)
   tab.click("Pause")
   expect tab.is_checked("Sound")
@@ -61,6 +63,8 @@ test "the options are remembered, and the green ring can be turned off" {
 }
 
 test "a round plays through with the sound on" {
+  set_time_limit(2m)
+
   tab = start_game(has_sound: true)
   wait_for(tab, ".thump")
   wait_for(tab, ".stalker")

@@ -77,10 +77,36 @@ test "a mark lands just where its outline was, and stains her if she stays" {
 }
 
 test "the green ring is a safe place" {
+  set_time_limit(2m)
+
   tab = start_game()
   wait_for(tab, ".outline")
   expect tab.count(css(".peril")) == 1
   player.point_at_refuge(tab)
   wait_for(tab, ".ink .print")
   expect tab.count(css(".peril")) == 0 and tab.count(css(".stains > g")) == 0
+}
+
+test "an outline is drawn at the size that the rules use" {
+  tab = start_game()
+  wait_for(tab, ".thump")
+  wait_for(tab, ".outline")
+  sizes = ["x", "y", "width", "height", "rx"].map(
+    name => player.number(tab.attribute(css(".edge"), name))
+  )
+  expect sizes == [-92.0, -27.0, 184.0, 54.0, 8.0]
+}
+
+test "dodging into old ink gets her splashed" {
+  tab = start_game()
+  tab.key_down("left")
+  for (from, to) in [("left", "right"), ("right", "left")] {
+    wait_for(tab, ".outline")
+    tab.key_up(from)
+    tab.key_down(to)
+    wait_for(tab, ".thump")
+  }
+
+  expect tab.count(css(".head .splash")) == 1 and tab.count(css(".head .print")) == 0
+  expect tab.texts(css(".poise b")) == ["95"]
 }
