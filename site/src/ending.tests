@@ -102,3 +102,12 @@ test "the saved envelope is a picture that stands alone" {
   expect picture.contains(`data-expression="inconsolable"`) and picture.contains("LAST POST")
   for id in ["face", "picture", "worn"] { expect picture.contains("id=\"{id}\"") }
 }
+
+test "the envelope shows her where she ended up" {
+  set_time_limit(4m)
+
+  tab = start_game()
+  tab.key_down("left")
+  wait(3m)
+  expect player.position(tab, "#cover .head") == (62.0, 290.0)
+}

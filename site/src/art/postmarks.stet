@@ -6,6 +6,8 @@ import ./colors
 
 pub fn placement(mark: Mark) -> Text { "translate({mark.x} {mark.y}) rotate({mark.tilt})" }
 
+expect placement(Mark { die: :cork, x: 10, y: 20, tilt: 30 }) == "translate(10 20) rotate(30)"
+
 // This is the very shape that the rules use, for touching her and for measuring the ink.
 pub view Footprint(die: Die, ...rect) {
   (across, down) = (Int(die.half_width), Int(die.half_height))
