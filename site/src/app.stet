@@ -3,10 +3,14 @@ import ./ending { Ending }
 import ./notices { Notices }
 import ./panels { InkGauge, Itinerary, Mirror }
 import ./pause { Pause }
+import ./rules/game { Game }
 import ./session
 import ./stage { Stage }
 import ./steering
 import ./title { Title }
+
+// Only a frame moves the game on, so no handler can get around the limit on what one may play.
+claim never uses Game.tick except [session.play_frame]
 
 view Page() {
   <main class="light" on.keydown={press(event)} on.keyup={session.release_key(event.code)}>

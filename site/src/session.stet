@@ -2,6 +2,7 @@
 import ./rules/appraisal
 import ./rules/frame
 import ./rules/game { Game }
+import ./rules/pace { Pace }
 import ./saved
 import ./sound
 import ./steering { Steering }
@@ -14,10 +15,11 @@ pub var journey = Game(0)
 pub live worth = appraisal.appraise(@journey.face, @journey.visits)
 
 var controls = Steering()
+var clock = Pace()
 
 // Frames fall between ticks, so she's drawn this far along from where the tick before left her.
 var last_head = frame.sitting
-var tick_fraction = 0.0
+live tick_fraction = @clock.tick_fraction()
 
 pub live head_x = between(@last_head.x, @journey.head.x)
 pub live head_y = between(@last_head.y, @journey.head.y)
@@ -57,26 +59,26 @@ pub fn press_key(code: Str) { @controls.press(code) }
 pub fn release_key(code: Str) { @controls.release(code) }
 pub fn point_at(x: F64, y: F64) { @controls.point_at(x, y) }
 
-// After a stall the game picks up where it was, so that no outline comes and goes unseen.
-const longest_frame_ms = 100.0
-
 task play {
   run while @screen == :playing and not @is_paused
 
   var last_frame = await Window.next_frame()
   while @journey.phase != :delivered {
     now = await Window.next_frame()
-    @tick_fraction += min(now - last_frame, longest_frame_ms) / F64(frame.tick_ms)
+    play_frame(now - last_frame)
     last_frame = now
-    while @tick_fraction >= 1.0 {
-      @tick_fraction -= 1.0
-      tick()
-    }
   }
 
   @last_head = @journey.head
   @screen = :delivered
   saved.record_offer(@worth.total())
+}
+
+fn play_frame(elapsed_ms: F64) {
+  claim Game.tick.calls.size * frame.tick_ms <= 100
+
+  ticks = @clock.advance((1000.0 * elapsed_ms).round().to_int_clamped(0, Size.largest()))
+  for _ in 0..ticks { tick() }
 }
 
 fn tick() {
