@@ -1,4 +1,5 @@
 import test_tabs { BrowserTab, css, wait }
+import ./art/duchess { Expression }
 import ./player { start_game, wait_for }
 
 with test_tabs
@@ -79,6 +80,33 @@ test "if she never moves she's inconsolable and worthless, and can be posted aga
   tab.click("Post another")
   expect tab.count(css(".print")) == 0 and tab.texts(css(".poise b, .gauge b")) == ["100", "0%"]
   wait_for(tab, ".outline")
+}
+
+// Takes this many direct hits, and then dodges everything else.
+fn finish_after_hits(tab: BrowserTab, hits: Int) {
+  while tab.texts(css(".poise b")) != ["{100 - 20 * hits}"] { wait(500ms) }
+  _ = dodge_everything(tab)
+}
+
+test "the envelope keeps the expression that she ended with" {
+  set_time_limit(10m)
+
+  (hits, mood, last_word) = each(
+    (1, "haughty", "It is a beauty spot. Everyone will want one."),
+    (2, "miffed", "Next time I shall insist on a coin."),
+    (3, "furious", "Bring me the Postmaster General."),
+  )
+
+  tab = start_game()
+  finish_after_hits(tab, hits)
+  expect tab.texts(css("h1, q")) == ["Her Grace is {mood}", last_word]
+  expect player.expression(tab, "#cover") == mood and player.expression(tab, ".likeness") == mood
+  expect tab.name_of(css("#cover")).ends_with("the duchess looking {mood}")
+  expect tab.count(css("#cover .stains .print")) == hits
+
+  drawn = Expression.from_name(mood) else panic("there's no such expression")
+  expect tab.count(css("#cover .features path[d='{drawn.mouth}']")) == 1
+  expect tab.count(css("#cover .features path[d='{drawn.brow}']")) == 2
 }
 
 test "a worse journey doesn't replace the best offer" {

@@ -12,6 +12,8 @@ pub table expression_of(mood: Mood) -> Expression {
   :inconsolable => :inconsolable
 }
 
+claim every mood: Mood { expression_of(mood).name == mood.name }
+
 pub view Portrait(face: Face, expression: Expression, gaze: (Int, Int) = (0, 0)) {
   <Features expression={expression} gaze={gaze}/>
 

@@ -57,8 +57,10 @@ pub fn Face.endure(edit self, head: Spot, fresh: [Postmark], earlier: [Postmark]
 
 pub type Mood = radiant | haughty | miffed | furious | inconsolable
 
+// Her mood sinks by one step at each threshold that her poise falls below.
 pub fn Face.mood(self) -> Mood {
   claim (result == :radiant) == (@stains.is_empty() and @splashes.is_empty())
+  claim Int(result) == [100, 75, 45, 15].count(threshold => @poise < threshold)
 
   match @poise {
     100 => :radiant
