@@ -22,6 +22,11 @@ dd { margin: 0; font-variant-numeric: lining-nums tabular-nums; text-align: end;
   from { opacity: 0; scale: 1.6; translate: -20% 0; rotate: -4deg; }
 }
 
-@media (max-width: 900px) {
+@media (max-height: 540px) {
+  .ending { align-items: start; }
+}
+
+/* In a low window, stacking these would scroll the envelope away when the heading takes the focus. */
+@media (max-width: 900px) and (orientation: portrait) {
   .ending { grid-template-columns: minmax(0, 1fr); gap: 0.8rem; padding: 0; }
 }

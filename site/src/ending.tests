@@ -139,3 +139,14 @@ test "the envelope shows her where she ended up" {
   wait(3m)
   expect player.position(tab, "#cover .head") == (62.0, 290.0)
 }
+
+test "the envelope arrives in sight on a phone that's held sideways" {
+  set_time_limit(5m)
+
+  tab = start_game()
+  tab.resize(844, 390)
+  tab.set_reduced_motion(true)
+  wait(3m)
+  cover = tab.bounding_box(css("#cover"))
+  expect cover.y >= 0.0 and cover.y + cover.height <= 390.0
+}

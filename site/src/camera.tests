@@ -1,0 +1,63 @@
+// Takes the pictures that test/pixels.py looks at. Each function returns notes for that script, on
+// where the things in its pictures should be.
+import test_tabs { BrowserTab, css, wait }
+import ./player { number, wait_for }
+
+pub fn take_pictures() -> Text {
+  tab = player.start_game()
+
+  // The first outline is on a phone, which has styles of its own. It's caught early and late.
+  tab.resize(390, 700)
+  wait(3s)
+  wait_for(tab, ".outline")
+  var notes = photograph_stage(tab, "appearing")
+  wait(1400ms)
+  notes += photograph_stage(tab, "about-to-land")
+
+  // She sits still, so the rest are drawn over ink and her face, and the clerk comes.
+  tab.resize(900, 600)
+  for (name, selector) in [
+    ("wavy-lines", ".edge[width='184']"),
+    ("hand-stamp", ".edge[width='132']"),
+    ("clerk", ".edge[width='140']"),
+    ("two-at-once", ".outline + .outline"),
+  ] {
+    while tab.count(css(selector)) == 0 { wait(500ms) }
+    notes += photograph_stage(tab, name)
+  }
+
+  tab.set_reduced_motion(true)
+  wait(2m)
+  (x, y) = player.position(tab, "#cover .head")
+  notes + photograph(tab, "envelope", "#cover") + "<mouth {x} {y}>"
+}
+
+fn photograph_stage(tab: BrowserTab, name: Str) -> Text {
+  ring = css(".refuge")
+  (x, y) = (number(tab.attribute(ring, "cx")), number(tab.attribute(ring, "cy")))
+  photograph(tab, name, ".stage") + note_marks(tab, "outline", ".outline") + "<ring {x} {y}>"
+}
+
+// The stamp is found by its red border, which is 428 wide and begins 16 in.
+fn photograph(tab: BrowserTab, name: Str, within: Str) -> Text {
+  tab.screenshot(name)
+  border = tab.bounding_box(css("{within} .stamp > rect:first-of-type"))
+  scale = border.width / 428.0
+  "<picture {name} {border.x - 16.0 * scale} {border.y - 16.0 * scale} {scale}>"
+    + note_marks(tab, "ink", "{within} .ink .print")
+}
+
+fn note_marks(tab: BrowserTab, kind: Str, selector: Str) -> Text {
+  var notes = ""
+  for i in 1..=tab.count(css(selector)) {
+    mark = "{selector}:nth-child({i})"
+    (x, y) = player.position(tab, mark)
+    tilt = number(tab.attribute(css(mark), "transform")?.cut_last('(').1?.strip_suffix(")"))
+    sizes = ["width", "height", "rx"].map(
+      name => number(tab.attribute(css("{mark} > rect:first-child"), name))
+    )
+    notes += "<{kind} {x} {y} {tilt} {sizes[0] / 2.0} {sizes[1] / 2.0} {sizes[2]}>"
+  }
+
+  notes
+}
