@@ -1,4 +1,4 @@
-// Where the marks fall. They're aimed at the duchess, but a refuge is set aside for her first.
+// Where the marks fall. They're aimed at the duchess, but give way if they'd leave her no room.
 import random { Rng }
 import ./envelope { Postmark, has_room_at }
 import ./frame { Spot }
@@ -9,6 +9,17 @@ pub const reaction_ticks = 18
 
 // These marks come down together, after their outlines have shown for `warning` ticks.
 pub data Volley { marks: List<Mark>, refuge: Spot, warning: Int }
+
+// The first mark is right on the target, unless it would take the refuge there. A mark that falls
+// alone gives way only if it would take every clean spot of the grid too.
+pub spec fn Volley.is_aimed_at(self, target: Spot, ink: [Postmark]) -> Bool {
+  first = @marks.first() else return false
+  on_target = Mark { ..first, x: target.x, y: target.y }
+  if on_target.leaves_room_at(@refuge) { return first == on_target }
+  @marks.size > 1 or every spot in candidates {
+    not (has_room_at(ink, spot) and on_target.leaves_room_at(spot))
+  }
+}
 
 // What an office or its clerk would like to do, if it didn't have to be fair.
 pub data Intent { dies: List<Die>, target: Spot, warning: u8 }
@@ -26,15 +37,29 @@ pub fn plan(
   claim every mark in result.marks { mark.is_centered_on_stamp() }
   claim result.warning >= reaction_ticks + frame.ticks_to_reach(head, result.refuge)
   claim result.warning >= intent.warning and result.marks.size == intent.dies.size
+  claim every i in 0..intent.dies.size { result.marks[i].die == intent.dies[i] }
+  claim intent.dies.is_empty() or result.is_aimed_at(intent.target, ink)
 
   clean = candidates.filter(spot => has_room_at(ink, spot))
   aimed = scatter(intent, ink, clean, edit rng)
 
   // The search starts a little to one side of her, or ties would always go the same way.
   beside_her = Spot.nearest(head.x + rng.between(-20, 20), head.y + rng.between(-20, 20))
-  refuge = choose_refuge(aimed, beside_her, clean) else last_refuge
+  (falling, refuge) = leave_room(aimed, beside_her, clean, last_refuge)
+  prove if aimed.size > 0 {
+    Mark { ..falling[0], x: intent.target.x, y: intent.target.y } == aimed[0]
+  }
+
+  prove every spot in candidates {
+    if has_room_at(ink, spot) { clean.has(spot) }
+  }
+
+  prove if aimed.size == 1 and not aimed[0].leaves_room_at(refuge) {
+    every spot in clean { not aimed[0].leaves_room_at(spot) }
+  }
+
   Volley {
-    marks: aimed.map(mark => nudge(mark, refuge)),
+    marks: falling,
     refuge,
     warning: max(Int(intent.warning), reaction_ticks + frame.ticks_to_reach(head, refuge)),
   }
@@ -44,6 +69,10 @@ pub fn plan(
 fn scatter(intent: Intent, ink: [Postmark], clean: [Spot], edit rng: Rng) -> List<Mark> {
   claim result.size == intent.dies.size
   claim every mark in result { mark.is_centered_on_stamp() }
+  claim every i in 0..result.size { result[i].die == intent.dies[i] }
+  claim if result.first() is some(first) {
+    (first.x, first.y) == (intent.target.x, intent.target.y)
+  }
 
   var aimed = List<Mark>()
   for i, die in intent.dies {
@@ -63,7 +92,7 @@ fn scatter(intent: Intent, ink: [Postmark], clean: [Spot], edit rng: Rng) -> Lis
 // A flanking mark looks for a gap in the ink that's too small for her anyway. If it fell at random,
 // her room would run out before the last office.
 fn move_to_flank(mark: Mark, others: [Mark], clean: [Spot]) -> Mark {
-  claim result.is_centered_on_stamp()
+  claim result.is_centered_on_stamp() and result.die == mark.die
 
   choices = flanks.map(((across, down)) => Mark {
     ..mark,
@@ -85,6 +114,25 @@ fn waste(mark: Mark, others: [Mark], clean: [Spot]) -> Int {
 const flanks: List<(Int, Int)> = [
   (125, 0), (85, 75), (0, 100), (-85, 75), (-125, 0), (-85, -75), (0, -100), (85, -75),
 ]
+
+// Chooses her refuge, and returns it with the marks as they'll fall.
+fn leave_room(aimed: [Mark], from: Spot, clean: [Spot], last_refuge: Spot) -> (List<Mark>, Spot) {
+  // No mark gives way while there's a clean spot that they'd all miss.
+  claim if any spot in clean {
+    every mark in aimed { mark.leaves_room_at(spot) }
+  } {
+    result.0 == aimed
+  }
+
+  // When there's none, only those that would take the refuge do.
+  claim result.0.size == aimed.size
+  claim every i in 0..aimed.size {
+    (result.0[i] == aimed[i]) == aimed[i].leaves_room_at(result.1)
+  }
+
+  refuge = choose_refuge(aimed, from, clean) else last_refuge
+  (aimed.map(mark => nudge(mark, refuge)), refuge)
+}
 
 // Picks the nearest clean spot that the marks would miss. If they would take all the room that's
 // left, it picks the farthest, so that they have to give way as little as they can.
@@ -112,7 +160,7 @@ const clearance = marks.longest_reach + frame.head_radius + marks.margin
 
 // Moves a mark straight away from the refuge, until it leaves room there.
 fn nudge(mark: Mark, refuge: Spot) -> Mark {
-  claim result.leaves_room_at(refuge) and result.die == mark.die
+  claim result.leaves_room_at(refuge) and result.die == mark.die and result.tilt == mark.tilt
   claim if mark.leaves_room_at(refuge) { result == mark }
   claim if mark.is_centered_on_stamp() { result.is_centered_on_stamp() }
 

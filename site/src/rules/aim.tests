@@ -35,6 +35,13 @@ test "a mark gives way when she's in the last clean spot" {
   expect volley.refuge == corner and not volley.marks[0].touches(corner)
 }
 
+test "a mark that's aimed at old ink falls there, since that takes none of her room" {
+  var rng = random.new(1)
+  intent = Intent { dies: [each(Die.all), :cork], target: sitting, warning: 40 }
+  volley = plan(intent, sitting, flood(), corner, edit rng)
+  expect (volley.marks[0].x, volley.marks[0].y) == (230, 290)
+}
+
 test "a mark gives way no further than it has to" {
   moved = nudge(Mark { die: :date_circle, x: 240, y: 290 }, sitting)
   expect (moved.x, moved.y) == (331, 290)

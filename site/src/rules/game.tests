@@ -1,3 +1,5 @@
+import ./marks { Mark }
+
 // Plays a whole journey, in which `lure` picks where she waits while the dies stalk her. She sets
 // off for the refuge as late as the rules allow.
 fn play(seed: Int, lure: fn(Game) -> Spot) -> Game {
@@ -71,6 +73,53 @@ test "the clerk aims where she's going, and an office where she is" {
   expect journey.intent(right).target == frame.sitting
   while not journey.is_clerk_here() { journey.tick(journey.head) }
   expect journey.intent(right).target == Spot { x: 300, y: 290 }
+}
+
+// How many spots, of those that are 14 apart, would still have room for her after these marks.
+fn spots_left(journey: Game, falling: [Mark]) -> Int {
+  all = journey.letter.postmarks.map(it => it.mark) + falling
+  var left = 0
+  for y in 92..=470 by 14 {
+    for x in 62..=398 by 14 {
+      if all.all(mark => mark.leaves_room_at(Spot { x, y })) { left += 1 }
+    }
+  }
+
+  left
+}
+
+test "on an inked stamp, a mark misses her only if her room is running out" {
+  set_time_limit(120s)
+
+  var on_target = 0, given_way = 0
+  for seed in 0..10 {
+    var journey = Game(seed)
+    while journey.phase != :delivered {
+      journey.tick(journey.volley.refuge)
+      if journey.phase != :falling or journey.ticks_left != journey.volley.warning { continue }
+
+      // She's at rest in the last green ring, so the clerk aims where she is too.
+      first = journey.volley.marks[0]
+      aimed = Mark { ..first, x: journey.head.x, y: journey.head.y }
+      if first == aimed { on_target += 1 } else { given_way += 1 }
+      if journey.volley.marks.size == 1 {
+        expect (first == aimed) == (spots_left(journey, [aimed]) > 0)
+      } else {
+        expect (first == aimed) == aimed.leaves_room_at(journey.volley.refuge)
+      }
+    }
+  }
+
+  expect 0 < given_way < on_target
+}
+
+test "the clerk's outline appears ahead of her when she's on the move" {
+  var journey = Game(1)
+  while not journey.is_clerk_here() or journey.ticks_left > 1 { journey.tick(journey.head) }
+  journey.tick(Spot { x: frame.rightmost, y: 290 })
+
+  // She has waded 4 through the ink, and he allows for ten clean strides of 7.
+  expect journey.volley.marks.map(mark => (mark.x, mark.y)) == [(304, 290)]
 }
 
 test "nothing changes once the letter is delivered" {
