@@ -43,10 +43,27 @@ pub fn Steering.next_target(edit self, head: Spot) -> Spot {
   if @keys.is_empty() { return @pointer else head }
 
   @ticks_held += 1
-  reach = if @ticks_held <= gentle_ticks { frame.slowest_stride } else { 100 }
+  reach: u8 = if @ticks_held <= gentle_ticks { frame.slowest_stride } else { 100 }
+  ahead_of(head, @heading(), reach)
+}
+
+type Sign = Int where -1 <= it <= 1
+
+// One of the eight directions, or none if both are zero.
+data Heading { x: Sign, y: Sign }
+
+fn Steering.heading(self) -> Heading {
   held = @keys.filter_map(key => direction_of(key))
-  Spot.nearest(
-    head.x + reach * held.sum(way => way.x).sign(),
-    head.y + reach * held.sum(way => way.y).sign(),
-  )
+  Heading { x: held.sum(way => way.x).sign(), y: held.sum(way => way.y).sign() }
+}
+
+// A diagonal stops where it meets the frame. If just one axis were cut short there, she'd veer
+// along the frame before she got to it, and be late for a refuge at its edge.
+fn ahead_of(head: Spot, heading: Heading, reach: u8) -> Spot {
+  edge = Spot.nearest(head.x + Int(reach) * heading.x, head.y + Int(reach) * heading.y)
+  room = min((edge.x - head.x).abs(), (edge.y - head.y).abs())
+  if room == 0 { return edge }
+
+  distance = max(room, frame.slowest_stride)
+  Spot.nearest(head.x + distance * heading.x, head.y + distance * heading.y)
 }

@@ -1,4 +1,5 @@
 import ./rules/frame { sitting }
+import ./rules/game { Game }
 
 fn holding(codes: [Str]) -> Steering {
   var controls = Steering()
@@ -28,4 +29,75 @@ test "a mouse that's jogged while a key is held doesn't pull her away afterward"
   controls.point_at(0.0, 0.0)
   controls.release("KeyD")
   expect controls.next_target(sitting) == sitting
+}
+
+// Holds the arrows that point at `goal`, and lets go of each once she's within 3 of it that way.
+fn hold_arrows(edit controls: Steering, head: Spot, goal: Spot) {
+  (across, down) = (goal.x - head.x, goal.y - head.y)
+  for (code, distance) in [
+    ("ArrowLeft", -across),
+    ("ArrowRight", across),
+    ("ArrowUp", -down),
+    ("ArrowDown", down),
+  ] {
+    if distance > 3 { controls.press(code) } else { controls.release(code) }
+  }
+}
+
+// How far from `goal` the keys leave her, after wading for as long as the rules allow.
+fn shortfall(from: Spot, goal: Spot) -> Int {
+  var controls = Steering(), head = from
+  for _ in 0..frame.ticks_to_reach(from, goal) {
+    hold_arrows(edit controls, head, goal)
+    head = frame.slide(head, controls.next_target(head), true)
+  }
+
+  frame.gap(head, goal)
+}
+
+test "the keys get her through ink in the time that's allowed" (from: Spot, goal: Spot) {
+  expect shortfall(from, goal) <= 3
+}
+
+test "a diagonal toward the frame doesn't veer along it early" {
+  expect shortfall(Spot { x: 82, y: 92 }, Spot { x: 62, y: 116 }) <= 3
+  expect shortfall(Spot { x: 130, y: 370 }, Spot { x: 230, y: 470 }) <= 3
+}
+
+test "once she's at the frame, a diagonal slides her along it at full speed" {
+  var controls = holding(["ArrowDown", "ArrowRight"]), head = Spot { x: 100, y: 458 }
+  for _ in 0..10 { head = frame.slide(head, controls.next_target(head), false) }
+  expect head == Spot { x: 100 + 4 * 3 + 6 * 7, y: 470 }
+}
+
+test "each key steers its own way" {
+  (arrow, letter, x, y) = each(
+    ("ArrowLeft", "KeyA", -1, 0),
+    ("ArrowRight", "KeyD", 1, 0),
+    ("ArrowUp", "KeyW", 0, -1),
+    ("ArrowDown", "KeyS", 0, 1),
+  )
+  for code in [arrow, letter] { expect holding([code]).heading() == Heading { x, y } }
+}
+
+test "by the keys alone, she can set off 0.36 seconds late and stay clean" (
+  seed: u16,
+  lures: List<Spot>,
+) {
+  set_time_limit(120s)
+
+  var journey = Game(seed), controls = Steering()
+  while journey.phase != :delivered {
+    has_noticed = (journey.volley.warning - journey.ticks_left) * frame.tick_ms >= 360
+    goal = match journey.phase {
+      :stalking if not lures.is_empty() => lures[journey.letter.postmarks.size % lures.size]
+      :falling if has_noticed => journey.volley.refuge
+      else => journey.head
+    }
+
+    hold_arrows(edit controls, journey.head, goal)
+    journey.tick(controls.next_target(journey.head))
+  }
+
+  expect journey.face.mood() == :radiant
 }
