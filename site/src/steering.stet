@@ -1,5 +1,7 @@
 // Turns the keys, the mouse and a finger into one spot for her to head for.
-import ./rules/frame { Spot }
+import ./rules/frame { Spot, can_reach }
+import ./rules/game { Game }
+import ./rules/marks { leeway }
 
 pub table Direction | x: Int | y: Int {
   left              | -1     | 0
@@ -19,6 +21,9 @@ pub table direction_of(code: Str) -> Direction? {
 
 // A key moves her gently at first, so that a tap can ease her into a tight spot.
 const gentle_ticks = 4
+
+// After that she heads for a spot this far off, which tells the clerk where she's going.
+const full_reach = 100
 
 pub type Steering { keys: List<Text> = [], ticks_held: Int = 0, pointer: Spot? = none }
 
@@ -43,7 +48,7 @@ pub fn Steering.next_target(edit self, head: Spot) -> Spot {
   if @keys.is_empty() { return @pointer else head }
 
   @ticks_held += 1
-  reach: u8 = if @ticks_held <= gentle_ticks { frame.slowest_stride } else { 100 }
+  reach: u8 = if @ticks_held <= gentle_ticks { frame.slowest_stride } else { full_reach }
   ahead_of(head, @heading(), reach)
 }
 
@@ -66,4 +71,48 @@ fn ahead_of(head: Spot, heading: Heading, reach: u8) -> Spot {
 
   distance = max(room, frame.slowest_stride)
   Spot.nearest(head.x + distance * heading.x, head.y + distance * heading.y)
+}
+
+// The player holds a key for each axis on which she's farther than the leeway from `goal`.
+spec fn Steering.is_held_toward(self, head: Spot, goal: Spot) -> Bool {
+  @pointer is none
+    and @heading().x == way_to_go(goal.x - head.x)
+    and @heading().y == way_to_go(goal.y - head.y)
+}
+
+spec fn way_to_go(distance: Int) -> Int {
+  if distance.abs() <= leeway { 0 } else { distance.sign() }
+}
+
+fn after_steering(take now: Game, take controls: Steering) -> Game {
+  now.tick(controls.next_target(now.head))
+  now
+}
+
+// The keys' eight directions keep the refuge in reach, and have her beside it when the marks land.
+pub proof fn the_keys_reach_the_refuge(now: Game, controls: Steering) {
+  spec refuge = now.volley.refuge
+
+  require now.phase == :falling and can_reach(now.head, refuge, now.ticks_left)
+  require controls.is_held_toward(now.head, refuge)
+
+  claim if after_steering(now, controls) returns next {
+    if next.phase == :falling {
+      can_reach(next.head, refuge, next.ticks_left)
+    } else {
+      frame.gap(next.head, refuge) <= leeway
+    }
+  }
+
+  held_keys_gain_ground(now.head, refuge, controls.heading(), frame.slowest_stride)
+  held_keys_gain_ground(now.head, refuge, controls.heading(), full_reach)
+}
+
+proof fn held_keys_gain_ground(head: Spot, goal: Spot, heading: Heading, reach: u8) {
+  require reach >= frame.slowest_stride
+  require heading.x == way_to_go(goal.x - head.x) and heading.y == way_to_go(goal.y - head.y)
+  claim every is_in_ink: Bool {
+    frame.gap(frame.slide(head, ahead_of(head, heading, reach), is_in_ink), goal)
+      <= max(leeway, frame.gap(head, goal) - frame.slowest_stride)
+  }
 }

@@ -76,7 +76,8 @@ fn scatter(intent: Intent, ink: [Postmark], clean: [Spot], edit rng: Rng) -> Lis
 
   var aimed = List<Mark>()
   for i, die in intent.dies {
-    mark = Mark { die, x: intent.target.x, y: intent.target.y, tilt: i8(rng.between(-32, 32)) }
+    tilt = i8(rng.between(-marks.steepest_tilt, marks.steepest_tilt))
+    mark = Mark { die, x: intent.target.x, y: intent.target.y, tilt }
     aimed.push(
       if i == 0 {
         mark

@@ -18,6 +18,8 @@ pub type Coordinate = Int where -1000 <= it <= 1000
 // `tilt` is in degrees, clockwise. A mark may hang over the stamp's edge, onto the envelope.
 pub data Mark { die: Die, x: Coordinate, y: Coordinate, tilt: i8 = 0 }
 
+pub const steepest_tilt = 32
+
 pub fn Mark.is_centered_on_stamp(self) -> Bool {
   0 <= @x <= frame.stamp_width and 0 <= @y <= frame.stamp_height
 }
@@ -34,6 +36,9 @@ pub fn Mark.touches(self, head: Spot) -> Bool { @comes_within(frame.head_radius,
 
 // Room for her head includes a margin, since nobody can steer to an exact point.
 pub const margin = 8
+
+// The keys can stop her this near to a spot on each axis, and the margin has to allow for that.
+pub const leeway = 3
 
 pub fn Mark.leaves_room_at(self, spot: Spot) -> Bool {
   claim if result { not @touches(spot) }

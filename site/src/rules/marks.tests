@@ -25,3 +25,25 @@ test "the quick test for distant points cuts nothing off a mark" {
     expect mark.distance_to(longest_reach, along) > 0.0
   }
 }
+
+// This finishes the proof that the keys save her, since the prover can't follow sines and cosines.
+// It tries every die, every tilt that's used, and every place where the mark could touch her.
+test "no mark touches her within the leeway of a spot where it leaves room" {
+  set_time_limit(120s)
+
+  mark = Mark { die: each(Die.all), x: 230, y: 290, tilt: i8(each(-steepest_tilt..=steepest_tilt)) }
+  has_room = List.filled_by(
+    frame.stamp_height,
+    y => List.filled_by(frame.stamp_width, x => mark.leaves_room_at(Spot.nearest(x, y))),
+  )
+  var too_near = List<Spot>()
+  for y in frame.highest..=frame.lowest {
+    for x in frame.leftmost..=frame.rightmost {
+      if not mark.touches(Spot { x, y }) { continue }
+      rows = has_room[y - leeway..y + leeway + 1]
+      if rows.any(row => row[x - leeway..x + leeway + 1].has(true)) { too_near.push(Spot { x, y }) }
+    }
+  }
+
+  expect too_near.first() is none
+}

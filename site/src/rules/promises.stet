@@ -59,6 +59,15 @@ pub proof fn the_refuge_saves_her(now: Game) {
   }
 }
 
+pub proof fn a_thump_spares_her_just_when_no_ink_touches_her(now: Game, target: Spot) {
+  claim if after_tick(now, target) returns next {
+    if now.phase == :falling and now.ticks_left <= 1 {
+      next.face.is_as_clean_as(now.face)
+        == every postmark in next.letter.postmarks { not postmark.mark.touches(next.head) }
+    }
+  }
+}
+
 pub proof fn the_clerk_returns_just_when_ink_is_short(now: Game, target: Spot) {
   spec is_judged = now.phase == :inspecting and now.ticks_left <= 1
   spec is_short = percent_inked(now.letter.postmarks) < route.quota(now.letter.office)
