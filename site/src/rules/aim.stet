@@ -3,6 +3,7 @@ import random { Rng }
 import ./envelope { Postmark, has_room_at }
 import ./frame { Spot }
 import ./marks { Die, Mark }
+import ./route
 
 // She gets this many ticks to notice an outline, on top of the time that her escape takes.
 pub const reaction_ticks = 18
@@ -36,7 +37,8 @@ pub fn plan(
   claim every mark in result.marks { mark.leaves_room_at(result.refuge) }
   claim every mark in result.marks { mark.is_centered_on_stamp() }
   claim result.warning >= reaction_ticks + frame.ticks_to_reach(head, result.refuge)
-  claim result.warning >= intent.warning and result.marks.size == intent.dies.size
+  claim intent.warning <= result.warning <= max(intent.warning, route.longest_warning)
+  claim result.marks.size == intent.dies.size
   claim every i in 0..intent.dies.size { result.marks[i].die == intent.dies[i] }
   claim intent.dies.is_empty() or result.is_aimed_at(intent.target, ink)
 

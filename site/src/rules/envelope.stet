@@ -21,6 +21,7 @@ pub type Envelope {
   claim if @postmarks.last() is some(last) {
     last.day <= @day and last.office <= @office <= last.office + 1
   }
+  claim 0 <= @day <= u8.max_value() * @office
 
 pub fn Envelope.new() -> Envelope { Envelope {} }
 

@@ -1,6 +1,7 @@
 // One journey, tick by tick.
 import random { Rng }
 import ./aim { Intent, Volley }
+import ./delivery { ticks_to_go }
 import ./envelope { Envelope, has_room_at, percent_inked }
 import ./face { Face, Outcome }
 import ./frame { Spot }
@@ -44,10 +45,18 @@ pub type Game {
   claim every mark in @volley.marks { mark.is_centered_on_stamp() }
   // Whenever the clerk is aiming, the ink is short.
   claim if @is_clerk_here() and @phase is :arriving | :stalking | :falling { @is_short() }
+  claim if @phase == :arriving { not @is_clerk_here() }
   // Every office marks the letter, and it isn't delivered before the last one has.
   claim if @phase == :falling { not @volley.marks.is_empty() }
   claim if @phase is :lifting | :inspecting | :delivered { @letter.is_marked_here() }
   claim if @phase == :delivered { @letter.office == route.last_office }
+  // Each phase has an end, and an office never begins a round that it doesn't have.
+  claim @ticks_left >= 1
+  claim if not @is_clerk_here() and @phase is :arriving | :stalking | :falling {
+    @has_rounds_left()
+  }
+  // These counts can't overflow.
+  claim max(@rounds_done, @face.close_shaves) <= @letter.postmarks.size
 
 pub fn Game.new(seed: Int) -> Game {
   letter = Envelope()
@@ -59,6 +68,10 @@ pub fn Game.is_short(self) -> Bool { @inked < @quota() }
 pub fn Game.is_clerk_here(self) -> Bool { @clerk_tries > 0 }
 pub fn Game.needs_clerk(self) -> Bool { @is_short() and @clerk_tries < clerk_patience }
 
+fn Game.has_rounds_left(self) -> Bool {
+  @rounds_done < route.regulations[@letter.office].rounds.size
+}
+
 // The dies of the round that's under way.
 pub fn Game.dies(self) -> List<Die> {
   claim not result.is_empty()
@@ -69,6 +82,11 @@ pub fn Game.dies(self) -> List<Die> {
 
 // Advances the game by one tick, in which she slides toward `target`.
 pub fn Game.tick(edit self, target: Spot) {
+  claim terminates
+  claim never panics
+  claim @phase == :delivered or ticks_to_go(self) < ticks_to_go(old self)
+  claim if old @phase == :delivered { identical(self, old self) }
+
   if @phase == :delivered { return }
   @head = frame.slide(@head, target, envelope.is_in_ink(@letter.postmarks, @head))
   if @ticks_left > 1 {
@@ -87,7 +105,7 @@ pub fn Game.tick(edit self, target: Spot) {
 }
 
 fn Game.stalk(edit self) {
-  proved require not @is_clerk_here() or @is_short()
+  proved require if @is_clerk_here() { @is_short() } else { @has_rounds_left() }
 
   @phase = :stalking
   @ticks_left = stalking_ticks
@@ -131,7 +149,7 @@ fn Game.land(edit self) {
 fn Game.finish_round(edit self) {
   proved require @phase == :lifting
 
-  if not @is_clerk_here() and @rounds_done < route.regulations[@letter.office].rounds.size {
+  if not @is_clerk_here() and @has_rounds_left() {
     @stalk()
   } else {
     @phase = :inspecting

@@ -57,6 +57,9 @@ pub proof fn the_refuge_saves_her(now: Game) {
         and (next.phase != :falling or can_reach(next.head, refuge, next.ticks_left))
     }
   }
+
+  // She's on the refuge by the time that the marks land, and no ink touches her there.
+  a_thump_spares_her_just_when_no_ink_touches_her(now, refuge)
 }
 
 pub proof fn a_thump_spares_her_just_when_no_ink_touches_her(now: Game, target: Spot) {

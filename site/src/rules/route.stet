@@ -8,6 +8,11 @@ pub type Office = Int where 0 <= it <= last_office
 
 pub const shortest_warning = 36
 
+// This is long enough for her to notice an outline, and then wade across the whole stamp.
+pub const longest_warning = 144
+
+pub const most_rounds = 4
+
 // The dies of one round come down together, and the first of them is aimed at her.
 pub type Round = List<Die> where it.size > 0
 
@@ -15,8 +20,8 @@ pub data Regulations {
   // The percentage of the stamp that has to be inked by the time it leaves.
   quota: u8,
   // The least number of ticks for which a mark's outline shows.
-  warning: u8 where it >= shortest_warning,
-  rounds: List<Round>,
+  warning: u8 where shortest_warning <= it <= longest_warning,
+  rounds: List<Round> where 1 <= it.size <= most_rounds,
 }
 
 pub const regulations: List<Regulations> = [

@@ -1,0 +1,52 @@
+// The proof that every journey ends in a delivered envelope, however she's steered.
+import ./frame { Spot }
+import ./game {
+  Game, arriving_ticks, clerk_patience, inspecting_ticks, lifting_ticks, stalking_ticks,
+}
+import ./route { longest_warning, most_rounds }
+
+const longest_round = stalking_ticks + longest_warning + lifting_ticks
+const longest_try = longest_round + inspecting_ticks
+
+const longest_visit =
+  arriving_ticks + most_rounds * longest_round + inspecting_ticks + clerk_patience * longest_try
+
+// The most that's left to play, if every outline is slow and the clerk has all of his tries.
+pub spec fn ticks_to_go(now: Game) -> Int {
+  rest_of_round = match now.phase {
+    :stalking => longest_warning + lifting_ticks
+    :falling => lifting_ticks
+    :delivered => return 0
+    else => 0
+  }
+
+  rounds_begun = now.rounds_done + (if now.phase is :stalking | :falling { 1 } else { 0 })
+  later_rounds = if now.is_clerk_here() { 0 } else { max(0, most_rounds - rounds_begun) }
+  to_verdict = if now.phase == :inspecting {
+    0
+  } else {
+    rest_of_round + later_rounds * longest_round + inspecting_ticks
+  }
+
+  now.ticks_left
+    + to_verdict
+    + (clerk_patience - now.clerk_tries) * longest_try
+    + (route.last_office - now.letter.office) * longest_visit
+}
+
+// Plays a new game, steering her toward one target in each tick.
+pub fn play(seed: Int, targets: [Spot]) -> Game {
+  claim terminates
+  claim never panics
+  claim if targets.size * frame.tick_ms >= 4 * 60_000 { result.phase == :delivered }
+
+  var journey = Game(seed)
+  for played, target in targets {
+    invariant journey.phase == :delivered
+      or played + ticks_to_go(journey) <= (route.last_office + 1) * longest_visit
+
+    journey.tick(target)
+  }
+
+  journey
+}
