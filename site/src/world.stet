@@ -25,3 +25,9 @@ expect Place.all.size == route.last_office + 1
 expect date(0) == "28 March 1887"
 expect date(4) == "1 April 1887"
 expect date(35, pattern: "%-d %b") == "2 May"
+
+test "each day's date is the one after the day before's" {
+  months = [("Mar", 31), ("Apr", 30), ("May", 31), ("Jun", 30)]
+  calendar = months.flat_map(((month, days)) => List.filled_by(days, i => "{i + 1} {month} 1887"))
+  for day, expected in calendar[27..] { expect date(day, pattern: "%-d %b %Y") == expected }
+}

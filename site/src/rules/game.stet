@@ -50,6 +50,12 @@ pub type Game {
   claim if @phase == :falling { not @volley.marks.is_empty() }
   claim if @phase is :lifting | :inspecting | :delivered { @letter.is_marked_here() }
   claim if @phase == :delivered { @letter.office == route.last_office }
+  // The envelope's address lists each office that it has left, in order, with its postmarks' date.
+  claim @visits.size == @letter.office + (if @phase == :delivered { 1 } else { 0 })
+  claim every i in 0..@visits.size { @visits[i].office == i }
+  claim every postmark in @letter.postmarks {
+    postmark.office <= @letter.office and postmark.day == (@visits.get(postmark.office)?.day else @letter.day)
+  }
   // Each phase has an end, and an office never begins a round that it doesn't have.
   claim @ticks_left >= 1
   claim if not @is_clerk_here() and @phase is :arriving | :stalking | :falling {
@@ -105,6 +111,7 @@ pub fn Game.tick(edit self, target: Spot) {
 }
 
 fn Game.stalk(edit self) {
+  proved require @phase != :delivered
   proved require if @is_clerk_here() { @is_short() } else { @has_rounds_left() }
 
   @phase = :stalking
