@@ -54,7 +54,8 @@ pub type Game {
   claim @visits.size == @letter.office + (if @phase == :delivered { 1 } else { 0 })
   claim every i in 0..@visits.size { @visits[i].office == i }
   claim every postmark in @letter.postmarks {
-    postmark.office <= @letter.office and postmark.day == (@visits.get(postmark.office)?.day else @letter.day)
+    postmark.office <= @letter.office
+      and postmark.day == (@visits.get(postmark.office)?.day else @letter.day)
   }
   // Each phase has an end, and an office never begins a round that it doesn't have.
   claim @ticks_left >= 1

@@ -61,6 +61,20 @@ test "the clerk stops as soon as there's enough ink" {
   expect journey.visits[0].clerk_tries == 1 and journey.visits[0].inked >= 8
 }
 
+test "the ink that the clerk measures is what a count of every point gives, rounded down" {
+  is_spread = each(false, true)
+  journey = play(each(1, 2), it => if is_spread { fresh_paper(it) } else { corner(it) })
+  var covered = 0
+  for y in 0..560 {
+    for x in 0..460 {
+      if journey.letter.postmarks.any(it => it.mark.covers(x, y)) { covered += 1 }
+    }
+  }
+
+  // His grid is coarser, and may be out by a quarter of a percent.
+  expect -0.25 < 100.0 * F64(covered) / (460.0 * 560.0) - F64(journey.inked) < 1.25
+}
+
 test "if she never moves, she ends up inconsolable" {
   var journey = Game(1)
   while journey.phase != :delivered { journey.tick(journey.head) }

@@ -44,6 +44,10 @@ pub const regulations: List<Regulations> = [
 pub fn quota(office: Office) -> u8 { regulations[office].quota }
 
 expect regulations.size == last_office + 1
+expect quota(0) == 8 and quota(last_office) == 50
+
+// Only the clerk has an obliterator.
+expect regulations.all(rules => rules.rounds.all(dies => not dies.has(:obliterator)))
 
 test "each office dates the letter, and wants more ink than the one before" {
   for office, rules in regulations {
