@@ -19,27 +19,31 @@ At the end a collector offers 10 crowns for each point of poise, 100 for each of
 
 ## The rules that it keeps
 
-These are proved for every game and every way of steering, for calls that return. That nothing panics is only tested.
+These are proved for every game and every way of steering. They're about the game's state, and not about what's drawn. Distances are in units, of which the stamp is 460 wide.
 
 - **Every mark shows its outline first.** Outlines last at least 0.7 seconds of play, hold still, and have their middles on the stamp. Just those marks then land.
-- **Every mark leaves her room that she can reach.** There's always a spot where no ink, old or falling, touches her face. When outlines appear, she has time to get there through ink all the way, with 0.36 seconds to spare. If she's steered straight at it in time, her face takes no ink.
-- **Marks are aimed at her, but give way to leave her that room.** An office's first mark in each round is centered on her face, unless there it would take the green ring's spot. Marks give way only if, as aimed, they'd take every clean spot on a grid, whose spots are 14 units apart on a stamp that's 460 wide. Then only those that would take the ring's spot move.
-- **Ink stays where it lands.** No mark is ever moved or removed.
+- **A stall can't skip an outline.** One frame plays at most 0.1 seconds, and nothing else moves the game on. That the page plays one frame for each that the browser draws is only tested.
+- **Every mark leaves her room that she can reach.** There's always a spot, which the green ring shows, where no ink touches her face, old or falling. When outlines appear, she has time to get there through ink all the way, with 0.36 seconds to spare.
+  - If a mouse or a finger steers her straight at it in time, her face takes no ink.
+  - The keys get her within 3 units of it on each axis in the same time, if they're held toward it, and each is let go in the tick when she's that near. That this is near enough is only tested, for every die, tilt and place.
+- **Marks are aimed at her, but give way to leave her that room.** An office's first mark in each round is centered on her face, unless there it would take the ring's spot. Marks give way only if, as aimed, they'd take every clean spot of a grid. Then only those that would take the ring's spot move. That the grid has a spot every 14 units is only tested, and so are how far a mark moves and how the clerk aims ahead of her.
+- **Ink stays where it lands.** No mark is ever moved or removed. Her face takes ink only when marks land, and then just if some ink touches it.
 - **The clerk returns only when the measured ink falls short,** and then he always does, unless he's had his three tries at that office.
-- **Postmark dates never go backward, and offices appear in route order.** A delivered letter has marks from the first office to the last, with none skipped.
-- **She ends up radiant if and only if her face has no ink.**
+- **Postmark dates never go backward, and offices appear in route order.** A delivered letter has marks from the first office to the last, with none skipped. Its address lists them in that order, each with the date of its marks.
+- **Every journey ends in a delivered letter,** within four minutes of play. No tick of the rules panics or hangs. That the page then shows the envelope, and doesn't panic itself, is only tested.
+- **Her final expression follows from her poise.** She's radiant if and only if her face has no ink. Otherwise she's haughty down to 75, miffed down to 45, furious down to 15, and then inconsolable. Each mood gets the expression of the same name.
 
-These are only tested:
+These are only tested too:
 
-- The geometry that says whether a mark touches her, and the percentage that's inked, which is sampled on a grid. The proofs rely on both, and tests compare them with distances and areas worked out by hand.
-- That a journey comes to an end.
-- The controls, the clock, pausing, saving, the collector's offer, and turning a count of days into a date.
-- What's drawn. One page test plays a whole journey by the arrow keys, and checks the envelope's marks, towns, dates and expression against what it saw on the way.
+- The geometry that says whether a mark touches her, and the percentage that's inked, which is sampled on a grid. The proofs rely on both, and tests compare them with slow models, and with distances and areas worked out by hand.
+- Turning key presses, the mouse and a finger into steering. Also pausing, saving, the collector's offer, and turning a count of days into a date.
+- What's drawn. Page tests play whole journeys, and check the envelope's marks, towns and dates against what they saw on the way, and each of her five final expressions.
+- That what's drawn can be seen. test/pixels.py, which needs Python 3 and Chromium, reads seven screenshots of one journey. It looks for the outline and the ink of every die, the green ring, and her mouth under the stains on the envelope.
 
 The sounds are only checked to run without an error. Nobody has listened to them.
 
 ## The code
 
-In site/src, rules/ has the game, with no vars or views. Start at game.stet, and at promises.stet for the claims that span a tick. art/ has the pictures, session.stet runs the clock, and the other files are the screens and their parts.
+In site/src, rules/ has the game, with no vars or views. Start at game.stet, at promises.stet for the claims that span a tick, and at delivery.stet for the one that spans a journey. art/ has the pictures, session.stet runs the clock, steering.stet has the controls and the proof about the keys, and the other files are the screens and their parts.
 
 The page uses Stet's look, dialog, shortcuts, icons and zoomable. The steering keys don't go through shortcuts, which hears presses but not releases. The collector's offer doesn't use data_table, since it's a sum of three lines and not rows of records.

@@ -94,8 +94,8 @@ def ring_share(picture, x, y):
 
 
 def ink_share(picture, x, y, *shape):
-    parts = [i / 20 for i in range(1, 20)]
-    inside = [(x + (u - x) * part, y + (v - y) * part) for u, v in rim(x, y, *shape) for part in parts]
+    edge, parts = rim(x, y, *shape), [i / 20 for i in range(1, 20)]
+    inside = [(x + (u - x) * part, y + (v - y) * part) for u, v in edge for part in parts]
     return picture.share(inside, lambda r, g, b: r < 165)
 
 
@@ -118,7 +118,8 @@ def main():
     command = "stet eval site/src/stage.stet --json --for 9m camera.take_pictures()"
     printed = subprocess.run(command.split(), stdout=subprocess.PIPE, text=True, check=True).stdout
 
-    unseen = {"ring", "mouth"} | {f"{kind} of {die}" for kind in ("outline", "ink") for die in DIES.values()}
+    unseen = {"ring", "mouth"}
+    unseen |= {f"{kind} of {die}" for kind in ("outline", "ink") for die in DIES.values()}
     failures = []
     for kind, details in re.findall(r"<(\w+) ([-\w. ]+)>", printed):
         if kind == "picture":
