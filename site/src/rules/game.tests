@@ -44,6 +44,19 @@ test "wherever she lures the marks, she can finish with a clean face" (
   expect circles.map(it => (it.office, it.day)) == journey.visits.map(it => (it.office, it.day))
 }
 
+test "if she's running when an outline appears, she can notice it and still turn back" {
+  var journey = Game(1)
+  while journey.letter.office < 4 or journey.phase != :stalking or journey.ticks_left > 5 {
+    journey.tick(journey.volley.refuge)
+  }
+
+  // She runs for five ticks before the outline appears, and for 0.36 seconds after.
+  far_corner = Spot { x: each(62, 398), y: each(92, 470) }
+  for _ in 0..5 + 18 { journey.tick(far_corner) }
+  while journey.phase == :falling { journey.tick(journey.volley.refuge) }
+  expect journey.face.poise == 100
+}
+
 test "luring the marks onto fresh paper keeps the clerk away" {
   journey = play(each(1, 3, 4), fresh_paper)
   expect journey.visits.all(visit => visit.clerk_tries == 0)
