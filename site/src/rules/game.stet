@@ -43,6 +43,13 @@ pub type Game {
   claim has_room_at(@letter.postmarks, @volley.refuge)
   claim every mark in @volley.marks { mark.leaves_room_at(@volley.refuge) }
   claim every mark in @volley.marks { mark.is_centered_on_stamp() }
+  // Wherever she goes before she can notice the outlines, there will be time to reach that room.
+  claim if @phase == :falling and @ticks_outlined() * frame.tick_ms <= 360 {
+    frame.can_reach(@head, @volley.refuge, @volley.warning - 360 / frame.tick_ms)
+  }
+  claim if @phase == :falling {
+    max(@ticks_left, route.shortest_warning) <= @volley.warning <= route.longest_warning
+  }
   // Whenever the clerk is aiming, the ink is short.
   claim if @is_clerk_here() and @phase is :arriving | :stalking | :falling { @is_short() }
   claim if @phase == :arriving { not @is_clerk_here() }
@@ -74,6 +81,9 @@ pub fn Game.quota(self) -> Int { route.quota(@letter.office) }
 pub fn Game.is_short(self) -> Bool { @inked < @quota() }
 pub fn Game.is_clerk_here(self) -> Bool { @clerk_tries > 0 }
 pub fn Game.needs_clerk(self) -> Bool { @is_short() and @clerk_tries < clerk_patience }
+
+// How long the outlines of a falling volley have been showing.
+pub fn Game.ticks_outlined(self) -> Int { @volley.warning - @ticks_left }
 
 fn Game.has_rounds_left(self) -> Bool {
   @rounds_done < route.regulations[@letter.office].rounds.size
