@@ -23,7 +23,7 @@ These are proved for every game and every way of steering. They're about the gam
 
 - **Every mark shows its outline first.** Outlines last at least 0.7 seconds of play, hold still, and have their middles on the stamp. Just those marks then land.
 - **A stall can't skip an outline.** One frame plays at most 0.1 seconds, and nothing else moves the game on. That the page plays one frame for each that the browser draws is only tested.
-- **Every mark leaves her room that she can reach.** There's always a spot, which the green ring shows, where no ink touches her face, old or falling. When outlines appear, she has time to get there through ink all the way, with 0.36 seconds to spare.
+- **Every mark leaves her room that she can reach.** There's always a spot, which the green ring shows, where no ink touches her face, old or falling. She has 0.36 seconds to notice the outlines. Wherever she goes meanwhile, she then has time to get there through ink all the way, since the marks wait for as long as that takes.
   - If a mouse or a finger steers her straight at it in time, her face takes no ink.
   - The keys get her within 3 units of it on each axis in the same time, if they're held toward it, and each is let go in the tick when she's that near. That this is near enough is only tested, for every die, tilt and place.
 - **Marks are aimed at her, but give way to leave her that room.** An office's first mark in each round is centered on her face, unless there it would take the ring's spot. Marks give way only if, as aimed, they'd take every clean spot of a grid. Then only those that would take the ring's spot move. That the grid has a spot every 14 units is only tested, and so are how far a mark moves and how the clerk aims ahead of her.

@@ -11,6 +11,19 @@ pub const reaction_ticks = 18
 // These marks come down together, after their outlines have shown for `warning` ticks.
 pub data Volley { marks: List<Mark>, refuge: Spot, warning: Int }
 
+// She may run the wrong way before she notices the outlines. If that leaves her short of time, the
+// marks come that much later.
+pub fn Volley.wait_for(edit self, head: Spot, edit ticks_left: Int) {
+  if @warning - ticks_left > reaction_ticks { return }
+  added = max(0, ticks_to_escape(head, @refuge) - @warning)
+  @warning += added
+  ticks_left += added
+}
+
+fn ticks_to_escape(head: Spot, refuge: Spot) -> Int {
+  reaction_ticks + frame.ticks_to_reach(head, refuge)
+}
+
 // The first mark is right on the target, unless it would take the refuge there. A mark that falls
 // alone gives way only if it would take every clean spot of the grid too.
 pub spec fn Volley.is_aimed_at(self, target: Spot, ink: [Postmark]) -> Bool {
@@ -63,7 +76,7 @@ pub fn plan(
   Volley {
     marks: falling,
     refuge,
-    warning: max(Int(intent.warning), reaction_ticks + frame.ticks_to_reach(head, refuge)),
+    warning: max(Int(intent.warning), ticks_to_escape(head, refuge)),
   }
 }
 

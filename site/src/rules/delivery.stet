@@ -15,7 +15,7 @@ const longest_visit =
 pub spec fn ticks_to_go(now: Game) -> Int {
   rest_of_round = match now.phase {
     :stalking => longest_warning + lifting_ticks
-    :falling => lifting_ticks
+    :falling => longest_warning - now.volley.warning + lifting_ticks
     :delivered => return 0
     else => 0
   }

@@ -108,6 +108,7 @@ pub fn Game.tick(edit self, target: Spot) {
   @head = frame.slide(@head, target, envelope.is_in_ink(@letter.postmarks, @head))
   if @ticks_left > 1 {
     @ticks_left -= 1
+    if @phase == :falling { @volley.wait_for(@head, edit @ticks_left) }
     return
   }
 

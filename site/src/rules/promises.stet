@@ -26,7 +26,8 @@ pub proof fn only_outlined_marks_land(now: Game, target: Spot) {
 pub proof fn outlines_appear_in_good_time(now: Game, target: Spot) {
   claim if after_tick(now, target) returns next {
     if now.phase != :falling and next.phase == :falling {
-      next.ticks_left * frame.tick_ms >= 700
+      next.ticks_outlined() == 0
+        and next.ticks_left * frame.tick_ms >= 700
         and can_reach(next.head, next.volley.refuge, next.ticks_left - 360 / frame.tick_ms)
     }
   }
@@ -43,7 +44,22 @@ pub proof fn an_office_aims_where_she_is(now: Game, target: Spot) {
 pub proof fn outlines_hold_still(now: Game, target: Spot) {
   claim if after_tick(now, target) returns next {
     if now.phase == :falling and now.ticks_left > 1 {
-      next.phase == :falling and next.volley == now.volley and next.ticks_left == now.ticks_left - 1
+      next.phase == :falling
+        and (next.volley.marks, next.volley.refuge) == (now.volley.marks, now.volley.refuge)
+        and next.ticks_outlined() == now.ticks_outlined() + 1
+    }
+  }
+}
+
+// A mark never comes early. It's put off only in its outline's first 0.36 seconds, and then just
+// for as long as she needs.
+pub proof fn outlines_wait_only_while_she_notices_them(now: Game, target: Spot) {
+  spec noticing = 360 / frame.tick_ms
+  claim if after_tick(now, target) returns next {
+    if now.phase == :falling and next.volley.warning != now.volley.warning {
+      next.ticks_outlined() <= noticing
+        and next.volley.warning > now.volley.warning
+        and not can_reach(next.head, next.volley.refuge, next.volley.warning - noticing - 1)
     }
   }
 }
