@@ -149,6 +149,15 @@ test "the clerk's outline appears ahead of her when she's on the move" {
   expect journey.volley.marks.map(mark => (mark.x, mark.y)) == [(304, 290)]
 }
 
+test "if she ends on top of a cork's mark, the envelope still shows it" {
+  var journey = Game(1)
+  while journey.letter.postmarks.size < 25 + 6 * 3 { journey.tick(corner(journey)) }
+  cork = journey.letter.postmarks.last_where(it => it.mark.die == :cork and it.mark.x == 62)
+    else panic("no cork was aimed at her")
+  while journey.phase != :delivered { journey.tick(Spot.nearest(cork.mark.x, cork.mark.y)) }
+  expect not cork.mark.touches(journey.head)
+}
+
 test "nothing changes once the letter is delivered" {
   delivered = play(1, corner)
   var journey = copy delivered
