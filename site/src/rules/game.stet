@@ -57,6 +57,10 @@ pub type Game {
   claim if @phase == :falling { not @volley.marks.is_empty() }
   claim if @phase is :lifting | :inspecting | :delivered { @letter.is_marked_here() }
   claim if @phase == :delivered { @letter.office == route.last_office }
+  // Her face is drawn over the ink, and mustn't hide any of it on the finished envelope.
+  claim if @phase == :delivered {
+    every postmark in @letter.postmarks { not postmark.mark.touches(@head) }
+  }
   // The envelope's address lists each office that it has left, in order, with its postmarks' date.
   claim @visits.size == @letter.office + (if @phase == :delivered { 1 } else { 0 })
   claim every i in 0..@visits.size { @visits[i].office == i }
