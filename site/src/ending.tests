@@ -131,13 +131,16 @@ test "the saved envelope is a picture that stands alone" {
   for id in ["face", "picture", "worn"] { expect picture.contains("id=\"{id}\"") }
 }
 
-test "the envelope shows her where she ended up" {
+test "the envelope shows her where she ended up, if that's clean paper" {
   set_time_limit(4m)
 
   tab = start_game()
   tab.key_down("left")
-  wait(3m)
-  expect player.position(tab, "#cover .head") == (62.0, 290.0)
+  while tab.count(css(".ink .print")) < 25 + 6 * 3 { wait(500ms) }
+  tab.key_up("left")
+  tab.key_down("right")
+  wait_for(tab, "#cover")
+  expect player.position(tab, "#cover .head") == (398.0, 290.0)
 }
 
 test "the envelope arrives in sight on a phone that's held sideways" {

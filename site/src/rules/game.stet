@@ -204,6 +204,7 @@ fn Game.send_on(edit self) {
   @rounds_done = 0
   @clerk_tries = 0
   if @letter.office == route.last_office {
+    if envelope.is_in_ink(@letter.postmarks, @head) { @head = @volley.refuge }
     @phase = :delivered
     return
   }
