@@ -57,6 +57,18 @@ test "a finger drags her from wherever it lands" {
   expect is_near(head(tab), 310.0, 250.0)
 }
 
+test "a finger still drags her after another has brushed the stamp" {
+  tab = start_game()
+  pad = css(".pad")
+  scale = tab.bounding_box(pad).width / 540.0
+  tab.finger_down(pad, 100.0, 300.0)
+  tab.finger_down(pad, 400.0, 500.0, finger: 2)
+  tab.finger_up(finger: 2)
+  tab.finger_move(pad, 100.0 + 80.0 * scale, 300.0)
+  wait(500ms)
+  expect is_near(head(tab), 310.0, 290.0)
+}
+
 test "a mark lands just where its outline was, and stains her if she stays" {
   tab = start_game()
   wait_for(tab, ".outline")
