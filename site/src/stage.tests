@@ -1,3 +1,4 @@
+import random
 import test_tabs { css, open_blank_tab, wait }
 import ./player { head, start_game, wait_for }
 
@@ -67,6 +68,35 @@ test "a finger still drags her after another has brushed the stamp" {
   tab.finger_move(pad, 100.0 + 80.0 * scale, 300.0)
   wait(500ms)
   expect is_near(head(tab), 310.0, 290.0)
+}
+
+test "she moves by as much as the fingers slide, however they come and go" {
+  set_time_limit(5m)
+
+  tab = start_game()
+  pad = css(".pad")
+  scale = tab.bounding_box(pad).width / 540.0
+  var rng = random.new(1), fingers = Map<Int, (F64, F64)>(), goal = (230.0, 290.0)
+
+  // In each stroke a finger lands, if it isn't down already, then slides, and then may lift.
+  for stroke in 1..=60 {
+    finger = rng.between(1, 3)
+    (across, down) = (F64(rng.between(-30, 30)), F64(rng.between(-30, 30)))
+    (x, y) = fingers.get(finger) else (160.0 + 50.0 * F64(finger), 300.0)
+    if not fingers.has(finger) { tab.finger_down(pad, x * scale, y * scale, finger: finger) }
+    tab.finger_move(pad, (x + across) * scale, (y + down) * scale, finger: finger)
+    fingers[finger] = (x + across, y + down)
+    if rng.below(2) == 0 {
+      tab.finger_up(finger: finger)
+      _ = fingers.swap_remove(finger)
+    }
+
+    goal = ((goal.0 + across).clamp(62.0, 398.0), (goal.1 + down).clamp(92.0, 470.0))
+    if stroke % 4 == 0 {
+      wait(1s)
+      expect is_near(head(tab), goal.0, goal.1)
+    }
+  }
 }
 
 test "a mark lands just where its outline was, and stains her if she stays" {
