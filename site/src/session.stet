@@ -58,6 +58,7 @@ task pause_when_left {
 pub fn press_key(code: Str) { @controls.press(code) }
 pub fn release_key(code: Str) { @controls.release(code) }
 pub fn point_at(x: F64, y: F64) { @controls.point_at(x, y) }
+pub fn drag_by(across: F64, down: F64) { @controls.drag_by(@journey.head, across, down) }
 
 task play {
   run while @screen == :playing and not @is_paused

@@ -60,32 +60,34 @@ pub view Stage() {
   </div>
 }
 
-// A finger that's down holds her at this offset from itself.
-data Grip { finger: Int, across: F64, down: F64 }
-
 // She goes to the mouse. A finger would hide her face, so it drags her from wherever it lands.
 view PointerPad() {
-  var grip: Grip? = none
-
-  fn take_hold(event: PointerEvent) {
-    (x, y) = on_stamp(event)
-    @grip = Grip { finger: event.id, across: session.head_x - x, down: session.head_y - y }
-    follow(event)
-  }
+  // This is where each finger that's down was last seen.
+  var fingers = Map<Int, (F64, F64)>()
 
   fn follow(event: PointerEvent) {
     (x, y) = on_stamp(event)
-    if not event.touch {
-      session.point_at(x, y)
-    } else if @grip is some(grip) and grip.finger == event.id {
-      session.point_at(x + grip.across, y + grip.down)
-    }
+    if not event.touch { return session.point_at(x, y) }
+    if @fingers.get(event.id) is some(last) { session.drag_by(x - last.0, y - last.1) }
+    @fingers[event.id] = (x, y)
   }
 
-  <div class="pad" on.pointerdown={take_hold(event)} on.pointermove={follow(event)}></div>
+  fn let_go(event: PointerEvent) { _ = @fingers.swap_remove(event.id) }
+
+  <div
+    class="pad"
+    on.pointerdown={
+      let_go(event)
+      follow(event)
+    }
+    on.pointermove={follow(event)}
+    on.pointerup={let_go(event)}
+    on.pointercancel={let_go(event)}
+  ></div>
 }
 
+// This is in whole units, so that the steps of a slow drag add up with nothing lost to rounding.
 fn on_stamp(event: PointerEvent) -> (F64, F64) {
   scale = F64(width) / event.width
-  (event.x * scale - F64(border), event.y * scale - F64(border))
+  ((event.x * scale).round() - F64(border), (event.y * scale).round() - F64(border))
 }

@@ -43,6 +43,12 @@ pub fn Steering.point_at(edit self, x: F64, y: F64) {
   }
 }
 
+// A drag moves the spot that she's heading for, which she may not have reached yet.
+pub fn Steering.drag_by(edit self, head: Spot, across: F64, down: F64) {
+  from = @pointer else head
+  @point_at(F64(from.x) + across, F64(from.y) + down)
+}
+
 // This is called once for each tick.
 pub fn Steering.next_target(edit self, head: Spot) -> Spot {
   if @keys.is_empty() { return @pointer else head }
