@@ -26,6 +26,13 @@ test "she stops when the key is let go" {
   expect head(tab) == stopped and 230.0 < stopped.0 < 398.0
 }
 
+test "a tap that falls between two frames still nudges her" {
+  tab = start_game()
+  tab.press("left")
+  wait(1s)
+  expect head(tab) == (227.0, 290.0)
+}
+
 test "she goes to the mouse, until a key takes over" {
   tab = start_game()
   player.point_at(tab, 100.0, 400.0)
