@@ -19,6 +19,25 @@ test "a key is gentle at first, and its repeats don't start that again" {
   expect controls.next_target(sitting) == sitting
 }
 
+const arrows: List<Text> = ["ArrowLeft", "ArrowRight", "ArrowUp", "ArrowDown"]
+
+data Tap { way: Direction, ticks_down: Int where 0 <= it <= 4, ticks_up: Int where 1 <= it <= 3 }
+
+test "a tap moves her 3 for each tick that it lasts, and counts as one at least" (taps: List<Tap>) {
+  var controls = Steering(), head = sitting
+  for tap in taps {
+    distance = 3 * max(1, tap.ticks_down)
+    expected = Spot.nearest(head.x + distance * tap.way.x, head.y + distance * tap.way.y)
+    controls.press(arrows[Int(tap.way)])
+    for tick in 0..tap.ticks_down + tap.ticks_up {
+      if tick == tap.ticks_down { controls.release(arrows[Int(tap.way)]) }
+      head = frame.slide(head, controls.next_target(head), false)
+    }
+
+    expect head == expected
+  }
+}
+
 test "opposite keys cancel, and two for the same way are no faster than one" {
   var controls = holding(["ArrowUp", "KeyS", "ArrowLeft", "KeyA"])
   expect controls.next_target(sitting) == Spot { x: 227, y: 290 }
