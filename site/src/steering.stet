@@ -25,14 +25,22 @@ const gentle_ticks = 4
 // After that she heads for a spot this far off, which tells the clerk where she's going.
 const full_reach = 100
 
-pub type Steering { keys: List<Text> = [], ticks_held: Int = 0, pointer: Spot? = none }
+pub type Steering {
+  keys: List<Text> = [],
+  // These went down since the last tick, and count for the next even if they're up by then.
+  new_keys: List<Text> = [],
+  ticks_held: Int = 0,
+  pointer: Spot? = none,
+}
 
 pub fn Steering.new() -> Steering { Steering {} }
 
 pub fn Steering.press(edit self, code: Str) {
   if @keys.is_empty() { @ticks_held = 0 }
-  if not @keys.has(code) { @keys.push(code) }
   @pointer = none
+  if @keys.has(code) { return }
+  @keys.push(code)
+  @new_keys.push(code)
 }
 
 pub fn Steering.release(edit self, code: Str) { @keys.retain(key => key != code) }
@@ -51,11 +59,13 @@ pub fn Steering.drag_by(edit self, head: Spot, across: F64, down: F64) {
 
 // This is called once for each tick.
 pub fn Steering.next_target(edit self, head: Spot) -> Spot {
-  if @keys.is_empty() { return @pointer else head }
+  if @keys.is_empty() and @new_keys.is_empty() { return @pointer else head }
 
   @ticks_held += 1
   reach: u8 = if @ticks_held <= gentle_ticks { frame.slowest_stride } else { full_reach }
-  ahead_of(head, @heading(), reach)
+  heading = @heading()
+  @new_keys.clear()
+  ahead_of(head, heading, reach)
 }
 
 type Sign = Int where -1 <= it <= 1
@@ -64,7 +74,8 @@ type Sign = Int where -1 <= it <= 1
 data Heading { x: Sign, y: Sign }
 
 fn Steering.heading(self) -> Heading {
-  held = @keys.filter_map(key => direction_of(key))
+  tapped = @new_keys.filter(key => not @keys.has(key))
+  held = (tapped + @keys).filter_map(key => direction_of(key))
   Heading { x: held.sum(way => way.x).sign(), y: held.sum(way => way.y).sign() }
 }
 

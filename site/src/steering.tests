@@ -46,6 +46,7 @@ test "opposite keys cancel, and two for the same way are no faster than one" {
 test "a mouse that's jogged while a key is held doesn't pull her away afterward" {
   var controls = holding(["KeyD"])
   controls.point_at(0.0, 0.0)
+  expect controls.next_target(sitting) == Spot { x: 233, y: 290 }
   controls.release("KeyD")
   expect controls.next_target(sitting) == sitting
 }
