@@ -37,6 +37,15 @@ test "Escape ends a pause, and the keys steer again" {
   expect head(tab) == (62.0, 290.0)
 }
 
+test "holding Escape a little too long leaves the game paused" {
+  tab = start_game()
+  tab.key_down("escape")
+  tab.key_repeat("escape")
+  tab.key_up("escape")
+  wait(10s)
+  expect tab.count(css(".ink .print")) == 0
+}
+
 test "starting again brings a fresh stamp and a clean face" {
   tab = start_game()
   wait_for(tab, ".stains .print")
