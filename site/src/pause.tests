@@ -46,6 +46,21 @@ test "holding Escape a little too long leaves the game paused" {
   expect tab.count(css(".ink .print")) == 0
 }
 
+test "a key that's held does just what one press does, to pause or to carry on" {
+  set_time_limit(2m)
+
+  (key, is_pausing) =
+    each(("p", true), ("escape", true), ("enter", true), ("escape", false), ("enter", false))
+
+  tab = start_game()
+  if is_pausing { tab.focus("Pause") } else { tab.press_in("Pause", "enter") }
+  tab.key_down(key)
+  for _ in 0..4 {
+    expect tab.is_visible(role(:dialog)) == is_pausing
+    tab.key_repeat(key)
+  }
+}
+
 test "starting again brings a fresh stamp and a clean face" {
   tab = start_game()
   wait_for(tab, ".stains .print")
