@@ -44,6 +44,7 @@ var listener = shortcuts.Listener()
 
 fn press(event: KeyEvent) {
   if session.screen != :playing or event.ctrl or event.meta or event.alt { return }
+  if pause.swallow_repeat(event) { return }
   if @listener.press(event, pause_keys) is not none { session.pause() }
   if steering.direction_of(event.code) is not none {
     event.prevent_default()

@@ -14,8 +14,20 @@ pub view Pause() {
   if session.is_paused { <Options/> }
 }
 
+// Escape and Enter can each both begin a pause and end one, so their repeats would flick it on and
+// off. This returns true if the event was one of those.
+pub fn swallow_repeat(event: KeyEvent) -> Bool {
+  is_unwanted = event.repeat and event.key is "Escape" | "Enter"
+  if is_unwanted { event.prevent_default() }
+  is_unwanted
+}
+
 view Options() {
-  <dialog.Dialog aria-label="Paused" on.close={session.resume()}>
+  <dialog.Dialog
+    aria-label="Paused"
+    on.close={session.resume()}
+    on.keydown={_ = swallow_repeat(event)}
+  >
     <div class="stack">
       <h2>"Her Grace is powdering her nose"</h2>
       <label>
