@@ -48,3 +48,9 @@ test "the whole desk fits the window, so that nobody has to scroll while dodging
     expect box.y >= 0.0 and box.y + box.height <= F64(height)
   }
 }
+
+test "her poise and the ink can be read on a small phone that's held sideways" {
+  tab = start_game()
+  tab.resize(568, 320)
+  for box in tab.bounding_boxes(css(".reading b")) { expect box.x + box.width <= 568.0 }
+}
