@@ -54,3 +54,35 @@ test "her poise and the ink can be read on a small phone that's held sideways" {
   tab.resize(568, 320)
   for box in tab.bounding_boxes(css(".reading b")) { expect box.x + box.width <= 568.0 }
 }
+
+test "in a window of any shape, the panels fit it, and what they hold fits them" {
+  set_time_limit(5m)
+
+  // Her poise is widest at the start. Later there are more dates, and she has more to say.
+  tab = start_game()
+  if each(false, true) {
+    wait(100s)
+    wait_for(tab, ".stalker .arm")
+  }
+
+  tab.press("p")
+  var misfits = List<(Int, Int)>()
+  for width in [320, 412, 568, 640, 700, 768, 860, 901, 1024, 1366] {
+    for height in [320, 360, 412, 480, 541, 600, 700, 900] {
+      // No screen is smaller than 568 by 320, whichever way it's held.
+      if max(width, height) < 568 { continue }
+      tab.resize(width, height)
+      is_inside = tab.bounding_boxes(css(".desk > *")).all(box => {
+        min(box.x, box.y) >= 0.0
+          and box.x + box.width <= F64(width)
+          and box.y + box.height <= F64(height)
+      })
+
+      if not is_inside or tab.overflows_horizontally(css(".sheet, .reading p")) {
+        misfits.push((width, height))
+      }
+    }
+  }
+
+  expect misfits == []
+}
