@@ -31,8 +31,8 @@ q { align-content: center; min-height: 2.6em; font-size: 1.1rem; font-style: ita
 .enough .level { background: var(--safe); }
 .quota { position: absolute; top: -4px; bottom: -4px; width: 3px; background: var(--alarm); transition: left 0.6s; }
 
-/* On a phone, each panel is a strip. */
-@media (orientation: portrait), (max-height: 540px) {
+/* In a small window, each panel is a strip. */
+@media (orientation: portrait), (max-height: 540px), (max-width: 1000px) {
   .sheet { padding: 0.4rem 0.6rem; }
   .itinerary { gap: 0; align-self: stretch; align-content: center; }
   li:not([aria-current]) { display: none; }
@@ -48,4 +48,13 @@ q { align-content: center; min-height: 2.6em; font-size: 1.1rem; font-style: ita
 
 @media (orientation: portrait) {
   .itinerary :global(.chart) { display: none; }
+}
+
+/* Here the strips are too narrow for a picture beside their words. */
+@media (orientation: landscape) and (max-width: 800px) {
+  li { flex-wrap: wrap; gap: 0 0.3rem; font-size: 0.85rem; }
+  time { margin-left: 0; }
+  .mirror, .gauge { grid-template-columns: minmax(0, 1fr); }
+  .likeness, .gauge svg { display: none; }
+  .reading p { flex-wrap: wrap; }
 }
