@@ -28,7 +28,8 @@ pub view Title() {
       </p>
       <ol class="how-to">
         <li>
-          <b>"Lure the marks. "</b> "They aim wherever she is, so wait where you want the ink."
+          <b>"Lure the marks. "</b>
+          "They aim where she is, unless that would leave her no room. So wait where you want the ink."
         </li>
         <li>
           <b>"Then dodge. "</b>
