@@ -1,4 +1,4 @@
-import test_tabs { css, open_tab }
+import test_tabs { css, open_blank_tab, open_tab }
 import ./player
 
 with test_tabs
@@ -20,6 +20,19 @@ test "the first screen fits a phone" {
   expect not tab.overflows_horizontally(css("html"))
   button = tab.bounding_box("Post the letter")
   expect button.y + button.height <= 740.0
+}
+
+fn opens_with_title_in_sight(width: Int, height: Int) -> Bool {
+  tab = open_blank_tab()
+  tab.resize(width, height)
+  tab.visit("/")
+  boxes = tab.bounding_boxes(css("h1, .primary"))
+  tab.close()
+  boxes.all(box => box.y >= 0.0 and (box.y + box.height).floor() <= F64(height))
+}
+
+test "the page opens on its title on a phone that's held sideways" {
+  expect opens_with_title_in_sight(844, 390)
 }
 
 test "pressing things at random breaks nothing" {
