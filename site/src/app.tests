@@ -35,6 +35,12 @@ test "the page opens on its title on a phone that's held sideways" {
   expect opens_with_title_in_sight(844, 390)
 }
 
+test "in a window of any shape, the page opens with its title and its button in sight" {
+  set_time_limit(2m)
+
+  expect opens_with_title_in_sight(each(320, 568, 768, 1366), each(320, 480, 541, 620))
+}
+
 test "pressing things at random breaks nothing" {
   set_time_limit(2m)
 
