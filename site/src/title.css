@@ -27,3 +27,8 @@ button { margin-top: 0.4rem; height: 3.2rem; font-size: 1.25rem; }
   .sheet { gap: 0.6rem; padding: 1.2rem; font-size: 0.95rem; }
   .lede { font-size: 1rem; }
 }
+
+/* The button has the focus. Below the instructions, it would scroll the title out of a low window. */
+@media (max-height: 600px) {
+  .how-to, .muted { order: 1; }
+}
