@@ -118,6 +118,17 @@ test "a worse journey doesn't replace the best offer" {
   expect tab.texts(css(".best")) == ["Your best offer is 1,234 crowns."]
 }
 
+test "the finished envelope outlasts a reload" {
+  set_time_limit(4m)
+
+  tab = start_game()
+  wait(3m)
+  tab.reload()
+  tab.click("See your last envelope")
+  expect tab.count(css("#cover .ink .print")) == 25 + 6 * 3
+  expect player.expression(tab, "#cover") == "inconsolable"
+}
+
 test "the saved envelope is a picture that stands alone" {
   set_time_limit(5m)
 
