@@ -1,4 +1,4 @@
-import test_tabs { BrowserTab, css, wait }
+import test_tabs { BrowserTab, css, open_tab, wait }
 import ./art/duchess { Expression }
 import ./player { start_game, wait_for }
 
@@ -127,6 +127,35 @@ test "the finished envelope outlasts a reload" {
   tab.click("See your last envelope")
   expect tab.count(css("#cover .ink .print")) == 25 + 6 * 3
   expect player.expression(tab, "#cover") == "inconsolable"
+}
+
+// All that the last screen says, and the whole picture as it's saved.
+fn look_and_save(tab: BrowserTab) -> (List<Text>, Text) {
+  tab.click("Save the envelope")
+  (tab.texts(css(".sheet > *")), tab.downloads().last()?.text() else panic("nothing was saved"))
+}
+
+test "however the last screen is left, all of it comes back just as it was" {
+  set_time_limit(5m)
+
+  tab = start_game()
+  tab.reload()
+  expect not tab.is_visible("See your last envelope")
+  tab.click("Post the letter")
+  player.spread_three_marks(tab)
+  wait(3m)
+  delivered = look_and_save(tab)
+
+  tab.reload()
+  tab.click("See your last envelope")
+  expect look_and_save(tab) == delivered
+
+  tab.click("Post another")
+  wait_for(tab, ".thump")
+  tab.close()
+  later = open_tab("/")
+  later.click("See your last envelope")
+  expect look_and_save(later) == delivered
 }
 
 test "the saved envelope is a picture that stands alone" {
