@@ -1,6 +1,6 @@
 # Dodging the Postmark
 
-A vain duchess lives on a stamp that's being forwarded through six post offices. Keep her face clean while the stamp gets cancelled. A journey takes a minute or two, and ends with an envelope that you can zoom into and save.
+A vain duchess lives on a stamp that's being forwarded through six post offices. Keep her face clean while the stamp gets cancelled. A journey takes a minute or two, and ends with an envelope that you can zoom into and save. The browser keeps the last one, which you can open from the first screen.
 
 It's written in Stet, whose pages are experimental, and has only been tried in Chromium.
 

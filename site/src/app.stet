@@ -17,7 +17,7 @@ view Page() {
     match session.screen {
       :title => <Title/>
       :playing => <Desk/>
-      :delivered => <Ending/>
+      :delivered(kept) => <Ending kept={kept}/>
     }
   </main>
 }

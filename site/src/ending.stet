@@ -2,33 +2,36 @@
 import browser
 import extra/zoomable { Zoomable }
 import ./art/cover { Cover }
+import ./art/portrait
 import ./panels { Reflection }
 import ./remarks
+import ./rules/appraisal { Appraisal }
+import ./rules/keepsake { Keepsake }
 import ./saved
 import ./session
 
-pub view Ending() {
-  mood = session.journey.face.mood()
+pub view Ending(kept: Keepsake) {
+  mood = kept.face.mood()
 
   <div class="ending">
     <div class="keepsake">
-      <Zoomable label="The finished envelope"><Cover journey={session.journey}/></Zoomable>
+      <Zoomable label="The finished envelope"><Cover kept={kept}/></Zoomable>
     </div>
     <div class="sheet">
-      <p class="kicker">"Delivered after {session.journey.letter.day} days"</p>
-      <div class="likeness"><Reflection/></div>
+      <p class="kicker">"Delivered after {kept.letter.day} days"</p>
+      <div class="likeness">
+        <Reflection face={kept.face} expression={portrait.expression_of(mood)}/>
+      </div>
       <h1 tabindex="-1" autofocus>"Her Grace is {mood.name}"</h1>
       <q>{remarks.last_word(mood)}</q>
-      <Valuation/>
+      <Valuation worth={appraisal.appraise(kept.face, kept.visits)}/>
       <button class="primary" on.click={session.start()}>"Post another"</button>
       <button on.click={save_envelope()}>"Save the envelope"</button>
     </div>
   </div>
 }
 
-view Valuation() {
-  worth = session.worth
-
+view Valuation(worth: Appraisal) {
   <dl>
     <dt>"Poise of {worth.poise}"</dt>
     <dd>{worth.for_poise().with_commas()}</dd>

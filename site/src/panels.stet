@@ -1,9 +1,10 @@
 // What's on the desk around the stamp.
 import ./art/chart { Chart }
-import ./art/duchess { Figure }
+import ./art/duchess { Expression, Figure }
 import ./art/portrait { Portrait }
 import ./art/tools { Clerk, Temper }
 import ./remarks
+import ./rules/face { Face }
 import ./session
 import ./stage
 import ./world { Place }
@@ -35,7 +36,14 @@ pub view Mirror() {
   live poise = session.journey.face.poise
 
   <section class="sheet mirror" aria-label="Her mirror">
-    <div class="likeness"><Reflection/></div>
+    <div class="likeness">
+      <Reflection
+        face={session.journey.face}
+        expression={stage.expression}
+        gaze={stage.gaze}
+        lean={session.speed_across}
+      />
+    </div>
     <q>{remarks.latest(session.journey)}</q>
     <div class="reading poise">
       <p>"Poise " <b>{@poise}</b></p>
@@ -44,10 +52,10 @@ pub view Mirror() {
   </section>
 }
 
-pub view Reflection() {
+pub view Reflection(face: Face, expression: Expression, gaze: (Int, Int) = (0, 0), lean: Int = 0) {
   <svg class="reflection" viewBox="-70 -88 140 164" aria-hidden="true">
-    <Figure lean={session.speed_across}/>
-    <Portrait face={session.journey.face} expression={stage.expression} gaze={stage.gaze}/>
+    <Figure lean={lean}/>
+    <Portrait face={face} expression={expression} gaze={gaze}/>
   </svg>
 }
 

@@ -2,17 +2,17 @@
 import ./rules/appraisal
 import ./rules/frame
 import ./rules/game { Game }
+import ./rules/keepsake { Keepsake }
 import ./rules/pace { Pace }
 import ./saved
 import ./sound
 import ./steering { Steering }
 
-pub type Screen = title | playing | delivered
+pub type Screen = title | playing | delivered(Keepsake)
 
 pub var screen = Screen.title
 pub var is_paused = false
 pub var journey = Game(0)
-pub live worth = appraisal.appraise(@journey.face, @journey.visits)
 
 var controls = Steering()
 var clock = Pace()
@@ -70,10 +70,13 @@ task play {
     last_frame = now
   }
 
-  @last_head = @journey.head
-  @screen = :delivered
-  saved.record_offer(@worth.total())
+  kept = Keepsake(@journey)
+  saved.record_offer(appraisal.appraise(kept.face, kept.visits).total())
+  saved.keep_envelope(kept)
+  show_envelope(kept)
 }
+
+pub fn show_envelope(kept: Keepsake) { @screen = :delivered(kept) }
 
 fn play_frame(elapsed_ms: F64) {
   claim Game.tick.calls.size * frame.tick_ms <= 100

@@ -10,7 +10,7 @@ h1 { font-size: clamp(2rem, 4vw, 2.7rem); font-style: italic; line-height: 1; }
 .lede { font-size: 1.15rem; }
 .how-to { display: grid; gap: 0.6rem; margin: 0; padding-left: 1.3rem; }
 .how-to b, .how-to li::marker { color: var(--carmine); font-weight: bold; }
-button { margin-top: 0.4rem; height: 3.2rem; font-size: 1.25rem; }
+.primary { margin-top: 0.4rem; height: 3.2rem; font-size: 1.25rem; }
 .muted { font-size: 0.9rem; text-align: center; }
 
 .poster { rotate: 3deg; }

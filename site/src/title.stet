@@ -7,6 +7,7 @@ import ./rules/envelope { Postmark }
 import ./rules/face { Face }
 import ./rules/frame { sitting }
 import ./rules/marks { Mark }
+import ./saved
 import ./session
 import ./stage
 
@@ -41,6 +42,9 @@ pub view Title() {
         </li>
       </ol>
       <button class="primary" autofocus on.click={session.start()}>"Post the letter"</button>
+      if saved.last_envelope is some(kept) {
+        <button on.click={session.show_envelope(kept)}>"See your last envelope"</button>
+      }
       <p class="muted">"Steer with the mouse, the arrow keys or WASD, or drag with a finger."</p>
     </div>
     <Poster/>

@@ -1,5 +1,6 @@
 // The finished envelope, which collectors call a cover.
-import ../rules/game { Game, Visit }
+import ../rules/game { Visit }
+import ../rules/keepsake { Keepsake }
 import ../rules/route
 import ../world { Place }
 import ./colors { carmine, manila, soot }
@@ -8,25 +9,25 @@ import ./portrait { Portrait }
 import ./postmarks { Ink }
 import ./stamp { Stamp }
 
-pub view Cover(journey: Game) {
-  mood = journey.face.mood()
-  her_place = "translate({journey.head.x} {journey.head.y})"
+pub view Cover(kept: Keepsake) {
+  mood = kept.face.mood()
+  her_place = "translate({kept.head.x} {kept.head.y})"
 
   <svg
     id="cover"
     viewBox="0 0 1240 780"
     role="img"
-    aria-label="The envelope, with {journey.letter.postmarks.size} marks and the duchess looking {mood.name}"
+    aria-label="The envelope, with {kept.letter.postmarks.size} marks and the duchess looking {mood.name}"
   >
     <Stationery/>
-    <Address visits={journey.visits}/>
+    <Address visits={kept.visits}/>
     // The stamp is set in far enough that a mark which overhangs it still fits.
     <g transform="translate(680 100)">
       <Stamp/>
       <g clip-path="url(#picture)"><g transform={her_place}><Figure/></g></g>
-      <Ink postmarks={journey.letter.postmarks}/>
+      <Ink postmarks={kept.letter.postmarks}/>
       <g class="head" transform={her_place}>
-        <Portrait face={journey.face} expression={portrait.expression_of(mood)}/>
+        <Portrait face={kept.face} expression={portrait.expression_of(mood)}/>
       </g>
     </g>
   </svg>

@@ -1,10 +1,12 @@
 // The envelope keeps every mark that lands, and measures how much of the stamp they cover.
+import json { Json }
 import ./frame { Spot }
 import ./marks { Mark }
 import ./route { Office }
 
 // `day` counts from the day on which the letter was posted.
 pub data Postmark { mark: Mark, office: Office, day: Int }
+pub Postmark is Json
 
 // A postmark is never older than the one before it, and comes from the same office or the next.
 spec fn may_follow(earlier: Postmark, later: Postmark) -> Bool {
@@ -22,6 +24,8 @@ pub type Envelope {
     last.day <= @day and last.office <= @office <= last.office + 1
   }
   claim 0 <= @day <= u8.max_value() * @office
+
+pub Envelope is Json
 
 pub fn Envelope.new() -> Envelope { Envelope {} }
 

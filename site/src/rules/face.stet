@@ -1,4 +1,5 @@
 // What the ink does to her face, and how she takes it.
+import json { Json }
 import ./envelope { Postmark }
 import ./frame { Spot }
 
@@ -16,6 +17,7 @@ const whisker = 14
 
 // A stain remembers where her head was, so that the same part of the mark stays on her face.
 pub data Stain { postmark: Postmark, head: Spot }
+pub Stain is Json
 
 pub type Face {
   pub readonly stains: List<Stain> = [],
@@ -24,6 +26,8 @@ pub type Face {
   pub readonly close_shaves: Int = 0,
 }
   claim (@poise == 100) == (@stains.is_empty() and @splashes.is_empty())
+
+pub Face is Json
 
 pub fn Face.new() -> Face { Face {} }
 

@@ -1,5 +1,6 @@
 // The stamp's measurements, and how the duchess moves inside its frame. Positions are measured from
 // the stamp's top left corner, and time is counted in ticks.
+import json { Json }
 
 pub const stamp_width = 460
 pub const stamp_height = 560
@@ -17,6 +18,7 @@ pub const slowest_stride = 3
 
 // A place where her head can be.
 pub data Spot { x: Int where leftmost <= it <= rightmost, y: Int where highest <= it <= lowest }
+pub Spot is Json
 
 pub const sitting = Spot { x: 230, y: 290 }
 

@@ -1,4 +1,5 @@
 // One journey, tick by tick.
+import json { Json }
 import random { Rng }
 import ./aim { Intent, Volley }
 import ./delivery { ticks_to_go }
@@ -21,6 +22,7 @@ pub const clerk_patience = 3
 
 // How the letter left an office.
 pub data Visit { key office: Office, day: Int, inked: Int, clerk_tries: Int }
+pub Visit is Json
 
 pub type Game {
   pub readonly head: Spot = frame.sitting,

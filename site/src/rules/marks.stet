@@ -1,4 +1,5 @@
 // The shapes of the cancellation marks, and what each one touches.
+import json { Json }
 import ./frame { Spot }
 
 // Every die is a rectangle with rounded corners, which for some of them makes a circle.
@@ -17,6 +18,7 @@ pub type Coordinate = Int where -1000 <= it <= 1000
 
 // `tilt` is in degrees, clockwise. A mark may hang over the stamp's edge, onto the envelope.
 pub data Mark { die: Die, x: Coordinate, y: Coordinate, tilt: i8 = 0 }
+pub Mark is Json
 
 pub const steepest_tilt = 32
 
