@@ -29,7 +29,7 @@ These are proved for every game and every way of steering. They're about the gam
 - **Marks are aimed at her, but give way to leave her that room.** An office's first mark in each round is centered on her face, unless there it would take the ring's spot. Marks give way only if, as aimed, they'd take every clean spot of a grid. Then only those that would take the ring's spot move. That the grid has a spot every 14 units is only tested, and so are how far a mark moves and how the clerk aims ahead of her.
 - **Ink stays where it lands.** No mark is ever moved or removed. Her face takes ink only when marks land, and then just if some ink touches it.
 - **Her face hides no ink on the finished envelope.** If she ends on a mark, she's moved to the last green ring. That she otherwise stays put is only tested.
-- **The clerk returns only when the measured ink falls short,** and then he always does, unless he's had his three tries at that office.
+- **The clerk returns only when the measured ink falls short,** and then he always does, unless he's had his three tries at that office. Each time he lands his obliterator, which nobody else uses.
 - **Postmark dates never go backward, and offices appear in route order.** A delivered letter has marks from the first office to the last, with none skipped. Its address lists them in that order, each with the date of its marks.
 - **Every journey ends in a delivered letter,** within four minutes of play. No tick of the rules panics or hangs. That the page then shows the envelope, and doesn't panic itself, is only tested.
 - **Her final expression follows from her poise.** She's radiant if and only if her face has no ink. Otherwise she's haughty down to 75, miffed down to 45, furious down to 15, and then inconsolable. Each mood gets the expression of the same name.

@@ -55,6 +55,10 @@ pub type Game {
   // Whenever the clerk is aiming, the ink is short.
   claim if @is_clerk_here() and @phase is :arriving | :stalking | :falling { @is_short() }
   claim if @phase == :arriving { not @is_clerk_here() }
+  // What falls is his obliterator just when he's here.
+  claim if @phase == :falling {
+    every mark in @volley.marks { (mark.die == :obliterator) == (@clerk_tries > 0) }
+  }
   // Every office marks the letter, and it isn't delivered before the last one has.
   claim if @phase == :falling { not @volley.marks.is_empty() }
   claim if @phase is :lifting | :inspecting | :delivered { @letter.is_marked_here() }
@@ -98,6 +102,7 @@ fn Game.has_rounds_left(self) -> Bool {
 // The dies of the round that's under way.
 pub fn Game.dies(self) -> List<Die> {
   claim not result.is_empty()
+  claim every die in result { (die == :obliterator) == @is_clerk_here() }
 
   if @is_clerk_here() { return [:obliterator] }
   route.regulations[@letter.office].rounds[@rounds_done]

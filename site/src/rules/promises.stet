@@ -95,6 +95,27 @@ pub proof fn the_clerk_returns_just_when_ink_is_short(now: Game, target: Spot) {
   }
 }
 
+// Once he's back, nothing comes before his outline.
+pub proof fn the_clerk_stamps_when_he_returns(now: Game, target: Spot) {
+  claim if after_tick(now, target) returns next {
+    if next.clerk_tries > now.clerk_tries { next.phase == :stalking }
+  }
+
+  claim if after_tick(now, target) returns next {
+    if now.phase == :stalking {
+      next.phase is :stalking | :falling and next.clerk_tries == now.clerk_tries
+    }
+  }
+}
+
+pub proof fn no_letter_leaves_short_until_the_clerk_gives_up(now: Game, target: Spot) {
+  claim if after_tick(now, target) returns next {
+    if next.visits.size > now.visits.size {
+      percent_inked(now.letter.postmarks) >= route.quota(now.letter.office) or now.clerk_tries == 3
+    }
+  }
+}
+
 pub proof fn a_delivered_letter_has_been_all_the_way(now: Game) {
   spec postmarks = now.letter.postmarks
   claim if now.phase == :delivered {

@@ -13,8 +13,9 @@ pub const longest_warning = 144
 
 pub const most_rounds = 4
 
-// The dies of one round come down together, and the first of them is aimed at her.
-pub type Round = List<Die> where it.size > 0
+// The dies of one round come down together, and the first of them is aimed at her. Only the clerk
+// has an obliterator.
+pub type Round = List<Die> where it.size > 0 and not it.has(:obliterator)
 
 pub data Regulations {
   // The percentage of the stamp that has to be inked by the time it leaves.
@@ -45,9 +46,6 @@ pub fn quota(office: Office) -> u8 { regulations[office].quota }
 
 expect regulations.size == last_office + 1
 expect quota(0) == 8 and quota(last_office) == 50
-
-// Only the clerk has an obliterator.
-expect regulations.all(rules => rules.rounds.all(dies => not dies.has(:obliterator)))
 
 test "each office dates the letter, and wants more ink than the one before" {
   for office, rules in regulations {
