@@ -27,7 +27,7 @@ These are proved for every game and every way of steering. They're about the gam
   - If a mouse or a finger steers her straight at it in time, her face takes no ink.
   - The keys get her within 3 units of it on each axis in the same time, if they're held toward it, and each is let go in the tick when she's that near. That this is near enough is only tested, for every die, tilt and place.
 - **Marks are aimed at her, but give way to leave her that room.** An office's first mark in each round is centered on her face, unless there it would take the ring's spot. Marks give way only if, as aimed, they'd take every clean spot of a grid. Then only those that would take the ring's spot move. That the grid has a spot every 14 units is only tested, and so are how far a mark moves and how the clerk aims ahead of her.
-- **Ink stays where it lands.** No mark is ever moved or removed. Her face takes ink only when marks land, and then just if some ink touches it.
+- **Ink stays where it lands.** A journey starts with none, and no mark or stain is ever moved or removed. Her face takes ink only when marks land, and then just if some ink touches it.
 - **Her face hides no ink on the finished envelope.** If she ends on a mark, she's moved to the last green ring. That she otherwise stays put is only tested.
 - **The clerk returns only when the measured ink falls short,** and then he always does, unless he's had his three tries at that office. Each time he lands his obliterator, which nobody else uses.
 - **Postmark dates never go backward, and offices appear in route order.** A delivered letter has marks from the first office to the last, with none skipped. Its address lists them in that order, each with the date of its marks.

@@ -42,6 +42,10 @@ pub fn Face.endure(edit self, head: Spot, fresh: [Postmark], earlier: [Postmark]
   claim @is_as_clean_as(old self) == is_clear
   claim @poise == max(0, old @poise - result.cost)
 
+  // Nothing ever comes off her face.
+  claim every i in 0..old @stains.size { @stains.get(i) == (old @stains)[i] }
+  claim every i in 0..old @splashes.size { @splashes.get(i) == (old @splashes)[i] }
+
   hits = fresh.filter(postmark => postmark.mark.touches(head))
   var outcome = Outcome.dodged
   if not hits.is_empty() {
