@@ -48,7 +48,7 @@ pub fn plan(
   proved require has_room_at(ink, last_refuge)
   claim has_room_at(ink, result.refuge)
   claim every mark in result.marks { mark.leaves_room_at(result.refuge) }
-  claim every mark in result.marks { mark.is_centered_on_stamp() }
+  claim every mark in result.marks { mark.is_centered_on_stamp() and mark.has_usual_tilt() }
   claim result.warning >= reaction_ticks + frame.ticks_to_reach(head, result.refuge)
   claim intent.warning <= result.warning <= max(intent.warning, route.longest_warning)
   claim result.marks.size == intent.dies.size
@@ -83,7 +83,7 @@ pub fn plan(
 // The first die goes on the target, and the others go around it.
 fn scatter(intent: Intent, ink: [Postmark], clean: [Spot], edit rng: Rng) -> List<Mark> {
   claim result.size == intent.dies.size
-  claim every mark in result { mark.is_centered_on_stamp() }
+  claim every mark in result { mark.is_centered_on_stamp() and mark.has_usual_tilt() }
   claim every i in 0..result.size { result[i].die == intent.dies[i] }
   claim if result.first() is some(first) {
     (first.x, first.y) == (intent.target.x, intent.target.y)
@@ -108,7 +108,7 @@ fn scatter(intent: Intent, ink: [Postmark], clean: [Spot], edit rng: Rng) -> Lis
 // A flanking mark looks for a gap in the ink that's too small for her anyway. If it fell at random,
 // her room would run out before the last office.
 fn move_to_flank(mark: Mark, others: [Mark], clean: [Spot]) -> Mark {
-  claim result.is_centered_on_stamp() and result.die == mark.die
+  claim result.is_centered_on_stamp() and result.die == mark.die and result.tilt == mark.tilt
 
   choices = flanks.map(((across, down)) => Mark {
     ..mark,

@@ -44,7 +44,7 @@ pub type Game {
   // There's always clean room for her head, and no mark that's on its way will take it.
   claim has_room_at(@letter.postmarks, @volley.refuge)
   claim every mark in @volley.marks { mark.leaves_room_at(@volley.refuge) }
-  claim every mark in @volley.marks { mark.is_centered_on_stamp() }
+  claim every mark in @volley.marks { mark.is_centered_on_stamp() and mark.has_usual_tilt() }
   // Wherever she goes before she can notice the outlines, there will be time to reach that room.
   claim if @phase == :falling and @ticks_outlined() * frame.tick_ms <= 360 {
     frame.can_reach(@head, @volley.refuge, @volley.warning - 360 / frame.tick_ms)

@@ -22,6 +22,9 @@ pub Mark is Json
 
 pub const steepest_tilt = 32
 
+// The leeway is tested for just these tilts.
+pub spec fn Mark.has_usual_tilt(self) -> Bool { -steepest_tilt <= @tilt <= steepest_tilt }
+
 pub fn Mark.is_centered_on_stamp(self) -> Bool {
   0 <= @x <= frame.stamp_width and 0 <= @y <= frame.stamp_height
 }
