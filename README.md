@@ -7,13 +7,23 @@ It's written in Stet, whose pages are experimental, and has only been tried in C
     stet run --watch    # serves it at http://127.0.0.1:8080, and needs Node 22.15 or later
     stet prove --thorough && stet test --thorough --scripts
 
+## Questions for the owner
+
+The spec doesn't settle these.
+
+1. **Should she be safe just by sitting in her last clean spot?** Marks must leave her room, so there they all give way. For a player who only follows the green ring, 130 of 137 rounds at the last office needed no dodge, over 20 journeys. The marks could instead keep two spots clean, and drive her between them.
+2. **Should the clerk give up?** After three tries he sends the letter on, so it can be delivered 10% inked where 50% was wanted. The letter could be refused instead. He can't simply keep trying, since ink on ink adds nothing.
+3. **Should the keys be more forgiving?** The ring is small. A simulated player who let go of each key 20 ms late stayed clean, but at 60 ms was inked in 7% of rounds, and at 100 ms in 17%. Wider room, or a pull toward the ring, would help, and would make the game easier.
+4. **Should more be kept?** A reload abandons a journey that's under way, and each finished envelope replaces the one before. The page could resume the journey, and keep an album.
+5. **Should the mouse steer from anywhere?** It steers only over the stamp and the paper around it, so a very quick flick off the edge leaves her short. If it steered from the whole desk, a jog of it anywhere would pull her away from a player who's using the keys.
+
 ## How to play
 
 Steer with the mouse, the arrow keys or WASD, or drag with a finger. P or Escape pauses, and there you can turn off the sound, or the green ring that points out a safe spot.
 
 - **Lure.** A shadow follows her, and the next mark is aimed where she is when its red outline appears. But if the marks would leave her no clean room, they give way, and may then miss her altogether. That's common late in a journey. Packing the marks side by side saves room for later.
 - **Dodge.** When the marks land, her face has to be on clean paper. Her wig and gown don't matter. Of her 100 poise, a direct hit costs 20, a graze 10, and a splash from old ink that she's touching 5. She can cross old ink between thumps, but it slows her. The letter is delivered however she looks.
-- **Mind the clerk.** Each office wants more of the stamp inked, from 8% to 50%. Ink on ink counts once, and ink off the edge doesn't count. If it's short, the clerk has up to three tries by hand. He's quicker, and aims where she's going.
+- **Mind the clerk.** Each office wants more of the stamp inked, from 8% to 50%. Ink on ink counts once, and ink off the edge doesn't count. If it's short, the clerk has up to three tries by hand. He aims where she's going, and gives her only the least warning that the rules below allow.
 
 At the end a collector offers 10 crowns for each point of poise, 100 for each office that didn't need the clerk, and 20 for each close shave.
 
@@ -25,7 +35,7 @@ These are proved for every game and every way of steering. They're about the gam
 - **A stall can't skip an outline.** One frame plays at most 0.1 seconds, and nothing else moves the game on. That the page plays one frame for each that the browser draws is only tested.
 - **Every mark leaves her room that she can reach.** There's always a spot, which the green ring shows, where no ink touches her face, old or falling. She has 0.36 seconds to notice the outlines. Wherever she goes meanwhile, she then has time to get there through ink all the way, since the marks wait for as long as that takes.
   - If a mouse or a finger steers her straight at it in time, her face takes no ink.
-  - The keys get her within 3 units of it on each axis in the same time, if they're held toward it, and each is let go in the tick when she's that near. That this is near enough is only tested, for every die, tilt and place.
+  - The keys get her within 3 units of it on each axis in the same time, if they're held toward it, and each is let go in the tick when she's that near. That this is near enough is only tested, for every die and place, and every tilt at which a mark can fall.
 - **Marks are aimed at her, but give way to leave her that room.** An office's first mark in each round is centered on her face, unless there it would take the ring's spot. Marks give way only if, as aimed, they'd take every clean spot of a grid. Then only those that would take the ring's spot move. That the grid has a spot every 14 units is only tested, and so are how far a mark moves and how the clerk aims ahead of her.
 - **Ink stays where it lands.** A journey starts with none, and no mark or stain is ever moved or removed. Her face takes ink only when marks land, and then just if some ink touches it.
 - **Her face hides no ink on the finished envelope.** If she ends on a mark, she's moved to the last green ring. That she otherwise stays put is only tested.
@@ -37,8 +47,8 @@ These are proved for every game and every way of steering. They're about the gam
 These are only tested too:
 
 - The geometry that says whether a mark touches her, and the percentage that's inked, which is sampled on a grid. The proofs rely on both, and tests compare them with slow models, and with distances and areas worked out by hand.
-- Turning key presses, the mouse and a finger into steering. Also pausing, saving, the collector's offer, and turning a count of days into a date.
-- What's drawn. Page tests play whole journeys, and check the envelope's marks, towns and dates against what they saw on the way, and each of her five final expressions.
+- Turning key presses, the mouse and a finger into steering. Also pausing, saving, keeping the last envelope, the collector's offer, and turning a count of days into a date.
+- What's drawn. Page tests play whole journeys, and check the envelope's marks, towns and dates against what they saw on the way, and each of her five final expressions. They also measure the first screen and the desk in windows of many shapes.
 - That what's drawn can be seen. test/pixels.py, which needs Python 3 and Chromium, reads seven screenshots of one journey. It looks for the outline and the ink of every die, the green ring, and her mouth under the stains on the envelope.
 
 The sounds are only checked to run without an error. Nobody has listened to them.
