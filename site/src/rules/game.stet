@@ -84,7 +84,9 @@ pub type Game {
 
 pub fn Game.new(seed: Int) -> Game {
   // No ink is there or on its way, since it would have had no outline.
-  claim result.phase == :arriving and result.letter.postmarks.is_empty() and result.face.poise == 100
+  claim result.phase == :arriving
+    and result.letter.postmarks.is_empty()
+    and result.face.poise == 100
 
   letter = Envelope()
   Game { inked: percent_inked(letter.postmarks), letter, rng: random.new(seed) }
