@@ -1,31 +1,26 @@
 # Dodging the Postmark
 
-A vain duchess lives on a stamp that's being forwarded through six post offices. Keep her face clean while the stamp gets cancelled. A journey takes a minute or two, and ends with an envelope that you can zoom into and save. The browser keeps the last one, which you can open from the first screen.
+A vain duchess lives on a stamp that's being forwarded through six post offices. Keep her face clean while the stamp gets cancelled. A journey takes a minute or two, and ends with an envelope that you can zoom into and save. The browser keeps only the last one, which you can open from the first screen. A reload abandons a journey that's under way.
 
 It's written in Stet, whose pages are experimental, and has only been tried in Chromium.
 
     stet run --watch    # serves it at http://127.0.0.1:8080, and needs Node 22.15 or later
     stet prove --thorough && stet test --thorough --scripts
 
-## Questions for the owner
-
-The spec doesn't settle these.
-
-1. **Should she be safe just by sitting in her last clean spot?** Marks must leave her room, so there they all give way. For a player who only follows the green ring, 130 of 137 rounds at the last office needed no dodge, over 20 journeys. The marks could instead keep two spots clean, and drive her between them.
-2. **Should the clerk give up?** After three tries he sends the letter on, so it can be delivered 10% inked where 50% was wanted. The letter could be refused instead. He can't simply keep trying, since ink on ink adds nothing.
-3. **Should the keys be more forgiving?** The ring is small. A simulated player who let go of each key 20 ms late stayed clean, but at 60 ms was inked in 7% of rounds, and at 100 ms in 17%. Wider room, or a pull toward the ring, would help, and would make the game easier.
-4. **Should more be kept?** A reload abandons a journey that's under way, and each finished envelope replaces the one before. The page could resume the journey, and keep an album.
-5. **Should the mouse steer from anywhere?** It steers only over the stamp and the paper around it, so a very quick flick off the edge leaves her short. If it steered from the whole desk, a jog of it anywhere would pull her away from a player who's using the keys.
-
 ## How to play
 
 Steer with the mouse, the arrow keys or WASD, or drag with a finger. P or Escape pauses, and there you can turn off the sound, or the green ring that points out a safe spot.
 
-- **Lure.** A shadow follows her, and the next mark is aimed where she is when its red outline appears. But if the marks would leave her no clean room, they give way, and may then miss her altogether. That's common late in a journey. Packing the marks side by side saves room for later.
+- **The mouse** steers over the stamp and the paper around it. When it leaves, she heads for the place in her frame that's nearest to where it's first seen outside. It then doesn't steer until it's back.
+- **The keys** forgive letting go up to 100 ms late. That help comes only after a key has steered her toward the ring under the present outlines, and only while the ring is shown. It never fights a held key or exceeds her usual speed. The mouse and a finger get none.
+
+A round goes like this.
+
+- **Lure.** A shadow follows her, and the next mark is aimed where she is when its red outline appears. As her room gets scarce, it may fall off center to spare some, but still threatens her face. It misses her only when it can't both touch her face and leave her room. It then seeks bare paper, as does any other mark that has to give way. Packing the marks side by side saves room for later.
 - **Dodge.** When the marks land, her face has to be on clean paper. Her wig and gown don't matter. Of her 100 poise, a direct hit costs 20, a graze 10, and a splash from old ink that she's touching 5. She can cross old ink between thumps, but it slows her. The letter is delivered however she looks.
 - **Mind the clerk.** Each office wants more of the stamp inked, from 8% to 50%. Ink on ink counts once, and ink off the edge doesn't count. If it's short, the clerk has up to three tries by hand. He aims where she's going, and gives her only the least warning that the rules below allow.
 
-At the end a collector offers 10 crowns for each point of poise, 100 for each office that didn't need the clerk, and 20 for each close shave.
+At the end a collector offers 10 crowns for each point of poise, 100 for each office that didn't need the clerk, and 20 for each close shave. Every letter is delivered, but if the stamp arrives under 50% inked, that sum is multiplied by the percentage, divided by 50 and rounded down. The last screen then shows what was taken off, and the best offer counts the reduced sum. A kept envelope is valued in the same way whenever it's opened, which never changes the best offer.
 
 ## The rules that it keeps
 
