@@ -14,6 +14,11 @@ test "a postmark gives its town and its date" {
   expect tab.texts(css(".date")) == ["3 APR"]
 }
 
+test "the first screen warns that short ink lowers the offer" {
+  expect open_tab("/")
+    .has_text(css(".how-to"), "Short ink at the end lowers the collector’s offer.")
+}
+
 test "the first screen fits a phone" {
   tab = open_tab("/")
   tab.resize(360, 740)

@@ -14,7 +14,7 @@ h1 { outline: none; font-size: 1.55rem; font-style: italic; line-height: 1.1; }
 q { font-style: italic; }
 
 dl { display: grid; grid-template-columns: 1fr auto; gap: 0.15rem 0; margin: 0.3rem 0; font-size: 0.95rem; }
-dt { color: inherit; font: inherit; text-align: start; white-space: nowrap; }
+dt { color: inherit; font: inherit; text-align: start; }
 dd { margin: 0; font-variant-numeric: lining-nums tabular-nums; text-align: end; white-space: nowrap; }
 .total { margin-top: 0.2rem; padding-top: 0.3rem; border-top: 3px double; color: var(--carmine); font-weight: bold; }
 

@@ -27,23 +27,30 @@ fn day_of(date: Str) -> F64 {
   }
 }
 
-// Plays to the end by following the green ring, and returns where each outline was.
-fn dodge_everything(tab: BrowserTab) -> List<Text> {
-  var outlines = List<Text>()
+// Plays to the end by following the green ring, and returns where each outline was, and the
+// gauge's last reading.
+fn dodge_everything(tab: BrowserTab) -> (List<Text>, F64) {
+  var outlines = List<Text>(), inked = 0.0
   loop {
     wait_for(tab, ".outline, #cover")
-    if tab.count(css("#cover")) > 0 { return outlines }
+    if tab.count(css("#cover")) > 0 { return (outlines, inked) }
     outlines.append(placements(tab, ".outline"))
     player.walk_to_refuge(tab)
     wait_for(tab, ".thump")
+    inked = player.number(tab.texts(css(".gauge b"))[0].strip_suffix("%"))
   }
+}
+
+fn sums_shown(tab: BrowserTab) -> List<F64> {
+  tab.texts(css("dd"))
+    .map(line => player.number(line.replace(",", "").replace("−", "-").cut(' ').0))
 }
 
 test "a flawless journey leaves her radiant, on an envelope with every mark in order" {
   set_time_limit(4m)
 
   tab = start_game()
-  outlines = dodge_everything(tab)
+  (outlines, inked) = dodge_everything(tab)
   expect outlines.size >= 25 and placements(tab, "#cover .ink .print") == outlines
   expect tab.texts(css("h1")) == ["Her Grace is radiant"]
   expect player.expression(tab, "#cover") == "radiant" and tab.count(css(".stains > g")) == 0
@@ -60,10 +67,14 @@ test "a flawless journey leaves her radiant, on an envelope with every mark in o
   expect tab.texts(css(".kicker")) == ["Delivered after {(days[5] - 28.0).to_fixed(0)} days"]
 
   counts = tab.texts(css("dt"))[1..3].map(line => player.number(line.cut(' ').0))
-  sums = tab.texts(css("dd")).map(line => player.number(line.replace(",", "").cut(' ').0))
+  sums = sums_shown(tab)
   expect counts[0] >= 1.0 and counts[1] >= 1.0
-  expect sums == [1000.0, 100.0 * counts[0], 20.0 * counts[1], sums[0] + sums[1] + sums[2]]
-  expect tab.texts(css(".best")) == ["Your best offer is {tab.texts(css("dd"))[3]}."]
+  expect sums[..3] == [1000.0, 100.0 * counts[0], 20.0 * counts[1]]
+  usual = sums[..3].sum()
+  reduced = (usual * inked / 50.0).floor()
+  expected: List<F64> = if inked < 50.0 { [reduced - usual, reduced] } else { [usual] }
+  expect sums[3..] == expected
+  expect tab.texts(css(".best")) == ["Your best offer is {tab.texts(css("dd.total"))[0]}."]
 }
 
 test "if she never moves she's inconsolable and worthless, and can be posted again" {
@@ -75,7 +86,7 @@ test "if she never moves she's inconsolable and worthless, and can be posted aga
   expect player.expression(tab, "#cover") == "inconsolable"
   expect tab.count(css("#cover .ink .print")) == 25 + 6 * 3
   expect tab.count(css("#cover .stains .die-obliterator")) == 18
-  expect tab.texts(css("dd")) == ["0", "0", "0", "0 crowns"]
+  expect tab.texts(css("dd")) == ["0", "0", "0", "0", "0 crowns"]
 
   tab.click("Post another")
   expect tab.count(css(".print")) == 0 and tab.texts(css(".poise b, .gauge b")) == ["100", "0%"]
@@ -107,6 +118,73 @@ test "the envelope keeps the expression that she ended with" {
   drawn = Expression.from_name(mood) else panic("there's no such expression")
   expect tab.count(css("#cover .features path[d='{drawn.mouth}']")) == 1
   expect tab.count(css("#cover .features path[d='{drawn.brow}']")) == 2
+}
+
+// Opens an envelope with 100 poise, stored as it was before short ink lowered the offer.
+fn open_kept(offices_passed: Int, close_shaves: Int, inked: Int) -> BrowserTab {
+  visits = List.filled_by(6, office => {
+    tries = if office < offices_passed { 0 } else { 3 }
+    measured = inked * (office + 1) / 6
+    "\{\"office\":{office},\"day\":{4 * office},\"inked\":{measured},\"clerk_tries\":{tries}}"
+  })
+
+  letter = `{"postmarks":[{"mark":{"die":"cork","x":80,"y":90,"tilt":3},"office":0,"day":0}],"office":1,"day":20}`
+  face = "\{\"stains\":[],\"splashes\":[],\"poise\":100,\"close_shaves\":{close_shaves}}"
+  kept = "\"letter\":{letter},\"visits\":[{visits.join(",")}],\"face\":{face}"
+
+  tab = open_tab("/")
+  tab.store(:local, "dodging-the-postmark", `{"best_offer":1760}`)
+  tab.store(:local, "dodging-the-postmark-envelope", "\{{kept},\"head\":\{\"x\":230,\"y\":290}}")
+  tab.reload()
+  tab.click("See your last envelope")
+  tab
+}
+
+test "a letter that's 10% inked has a line for what's taken off" {
+  tab = open_kept(0, 5, 10)
+  expect tab.texts(css("dt"))[3] == "Insufficiently cancelled (10%)"
+  expect tab.texts(css("dd")) == ["1,000", "0", "100", "−880", "220 crowns"]
+}
+
+test "a kept envelope at 49% opens at the reduced sum, and the best offer stays" {
+  tab = open_kept(5, 13, 49)
+  expect tab.texts(css("dt"))[3] == "Insufficiently cancelled (49%)"
+  expect tab.texts(css("dd")) == ["1,000", "500", "260", "−36", "1,724 crowns"]
+  expect tab.texts(css(".best")) == ["Your best offer is 1,760 crowns."]
+}
+
+test "the line for short ink fits the narrowest phone" {
+  tab = open_kept(5, 13, 49)
+  tab.resize(320, 568)
+  expect not tab.overflows_horizontally(css("html, .sheet, dl"))
+}
+
+test "with enough ink, nothing is taken off" {
+  tab = open_kept(5, 13, each(50, 56))
+  expect tab.texts(css("dt"))[2..] == ["13 close shaves", "A collector offers"]
+  expect tab.texts(css("dd")) == ["1,000", "500", "260", "1,760 crowns"]
+}
+
+test "the best offer counts a short letter's reduced sum" {
+  set_time_limit(4m)
+
+  // She lures every mark to the left edge, and dodges it.
+  tab = start_game()
+  loop {
+    tab.key_down("left")
+    wait_for(tab, ".outline, #cover")
+    if tab.count(css("#cover")) > 0 { break }
+    tab.key_up("left")
+    tab.key_down("right")
+    wait_for(tab, ".thump")
+    tab.key_up("right")
+  }
+
+  sums = sums_shown(tab)
+  inked = player.number(tab.texts(css("dt"))[3].cut('(').1?.strip_suffix("%)"))
+  expect sums[3] < 0.0 and sums[4] == (sums[..3].sum() * inked / 50.0).floor()
+  expect sums[4] > 0.0 and sums[4] == sums[..4].sum()
+  expect tab.texts(css(".best")) == ["Your best offer is {tab.texts(css("dd"))[4]}."]
 }
 
 test "a worse journey doesn't replace the best offer" {

@@ -38,7 +38,7 @@ pub view Title() {
         </li>
         <li>
           <b>"Mind the clerk. "</b>
-          "If too little of the stamp is inked, he comes back to do it by hand."
+          "If too little of the stamp is inked, he comes back to do it by hand. Short ink at the end lowers the collector’s offer."
         </li>
       </ol>
       <button class="primary" autofocus on.click={session.start()}>"Post the letter"</button>

@@ -1,25 +1,59 @@
 // What a collector would pay for the finished envelope, in crowns.
 import ./face { Face }
 import ./game { Visit }
+import ./route
 
-pub data Appraisal { poise: Int, offices_passed: Int, close_shaves: Int }
+// `inked` is the percentage that the last office measured.
+pub data Appraisal { poise: Size, offices_passed: Size, close_shaves: Size, inked: Size }
 
 pub fn appraise(face: Face, visits: [Visit]) -> Appraisal {
+  last_visit = visits.last() else panic("the letter wasn't delivered")
   Appraisal {
     poise: face.poise,
     offices_passed: visits.count(visit => visit.clerk_tries == 0),
     close_shaves: face.close_shaves,
+    inked: last_visit.inked,
   }
 }
+
+const enough_ink = route.quota(route.last_office)
 
 pub fn Appraisal.for_poise(self) -> Int { 10 * @poise }
 pub fn Appraisal.for_offices(self) -> Int { 100 * @offices_passed }
 pub fn Appraisal.for_daring(self) -> Int { 20 * @close_shaves }
-pub fn Appraisal.total(self) -> Int { @for_poise() + @for_offices() + @for_daring() }
+fn Appraisal.usual_sum(self) -> Int { @for_poise() + @for_offices() + @for_daring() }
 
-expect Appraisal { poise: 85, offices_passed: 4, close_shaves: 3 }.total() == 1310
+pub fn Appraisal.is_short(self) -> Bool { @inked < enough_ink }
+pub fn Appraisal.taken_off(self) -> Int { @usual_sum() - @total() }
 
-test "an office counts only if the clerk never came" {
-  visits = [0, 1, 0, 3].map(tries => Visit { office: 0, day: 0, inked: 9, clerk_tries: tries })
-  expect appraise(Face(), visits) == Appraisal { poise: 100, offices_passed: 2, close_shaves: 0 }
+pub fn Appraisal.total(self) -> Int {
+  spec usual = 10 * @poise + 100 * @offices_passed + 20 * @close_shaves
+  claim result == if @inked < 50 { usual * @inked / 50 } else { usual }
+
+  if @is_short() { @usual_sum() * @inked / enough_ink } else { @usual_sum() }
+}
+
+pub proof fn less_ink_never_fetches_more(worth: Appraisal, more_ink: Size) {
+  require more_ink >= worth.inked
+  claim 0 <= worth.total() <= Appraisal { ..worth, inked: more_ink }.total()
+}
+
+expect Appraisal { poise: 85, offices_passed: 4, close_shaves: 3, inked: 50 }.total() == 1310
+
+test "short ink lowers the offer in proportion, and it's rounded down" {
+  (inked, taken_off, total) = each((0, 1760, 0), (49, 36, 1724), (50, 0, 1760), (56, 0, 1760))
+  worth = Appraisal { poise: 100, offices_passed: 5, close_shaves: 13, inked }
+  expect (worth.taken_off(), worth.total()) == (taken_off, total)
+}
+
+test "an office counts only if the clerk never came, and the ink is what the last one measured" {
+  visits = [(9, 0), (17, 1), (26, 0), (30, 3)].map(((inked, clerk_tries)) => Visit {
+    office: 0,
+    day: 0,
+    inked,
+    clerk_tries,
+  })
+
+  expect appraise(Face(), visits)
+    == Appraisal { poise: 100, offices_passed: 2, close_shaves: 0, inked: 30 }
 }

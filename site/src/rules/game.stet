@@ -74,6 +74,8 @@ pub type Game {
     postmark.office <= @letter.office
       and postmark.day == (@visits.get(postmark.office)?.day else @letter.day)
   }
+  // The collector goes by the last of them, which has all of the ink.
+  claim if @phase == :delivered { @visits.last()?.inked == @inked }
   // Each phase has an end, and an office never begins a round that it doesn't have.
   claim @ticks_left >= 1
   claim if not @is_clerk_here() and @phase is :arriving | :stalking | :falling {
