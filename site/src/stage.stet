@@ -65,9 +65,29 @@ view PointerPad() {
   // This is where each finger that's down was last seen.
   var fingers = Map<Int, (F64, F64)>()
 
-  fn follow(event: PointerEvent) {
+  // This is where in the window the mouse was last seen, if that was over the paper.
+  var mouse: (F64, F64)? = none
+
+  // Its first move off the paper counts too. With a button down, the pad hears later ones as well.
+  fn follow_mouse(event: PointerEvent) {
+    is_over = 0.0 <= event.x < event.width and 0.0 <= event.y < event.height
     (x, y) = on_stamp(event)
-    if not event.touch { return session.point_at(x, y) }
+    if is_over or @mouse is not none { session.point_at(x, y) }
+    @mouse = if is_over { in_window(event) } else { none }
+  }
+
+  // It also leaves without being flicked, if a thump shakes the paper or a pause covers it.
+  fn see_mouse_off(event: PointerEvent) {
+    if @mouse is some(last) and last != in_window(event) and not session.is_paused {
+      follow_mouse(event)
+    }
+
+    @mouse = none
+  }
+
+  fn follow(event: PointerEvent) {
+    if not event.touch { return follow_mouse(event) }
+    (x, y) = on_stamp(event)
     if @fingers.get(event.id) is some(last) { session.drag_by(x - last.0, y - last.1) }
     @fingers[event.id] = (x, y)
   }
@@ -80,11 +100,15 @@ view PointerPad() {
       let_go(event)
       follow(event)
     }
+    on.pointerenter={if not event.touch { @mouse = in_window(event) }}
     on.pointermove={follow(event)}
+    on.pointerleave={if not event.touch { see_mouse_off(event) }}
     on.pointerup={let_go(event)}
     on.pointercancel={let_go(event)}
   ></div>
 }
+
+fn in_window(event: PointerEvent) -> (F64, F64) { (event.client_x, event.client_y) }
 
 // This is in whole units, so that the steps of a slow drag add up with nothing lost to rounding.
 fn on_stamp(event: PointerEvent) -> (F64, F64) {

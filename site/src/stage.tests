@@ -1,5 +1,5 @@
 import random
-import test_tabs { css, open_blank_tab, wait }
+import test_tabs { BrowserTab, css, open_blank_tab, wait }
 import ./player { head, start_game, wait_for }
 
 with test_tabs
@@ -43,6 +43,87 @@ test "she goes to the mouse, until a key takes over" {
   tab.key_up("left")
   wait(500ms)
   expect is_near(head(tab), 62.0, 400.0)
+}
+
+// Moves the mouse in one step to where a point of the stamp would be, though it's off the paper.
+fn flick_to(tab: BrowserTab, x: F64, y: F64) {
+  (pad, page) = (tab.bounding_box(css(".pad")), tab.bounding_box(css("main")))
+  scale = pad.width / 540.0
+  tab.point_at(
+    css("main"),
+    pad.x - page.x + (x + 40.0) * scale,
+    pad.y - page.y + (y + 40.0) * scale,
+  )
+}
+
+fn go_left(tab: BrowserTab) {
+  tab.key_down("left")
+  wait(2s)
+  tab.key_up("left")
+}
+
+test "a flick of the mouse off the paper counts, but its moves out there don't" {
+  set_time_limit(2m)
+
+  is_button_down = each(false, true)
+  tab = start_game()
+  player.point_at(tab, 230.0, 290.0)
+  if is_button_down { tab.pointer_down() }
+  flick_to(tab, 600.0, 290.0)
+  wait(1s)
+  expect head(tab) == (398.0, 290.0)
+
+  flick_to(tab, 620.0, 150.0)
+  wait(500ms)
+  expect head(tab) == (398.0, 290.0)
+
+  go_left(tab)
+  flick_to(tab, 590.0, 200.0)
+  if is_button_down { tab.pointer_up() }
+  flick_to(tab, 600.0, 220.0)
+  wait(500ms)
+  expect head(tab) == (62.0, 290.0)
+
+  player.point_at(tab, 100.0, 400.0)
+  wait(1s)
+  expect is_near(head(tab), 100.0, 400.0)
+}
+
+test "she heads for the nearest place to the flick, whichever way it goes" {
+  set_time_limit(2m)
+
+  (x, y, near_x, near_y) =
+    each((-90.0, 120.0, 62.0, 120.0), (300.0, -45.0, 300.0, 92.0), (560.0, 605.0, 398.0, 470.0))
+  tab = start_game()
+  player.point_at(tab, 230.0, 290.0)
+  flick_to(tab, x, y)
+  wait(1s)
+  expect is_near(head(tab), near_x, near_y)
+}
+
+test "a mouse that's left on the paper doesn't take over from the keys after a pause" {
+  set_time_limit(2m)
+
+  tab = start_game()
+  player.point_at(tab, 300.0, 290.0)
+  go_left(tab)
+  tab.press("p")
+  tab.hover("Carry on")
+  tab.press("escape")
+  wait(1s)
+  expect head(tab) == (62.0, 290.0)
+}
+
+test "the paper can move from under a resting mouse without steering her" {
+  set_time_limit(2m)
+
+  tab = start_game()
+  player.point_at(tab, 480.0, 290.0)
+  wait(1s)
+  go_left(tab)
+  tab.resize(700, 500)
+  wait(1s)
+  expect head(tab).0 == 62.0
 }
 
 test "a finger drags her from wherever it lands" {
