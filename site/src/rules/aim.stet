@@ -1,9 +1,10 @@
-// Where the marks fall. They're aimed at the duchess, but give way if they'd leave her no room.
+// Where the marks fall. They're aimed at the duchess, but make her room last the journey.
 import random { Rng }
 import ./envelope { Postmark, has_room_at }
 import ./frame { Spot }
 import ./marks { Die, Mark }
 import ./route
+import ./sparing { Reserve }
 
 // She gets this many ticks to notice an outline, on top of the time that her escape takes.
 pub const reaction_ticks = 18
@@ -24,19 +25,22 @@ fn ticks_to_escape(head: Spot, refuge: Spot) -> Int {
   reaction_ticks + frame.ticks_to_reach(head, refuge)
 }
 
-// The first mark is right on the target, unless it would take the refuge there. A mark that falls
-// alone gives way only if it would take every clean spot of the grid too.
-pub spec fn Volley.is_aimed_at(self, target: Spot, ink: [Postmark]) -> Bool {
+// The first mark is right on the target if that leaves the reserve, or takes no room at all.
+// Otherwise it still touches a face that's there, unless it can't do that and leave her any room.
+pub spec fn Volley.is_aimed_at(self, target: Spot, ink: [Postmark], reserve: Int) -> Bool {
   first = @marks.first() else return false
-  on_target = Mark { ..first, x: target.x, y: target.y }
-  if on_target.leaves_room_at(@refuge) { return first == on_target }
-  @marks.size > 1 or every spot in candidates {
-    not (has_room_at(ink, spot) and on_target.leaves_room_at(spot))
-  }
+  centered = Mark { ..first, x: target.x, y: target.y }
+  if first == centered { return true }
+
+  room = clean_spots(ink, @refuge)
+  left = room.count(spot => centered.leaves_room_at(spot))
+  left < min(reserve, room.size)
+    and (first.touches(target) or sparing.cannot_threaten(centered, target, room))
 }
 
-// What an office or its clerk would like to do, if it didn't have to be fair.
-pub data Intent { dies: List<Die>, target: Spot, warning: u8 }
+// What an office or its clerk would like to do, if it didn't have to be fair, and how many clean
+// spots it should leave for later.
+pub data Intent { dies: List<Die>, target: Spot, warning: u8, reserve: Reserve }
 
 pub fn plan(
   intent: Intent,
@@ -53,25 +57,14 @@ pub fn plan(
   claim intent.warning <= result.warning <= max(intent.warning, route.longest_warning)
   claim result.marks.size == intent.dies.size
   claim every i in 0..intent.dies.size { result.marks[i].die == intent.dies[i] }
-  claim intent.dies.is_empty() or result.is_aimed_at(intent.target, ink)
+  claim intent.dies.is_empty() or result.is_aimed_at(intent.target, ink, intent.reserve)
 
-  clean = candidates.filter(spot => has_room_at(ink, spot))
-  aimed = scatter(intent, ink, clean, edit rng)
+  clean = clean_spots(ink, last_refuge)
+  (falling, room) = scatter(intent, ink.map(it => it.mark), clean, edit rng)
 
   // The search starts a little to one side of her, or ties would always go the same way.
   beside_her = Spot.nearest(head.x + rng.between(-20, 20), head.y + rng.between(-20, 20))
-  (falling, refuge) = leave_room(aimed, beside_her, clean, last_refuge)
-  prove if aimed.size > 0 {
-    Mark { ..falling[0], x: intent.target.x, y: intent.target.y } == aimed[0]
-  }
-
-  prove every spot in candidates {
-    if has_room_at(ink, spot) { clean.has(spot) }
-  }
-
-  prove if aimed.size == 1 and not aimed[0].leaves_room_at(refuge) {
-    every spot in clean { not aimed[0].leaves_room_at(spot) }
-  }
+  refuge = room.min_by(spot => frame.gap(beside_her, spot)) else panic("the marks left no room")
 
   Volley {
     marks: falling,
@@ -80,29 +73,47 @@ pub fn plan(
   }
 }
 
-// The first die goes on the target, and the others go around it.
-fn scatter(intent: Intent, ink: [Postmark], clean: [Spot], edit rng: Rng) -> List<Mark> {
-  claim result.size == intent.dies.size
-  claim every mark in result { mark.is_centered_on_stamp() and mark.has_usual_tilt() }
-  claim every i in 0..result.size { result[i].die == intent.dies[i] }
-  claim if result.first() is some(first) {
-    (first.x, first.y) == (intent.target.x, intent.target.y)
-  }
+fn clean_spots(ink: [Postmark], last_refuge: Spot) -> List<Spot> {
+  clean = candidates.filter(spot => has_room_at(ink, spot))
+  if clean.is_empty() { [last_refuge] } else { clean }
+}
 
-  var aimed = List<Mark>()
+// The first die goes for the target, and the others go around it. This returns the marks, and the
+// room that they leave.
+fn scatter(intent: Intent, ink: [Mark], clean: [Spot], edit rng: Rng) -> (List<Mark>, List<Spot>) {
+  proved require not clean.is_empty()
+
+  var falling = List<Mark>(), room: List<Spot> = clean
   for i, die in intent.dies {
     tilt = i8(rng.between(-marks.steepest_tilt, marks.steepest_tilt))
-    mark = Mark { die, x: intent.target.x, y: intent.target.y, tilt }
-    aimed.push(
-      if i == 0 {
-        mark
-      } else {
-        move_to_flank(mark, ink.map(it => it.mark) + copy aimed, clean)
-      }
-    )
+    centered = Mark { die, x: intent.target.x, y: intent.target.y, tilt }
+    others = ink + copy falling
+    mark = if i == 0 {
+      place_first(centered, intent, others, room)
+    } else {
+      place_flank(move_to_flank(centered, others, clean), intent.reserve, others, room)
+    }
+
+    falling.push(mark)
+    room.retain(spot => mark.leaves_room_at(spot))
   }
 
-  aimed
+  (falling, room)
+}
+
+fn place_first(centered: Mark, intent: Intent, others: [Mark], room: [Spot]) -> Mark {
+  proved require not room.is_empty()
+
+  if sparing.shortfall(centered, room, intent.reserve) == 0 { return centered }
+  sparing.threaten(centered, intent.target, others, room, intent.reserve)
+    else sparing.seek_bare_paper(centered, others, room, intent.reserve)
+}
+
+fn place_flank(mark: Mark, reserve: Reserve, others: [Mark], room: [Spot]) -> Mark {
+  proved require not room.is_empty()
+
+  if sparing.shortfall(mark, room, reserve) == 0 { return mark }
+  sparing.seek_bare_paper(mark, others, room, reserve)
 }
 
 // A flanking mark looks for a gap in the ink that's too small for her anyway. If it fell at random,
@@ -131,35 +142,6 @@ const flanks: List<(Int, Int)> = [
   (125, 0), (85, 75), (0, 100), (-85, 75), (-125, 0), (-85, -75), (0, -100), (85, -75),
 ]
 
-// Chooses her refuge, and returns it with the marks as they'll fall.
-fn leave_room(aimed: [Mark], from: Spot, clean: [Spot], last_refuge: Spot) -> (List<Mark>, Spot) {
-  // No mark gives way while there's a clean spot that they'd all miss.
-  claim if any spot in clean {
-    every mark in aimed { mark.leaves_room_at(spot) }
-  } {
-    result.0 == aimed
-  }
-
-  // When there's none, only those that would take the refuge do.
-  claim result.0.size == aimed.size
-  claim every i in 0..aimed.size {
-    (result.0[i] == aimed[i]) == aimed[i].leaves_room_at(result.1)
-  }
-
-  refuge = choose_refuge(aimed, from, clean) else last_refuge
-  (aimed.map(mark => nudge(mark, refuge)), refuge)
-}
-
-// Picks the nearest clean spot that the marks would miss. If they would take all the room that's
-// left, it picks the farthest, so that they have to give way as little as they can.
-fn choose_refuge(aimed: [Mark], from: Spot, clean: [Spot]) -> Spot? {
-  claim if result is some(spot) { clean.has(spot) }
-
-  missed = clean.filter(spot => aimed.all(mark => mark.leaves_room_at(spot)))
-  if missed.is_empty() { return clean.max_by(spot => frame.gap(from, spot)) }
-  missed.min_by(spot => frame.gap(from, spot))
-}
-
 const candidates: List<Spot> = grid_of_spots()
 
 fn grid_of_spots() -> List<Spot> {
@@ -169,30 +151,4 @@ fn grid_of_spots() -> List<Spot> {
   }
 
   spots
-}
-
-// At this distance along either axis, any mark leaves room.
-const clearance = marks.longest_reach + frame.head_radius + marks.margin
-
-// Moves a mark straight away from the refuge, until it leaves room there.
-fn nudge(mark: Mark, refuge: Spot) -> Mark {
-  claim result.leaves_room_at(refuge) and result.die == mark.die and result.tilt == mark.tilt
-  claim if mark.leaves_room_at(refuge) { result == mark }
-  claim if mark.is_centered_on_stamp() { result.is_centered_on_stamp() }
-
-  if mark.leaves_room_at(refuge) { return mark }
-  (across, down) = (mark.x - refuge.x, mark.y - refuge.y)
-  apart = max(1, max(across.abs(), down.abs()))
-  for distance in apart..=clearance {
-    moved = Mark {
-      ..mark,
-      x: refuge.x + across * distance / apart,
-      y: refuge.y + down * distance / apart,
-    }
-
-    if moved.leaves_room_at(refuge) and moved.is_centered_on_stamp() { return moved }
-  }
-
-  // It was exactly on the refuge or would have left the stamp, so it goes toward the middle.
-  Mark { ..mark, y: refuge.y + (if refuge.y < frame.sitting.y { clearance } else { -clearance }) }
 }

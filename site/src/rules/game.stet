@@ -8,6 +8,7 @@ import ./face { Face, Outcome }
 import ./frame { Spot }
 import ./marks { Die }
 import ./route { Office }
+import ./sparing { Reserve }
 
 // In each round the dies stalk her, fall and lift. After the last round, the ink is inspected.
 pub type Phase = arriving | stalking | falling | lifting | inspecting | delivered
@@ -163,12 +164,23 @@ fn Game.intent(self, target: Spot) -> Intent {
       dies: @dies(),
       target: @head,
       warning: route.regulations[@letter.office].warning,
+      reserve: @reserve(),
     }
   }
 
   var ahead = @head
   for _ in 0..10 { ahead = frame.slide(ahead, target, false) }
-  Intent { dies: @dies(), target: ahead, warning: route.shortest_warning }
+  Intent { dies: @dies(), target: ahead, warning: route.shortest_warning, reserve: @reserve() }
+}
+
+// A mark that only grazes her can usually do so for less than this many clean spots.
+const spots_per_round = 6
+
+// The clean spots that this round should leave. After the offices' last round, she needs one for
+// each of the clerk's tries, and one to end in.
+pub fn Game.reserve(self) -> Reserve {
+  rounds_here = max(0, route.regulations[@letter.office].rounds.size - @rounds_done - 1)
+  spots_per_round * (rounds_here + route.rounds_beyond(@letter.office)) + clerk_patience + 1
 }
 
 fn Game.land(edit self) {

@@ -2,7 +2,11 @@ import ./marks { Mark }
 
 // Plays a whole journey, in which `lure` picks where she waits while the dies stalk her. She sets
 // off for the refuge as late as the rules allow.
-fn play(seed: Int, lure: fn(Game) -> Spot) -> Game {
+fn play(seed: Int, lure: fn(Game) -> Spot) -> Game { play_rounds(seed, lure).0 }
+
+// This also returns the game as it was when each round's outlines appeared.
+fn play_rounds(seed: Int, lure: fn(Game) -> Spot) -> (Game, List<Game>) {
+  var rounds = List<Game>()
   var journey = Game(seed), bait = frame.sitting
   while journey.phase != :delivered {
     if journey.phase == :stalking and journey.ticks_left == stalking_ticks { bait = lure(journey) }
@@ -12,9 +16,11 @@ fn play(seed: Int, lure: fn(Game) -> Spot) -> Game {
       :falling if has_noticed => journey.volley.refuge
       else => journey.head
     })
+
+    if journey.phase == :falling and journey.ticks_outlined() == 0 { rounds.push(journey) }
   }
 
-  journey
+  (journey, rounds)
 }
 
 fn corner(_: Game) -> Spot { Spot.nearest(0, 0) }
@@ -102,42 +108,98 @@ test "the clerk aims where she's going, and an office where she is" {
   expect journey.intent(right).target == Spot { x: 300, y: 290 }
 }
 
-// How many spots, of those that are 14 apart, would still have room for her after these marks.
-fn spots_left(journey: Game, falling: [Mark]) -> Int {
-  all = journey.letter.postmarks.map(it => it.mark) + falling
-  var left = 0
-  for y in 92..=470 by 14 {
-    for x in 62..=398 by 14 {
-      if all.all(mark => mark.leaves_room_at(Spot { x, y })) { left += 1 }
+fn is_threatened(round: Game) -> Bool { round.volley.marks.any(mark => mark.touches(round.head)) }
+
+fn is_centered(round: Game) -> Bool {
+  (round.volley.marks[0].x, round.volley.marks[0].y) == (round.head.x, round.head.y)
+}
+
+fn deepest_pile(journey: Game) -> Int {
+  var deepest = 0
+  for y in 0..=560 {
+    near = journey.letter.postmarks.filter(it => (it.mark.y - y).abs() < 100)
+    for x in 0..=460 {
+      deepest = max(deepest, near.count(it => it.mark.covers(x, y)))
     }
   }
 
-  left
+  deepest
 }
 
-test "on an inked stamp, a mark misses her only if her room is running out" {
+// The points of ink that the gauge gains when this round's marks land.
+fn ink_added(take round: Game) -> Int {
+  before = round.inked
+  while round.phase == :falling { round.tick(round.volley.refuge) }
+  round.inked - before
+}
+
+test "if she only follows the ring, she has to dodge to the last office, and marks don't pile up" {
+  set_time_limit(4m)
+
+  var rounds = List<Game>(), piled_up = 0
+  for seed in 0..20 {
+    (journey, its_rounds) = play_rounds(seed, it => it.head)
+    expect journey.face.mood() == :radiant
+    rounds.append(its_rounds)
+    if deepest_pile(journey) > 4 { piled_up += 1 }
+  }
+
+  for office in 0..6 {
+    own = rounds.filter(it => it.letter.office == office and not it.is_clerk_here())
+    expect own.size == (if office == 5 { 80 } else { 60 })
+    expect 10 * own.count(is_threatened) >= 9 * own.size
+    expect office >= 2 or own.all(is_centered)
+  }
+
+  expect piled_up <= 2
+  missed = rounds.filter(it => it.is_clerk_here() and not is_threatened(it))
+  expect 10 * missed.count(it => ink_added(it) >= 1) >= 9 * missed.size
+}
+
+// The spots, of those that are 14 apart, that have room for her before this round's marks land.
+fn room_in(round: Game) -> List<Spot> {
+  var room = List<Spot>()
+  for y in 92..=470 by 14 {
+    for x in 62..=398 by 14 {
+      spot = Spot { x, y }
+      if round.letter.postmarks.all(it => it.mark.leaves_room_at(spot)) { room.push(spot) }
+    }
+  }
+
+  room
+}
+
+fn spots_left(room: [Spot], mark: Mark) -> Int { room.count(spot => mark.leaves_room_at(spot)) }
+
+// She scatters the offices' marks at random, and then waits for the clerk where she is. So he comes
+// often, and his tries use up her room.
+fn wasteful(journey: Game) -> Spot {
+  if journey.is_clerk_here() { return journey.head }
+  var rng = copy journey.rng
+  Spot.nearest(rng.between(62, 398), rng.between(92, 470))
+}
+
+test "a first mark is off center only to spare scarce room, and then still touches her" {
   set_time_limit(120s)
 
-  var on_target = 0, given_way = 0
+  var centered = 0, off_center = 0
   for seed in 0..10 {
-    var journey = Game(seed)
-    while journey.phase != :delivered {
-      journey.tick(journey.volley.refuge)
-      if journey.phase != :falling or journey.ticks_left != journey.volley.warning { continue }
-
-      // She's at rest in the last green ring, so the clerk aims where she is too.
-      first = journey.volley.marks[0]
-      aimed = Mark { ..first, x: journey.head.x, y: journey.head.y }
-      if first == aimed { on_target += 1 } else { given_way += 1 }
-      if journey.volley.marks.size == 1 {
-        expect (first == aimed) == (spots_left(journey, [aimed]) > 0)
+    var own_rounds_left = 19
+    for round in play_rounds(seed, wasteful).1 {
+      if not round.is_clerk_here() { own_rounds_left -= 1 }
+      (first, room) = (round.volley.marks[0], room_in(round))
+      expect first.touches(round.head) and round.reserve() == 6 * own_rounds_left + 4
+      if is_centered(round) {
+        centered += 1
       } else {
-        expect (first == aimed) == aimed.leaves_room_at(journey.volley.refuge)
+        off_center += 1
+        left = spots_left(room, Mark { ..first, x: round.head.x, y: round.head.y })
+        expect left < min(room.size, round.reserve()) and spots_left(room, first) > left
       }
     }
   }
 
-  expect 0 < given_way < on_target
+  expect 0 < off_center < centered
 }
 
 test "the clerk's outline appears ahead of her when she's on the move" {

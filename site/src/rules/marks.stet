@@ -29,6 +29,11 @@ pub fn Mark.is_centered_on_stamp(self) -> Bool {
   0 <= @x <= frame.stamp_width and 0 <= @y <= frame.stamp_height
 }
 
+// Whether it's the same die at the same tilt, somewhere on the stamp.
+pub spec fn Mark.is_move_of(self, other: Mark) -> Bool {
+  @die == other.die and @tilt == other.tilt and @is_centered_on_stamp()
+}
+
 // Whether any of the mark lies within `radius` of a point.
 pub fn Mark.comes_within(self, radius: u8, x: Coordinate, y: Coordinate) -> Bool {
   is_near = max((x - @x).abs(), (y - @y).abs()) < longest_reach + Int(radius)

@@ -36,7 +36,7 @@ pub proof fn outlines_appear_in_good_time(now: Game, target: Spot) {
 pub proof fn an_office_aims_where_she_is(now: Game, target: Spot) {
   claim if after_tick(now, target) returns next {
     if now.phase != :falling and next.phase == :falling and not now.is_clerk_here() {
-      next.volley.is_aimed_at(next.head, now.letter.postmarks)
+      next.volley.is_aimed_at(next.head, now.letter.postmarks, now.reserve())
     }
   }
 }

@@ -44,6 +44,10 @@ pub const regulations: List<Regulations> = [
 
 pub fn quota(office: Office) -> u8 { regulations[office].quota }
 
+// How many rounds the offices after this one have.
+pub fn rounds_beyond(office: Office) -> Int { regulations[office + 1..].sum(it => it.rounds.size) }
+
+expect rounds_beyond(0) == 16 and rounds_beyond(4) == 4 and rounds_beyond(last_office) == 0
 expect regulations.size == last_office + 1
 expect quota(0) == 8 and quota(last_office) == 50
 
