@@ -58,14 +58,17 @@ pub fn spread_three_marks(tab: BrowserTab) {
   }
 }
 
-// Taps the arrow keys, a tick at a time, until she's in the green ring.
 pub fn walk_to_refuge(tab: BrowserTab) {
   ring = css(".refuge")
-  (ring_x, ring_y) = (number(tab.attribute(ring, "cx")), number(tab.attribute(ring, "cy")))
+  walk_to(tab, number(tab.attribute(ring, "cx")), number(tab.attribute(ring, "cy")))
+}
+
+// Taps the arrow keys, a tick at a time, until she's there or the marks land.
+pub fn walk_to(tab: BrowserTab, to_x: F64, to_y: F64) {
   tab.set_frame_rate(50)
-  while tab.count(ring) > 0 {
+  while tab.count(css(".outline")) > 0 {
     (x, y) = head(tab)
-    ways = [("left", x - ring_x), ("right", ring_x - x), ("up", y - ring_y), ("down", ring_y - y)]
+    ways = [("left", x - to_x), ("right", to_x - x), ("up", y - to_y), ("down", to_y - y)]
     needed = ways.filter(way => way.1 > 4.0)
     if needed.is_empty() { break }
     for (key, _) in needed { tab.key_down(key) }

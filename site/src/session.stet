@@ -88,6 +88,6 @@ fn play_frame(elapsed_ms: F64) {
 fn tick() {
   @last_head = @journey.head
   phase_before = @journey.phase
-  @journey.tick(@controls.next_target(@last_head))
+  @journey.tick(@controls.steer(@journey, saved.shows_refuge))
   if @journey.phase != phase_before { sound.announce(@journey) }
 }

@@ -217,6 +217,20 @@ test "the green ring is a safe place" {
   expect tab.count(css(".peril")) == 0 and tab.count(css(".stains > g")) == 0
 }
 
+test "keys that leave her just short of the ring are helped, but only if it's shown" {
+  set_time_limit(2m)
+
+  tab = start_game()
+  wait_for(tab, ".outline")
+  ring = css(".refuge")
+  (x, y) = (player.number(tab.attribute(ring, "cx")), player.number(tab.attribute(ring, "cy")))
+  is_shown = each(true, false)
+  tab.store(:local, "dodging-the-postmark", "\{\"has_sound\":false,\"shows_refuge\":{is_shown}}")
+  player.walk_to(tab, x + (230.0 - x) / 3.0, y + (290.0 - y) / 3.0)
+  wait_for(tab, ".ink .print")
+  expect tab.texts(css(".poise b")) == [if is_shown { "100" } else { "90" }]
+}
+
 test "an outline is drawn at the size that the rules use" {
   tab = start_game()
   wait_for(tab, ".thump")

@@ -1,4 +1,5 @@
 // Turns the keys, the mouse and a finger into one spot for her to head for.
+import ./rules/envelope
 import ./rules/frame { Spot, can_reach }
 import ./rules/game { Game }
 import ./rules/marks { leeway }
@@ -31,6 +32,8 @@ pub type Steering {
   new_keys: List<Text> = [],
   ticks_held: Int = 0,
   pointer: Spot? = none,
+  // The keys have steered her toward the ring that's showing, since the last of them went down.
+  has_made_for_ring: Bool = false,
 }
 
 pub fn Steering.new() -> Steering { Steering {} }
@@ -41,6 +44,7 @@ pub fn Steering.press(edit self, code: Str) {
   if @keys.has(code) { return }
   @keys.push(code)
   @new_keys.push(code)
+  @has_made_for_ring = false
 }
 
 pub fn Steering.release(edit self, code: Str) { @keys.retain(key => key != code) }
@@ -57,9 +61,45 @@ pub fn Steering.drag_by(edit self, head: Spot, across: F64, down: F64) {
   @point_at(F64(from.x) + across, F64(from.y) + down)
 }
 
-// This is called once for each tick.
-pub fn Steering.next_target(edit self, head: Spot) -> Spot {
-  if @keys.is_empty() and @new_keys.is_empty() { return @pointer else head }
+// A key that's let go 100 ms late leaves her this near the ring, with a tick to spare.
+const longest_overshoot = 45
+
+// This is called once for each tick. If the keys were taking her to the ring, and have left her
+// beside it where she'd be inked, she eases toward it until she's clear.
+pub fn Steering.steer(edit self, now: Game, shows_ring: Bool) -> Spot {
+  (head, ring) = (now.head, now.volley.refuge)
+  is_keyed = @is_keyed()
+  target = @next_target(head)
+  if now.phase != :falling or not shows_ring {
+    @has_made_for_ring = false
+  } else if is_keyed {
+    if is_nearer(frame.slide(head, target, true), head, ring) { @has_made_for_ring = true }
+  } else if @has_made_for_ring and @pointer is none {
+    if frame.gap(head, ring) <= longest_overshoot and is_in_peril(now) { return ring }
+  }
+
+  target
+}
+
+fn Steering.is_keyed(self) -> Bool { not @keys.is_empty() or not @new_keys.is_empty() }
+
+fn is_nearer(spot: Spot, other: Spot, goal: Spot) -> Bool {
+  squared_distance(spot, goal) < squared_distance(other, goal)
+}
+
+fn squared_distance(from: Spot, to: Spot) -> Int {
+  (across, down) = (to.x - from.x, to.y - from.y)
+  across * across + down * down
+}
+
+fn is_in_peril(now: Game) -> Bool {
+  now.volley.marks.any(mark => mark.touches(now.head))
+    or envelope.is_in_ink(now.letter.postmarks, now.head)
+}
+
+// Where the player is sending her, without any help.
+fn Steering.next_target(edit self, head: Spot) -> Spot {
+  if not @is_keyed() { return @pointer else head }
 
   @ticks_held += 1
   reach: u8 = if @ticks_held <= gentle_ticks { frame.slowest_stride } else { full_reach }
@@ -101,19 +141,19 @@ spec fn way_to_go(distance: Int) -> Int {
   if distance.abs() <= leeway { 0 } else { distance.sign() }
 }
 
-fn after_steering(take now: Game, take controls: Steering) -> Game {
-  now.tick(controls.next_target(now.head))
+fn after_steering(take now: Game, take controls: Steering, shows_ring: Bool) -> Game {
+  now.tick(controls.steer(now, shows_ring))
   now
 }
 
 // The keys' eight directions keep the refuge in reach, and have her beside it when the marks land.
-pub proof fn the_keys_reach_the_refuge(now: Game, controls: Steering) {
+pub proof fn the_keys_reach_the_refuge(now: Game, controls: Steering, shows_ring: Bool) {
   spec refuge = now.volley.refuge
 
   require now.phase == :falling and can_reach(now.head, refuge, now.ticks_left)
   require controls.is_held_toward(now.head, refuge)
 
-  claim if after_steering(now, controls) returns next {
+  claim if after_steering(now, controls, shows_ring) returns next {
     if next.phase == :falling {
       can_reach(next.head, refuge, next.ticks_left)
     } else {

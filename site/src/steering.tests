@@ -103,6 +103,7 @@ test "each key steers its own way" {
 test "by the keys alone, she can set off 0.36 seconds late and stay clean" (
   seed: u16,
   lures: List<Spot>,
+  shows_ring: Bool,
 ) {
   set_time_limit(120s)
 
@@ -116,8 +117,116 @@ test "by the keys alone, she can set off 0.36 seconds late and stay clean" (
     }
 
     hold_arrows(edit controls, journey.head, goal)
-    journey.tick(controls.next_target(journey.head))
+    journey.tick(controls.steer(journey, shows_ring))
   }
 
   expect journey.face.mood() == :radiant
+}
+
+// She waits 0.36 seconds, holds the arrows toward the ring, and lets go of each `late` ticks after
+// she's within 3 of it that way. This returns how many rounds inked her, and how many there were.
+fn play_late(seed: Int, late: Int, shows_ring: Bool) -> (Int, Int) {
+  var journey = Game(seed), controls = Steering(), inked = 0, rounds = 0
+  var held = Set<Int>(), releases = Map<Int, Int>(), tick = 0
+  while journey.phase != :delivered {
+    is_falling = journey.phase == :falling
+    (head, ring) = (journey.head, journey.volley.refuge)
+    for way, distance in [head.x - ring.x, ring.x - head.x, head.y - ring.y, ring.y - head.y] {
+      if is_falling and journey.ticks_outlined() == 18 and distance > 3 {
+        controls.press(arrows[way])
+        held.add(way)
+      } else if held.has(way) and (distance <= 3 or not is_falling) {
+        _ = held.swap_remove(way)
+        releases[way] = tick + late
+      }
+
+      if releases.get(way) == tick { controls.release(arrows[way]) }
+    }
+
+    journey.tick(controls.steer(journey, shows_ring))
+    tick += 1
+    if is_falling and journey.phase == :lifting {
+      rounds += 1
+      if journey.outcome.cost > 0 { inked += 1 }
+    }
+  }
+
+  (inked, rounds)
+}
+
+test "letting go of the keys 60 or 100 ms late inks her in at most 2 rounds in 100" {
+  set_time_limit(120s)
+
+  late = each(60, 100) / frame.tick_ms
+  counts = List.filled_by(20, seed => play_late(seed, late, true))
+  expect 100 * counts.sum(it => it.0) <= 2 * counts.sum(it => it.1)
+}
+
+test "without the ring, late keys get no help" {
+  counts = List.filled_by(3, seed => play_late(seed, 5, false))
+  expect 10 * counts.sum(it => it.0) > counts.sum(it => it.1)
+}
+
+// Follows the ring by the keys, until a new outline is on her with the ring 30 away.
+fn beside_the_ring() -> (Game, Steering) {
+  for seed in 0..20 {
+    var journey = Game(seed), controls = Steering()
+    while journey.phase != :delivered {
+      (head, ring) = (journey.head, journey.volley.refuge)
+      is_new = journey.phase == :falling and journey.ticks_outlined() == 0
+      if is_new and frame.gap(head, ring) == 30 { return (journey, controls) }
+      hold_arrows(edit controls, head, ring)
+      journey.tick(controls.steer(journey, true))
+    }
+  }
+
+  panic("the ring was never that near")
+}
+
+fn let_marks_land(edit journey: Game, edit controls: Steering) {
+  while journey.phase == :falling { journey.tick(controls.steer(journey, true)) }
+}
+
+// Holds the arrows toward `goal` for a tick.
+fn tap_toward(edit journey: Game, edit controls: Steering, goal: Spot) {
+  hold_arrows(edit controls, journey.head, goal)
+  journey.tick(controls.steer(journey, true))
+  for code in arrows { controls.release(code) }
+}
+
+test "if nothing is pressed under a new outline, she stays where she is and is inked" {
+  var (journey, controls) = beside_the_ring()
+  start = journey.head
+  let_marks_land(edit journey, edit controls)
+  expect journey.head == start and journey.outcome.cost > 0
+}
+
+test "once a key has made for the ring, she's eased clear, unless the player then steers otherwise" {
+  var (journey, controls) = beside_the_ring()
+  (start, ring) = (journey.head, journey.volley.refuge)
+  next_move = each("none", "key", "mouse", "finger")
+  tap_toward(edit journey, edit controls, ring)
+  match next_move {
+    "key" => tap_toward(
+      edit journey,
+      edit controls,
+      Spot.nearest(2 * start.x - ring.x, 2 * start.y - ring.y),
+    )
+    "mouse" => controls.point_at(F64(start.x), F64(start.y))
+    "finger" =>
+      controls.drag_by(journey.head, F64(start.x - journey.head.x), F64(start.y - journey.head.y))
+    else => {}
+  }
+
+  let_marks_land(edit journey, edit controls)
+  expect (journey.outcome.cost == 0) == (next_move == "none")
+  expect (journey.head == start) == (next_move != "none")
+}
+
+test "a tap toward a distant ring doesn't do the dodging for her" {
+  var journey = Game(1), controls = Steering()
+  while journey.phase != :falling { journey.tick(sitting) }
+  tap_toward(edit journey, edit controls, copy journey.volley.refuge)
+  let_marks_land(edit journey, edit controls)
+  expect frame.gap(journey.head, sitting) == 3 and journey.outcome == :struck
 }
