@@ -90,7 +90,7 @@ def outline_share(picture, *mark):
 
 def ring_share(picture, x, y):
     radius = HEAD_RADIUS + 5
-    return picture.share(rim(x, y, 0, radius, radius, radius), lambda r, g, b: g > r + 30)
+    return picture.share(rim(x, y, 0, radius, radius, radius), lambda r, g, b: g > max(r, b) + 60)
 
 
 def ink_share(picture, x, y, *shape):
@@ -105,10 +105,10 @@ def mouth_share(picture, x, y):
 
 
 # How each thing is measured, and the share of its points that must have its color. An outline's
-# dashes are two thirds of its edge, and the ring's dots are four ninths of it.
+# dashes are two thirds of its edge, and the ring is unbroken.
 CHECKS = {
     "outline": (outline_share, 0.5),
-    "ring": (ring_share, 0.25),
+    "ring": (ring_share, 0.9),
     "ink": (ink_share, 0.1),
     "mouth": (mouth_share, 0.9),
 }

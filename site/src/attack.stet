@@ -1,7 +1,7 @@
 // What comes at her in a round: first a shadow, then the outlines, and then the stampers.
 import ./art/postmarks { Footprint, placement }
 import ./art/tools { Stamper }
-import ./rules/frame
+import ./rules/frame { Spot }
 import ./rules/game
 import ./rules/marks { Mark }
 import ./saved
@@ -64,9 +64,7 @@ view Outlines() {
   volley = session.journey.volley
   progress = 1.0 - F64(session.journey.ticks_left) / F64(volley.warning)
 
-  if saved.shows_refuge {
-    <circle class="refuge" cx={volley.refuge.x} cy={volley.refuge.y} r={frame.head_radius + 5}/>
-  }
+  if saved.shows_refuge { <Ring at={volley.refuge}/> }
   <g>
     for i, mark in volley.marks key i {
       <g class="outline" transform={placement(mark)}>
@@ -76,4 +74,11 @@ view Outlines() {
       </g>
     }
   </g>
+}
+
+// A short dodge puts the ring over her pale wig, and a long one over ink. So it's bright, with a
+// dark edge.
+view Ring(at: Spot) {
+  <circle class="ring-edge" cx={at.x} cy={at.y} r={frame.head_radius + 5}/>
+  <circle class="refuge" cx={at.x} cy={at.y} r={frame.head_radius + 5}/>
 }

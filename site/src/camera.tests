@@ -29,12 +29,24 @@ pub fn take_pictures() -> Text {
   tab.set_reduced_motion(true)
   wait(2m)
   (x, y) = player.position(tab, "#cover .head")
-  notes + photograph(tab, "envelope", "#cover") + "<mouth {x} {y}>"
+  notes += photograph(tab, "envelope", "#cover") + "<mouth {x} {y}>"
+
+  // She waits just below the ring, so that it's over her wig.
+  tab.click("Post another")
+  wait_for(tab, ".outline")
+  (ring_x, ring_y) = ring_place(tab)
+  player.point_at(tab, ring_x + 14.0, ring_y + 42.0)
+  wait(800ms)
+  notes + photograph_stage(tab, "ring-over-wig")
+}
+
+fn ring_place(tab: BrowserTab) -> (F64, F64) {
+  ring = css(".refuge")
+  (number(tab.attribute(ring, "cx")), number(tab.attribute(ring, "cy")))
 }
 
 fn photograph_stage(tab: BrowserTab, name: Str) -> Text {
-  ring = css(".refuge")
-  (x, y) = (number(tab.attribute(ring, "cx")), number(tab.attribute(ring, "cy")))
+  (x, y) = ring_place(tab)
   photograph(tab, name, ".stage") + note_marks(tab, "outline", ".outline") + "<ring {x} {y}>"
 }
 
