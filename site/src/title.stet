@@ -30,7 +30,7 @@ pub view Title() {
       <ol class="how-to">
         <li>
           <b>"Lure the marks. "</b>
-          "They aim where she is, unless that would leave her no room. So wait where you want the ink."
+          "They aim where she is, though off center once her room is scarce. So wait where you want the ink."
         </li>
         <li>
           <b>"Then dodge. "</b>

@@ -72,7 +72,7 @@ fn threats(mark: Mark, head: Spot, room: [Spot], to_beat: Int, step: u8) -> List
 const clearance = marks.longest_reach + frame.head_radius + marks.margin
 
 // Moves a mark that has to give way. Of the places that spare her reserve, or as much of it as any
-// does, it takes the one with the most bare paper.
+// does, it takes the one with the most bare paper, and the nearest if several have as much.
 pub fn seek_bare_paper(mark: Mark, others: [Mark], room: [Spot], reserve: Reserve) -> Mark {
   proved require not room.is_empty()
   claim result.is_move_of(mark) and spots_spared(result, room) > 0
@@ -81,7 +81,14 @@ pub fn seek_bare_paper(mark: Mark, others: [Mark], room: [Spot], reserve: Reserv
   far_end = Mark { ..mark, x: 0, y: if room[0].y < clearance { frame.stamp_height } else { 0 } }
   choices = [far_end] + patches.map(((x, y)) => Mark { ..mark, x, y })
   bare = survey(others).filter(patch => patch.layers == 0)
-  best = choices.min_by(choice => (shortfall(choice, room, reserve), -patches_under(choice, bare)))
+  best = choices.min_by(
+    choice => (
+      shortfall(choice, room, reserve),
+      -patches_under(choice, bare),
+      (choice.x - mark.x).abs() + (choice.y - mark.y).abs(),
+    )
+  )
+
   best else panic("there are no choices")
 }
 

@@ -54,3 +54,9 @@ test "a mark that gives way finds the bare paper, and takes none of her reserve"
   expect moved.leaves_room_at(head) and percent(ink + [moved]) - percent(ink) >= 4
   expect seek_bare_paper(on_her(:obliterator), ink, [head, gap], 4).leaves_room_at(gap)
 }
+
+test "on a clean stamp, a mark gives way no further than the nearest patch that leaves her room" {
+  // A date circle leaves room from beyond 100, and the patches are at 10, 30 and so on.
+  moved = seek_bare_paper(Mark { die: :date_circle, x: 250, y: 290 }, [], [head], 4)
+  expect (moved.x, moved.y) == (330, 290)
+}
