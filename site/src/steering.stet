@@ -67,6 +67,20 @@ const longest_overshoot = 45
 // This is called once for each tick. If the keys were taking her to the ring, and have left her
 // beside it where she'd be inked, she eases toward it until she's clear.
 pub fn Steering.steer(edit self, now: Game, shows_ring: Bool) -> Spot {
+  // Only a key that takes her nearer the ring earns help, and it lapses when the outlines go.
+  claim if @has_made_for_ring {
+    now.phase == :falling
+      and shows_ring
+      and (old @has_made_for_ring
+        or old @is_keyed()
+          and is_nearer(frame.slide(now.head, result, true), now.head, now.volley.refuge))
+  }
+
+  // So if nobody steers her after they appear, she stays put.
+  claim if not old @has_made_for_ring and not old @is_keyed() and old @pointer is none {
+    result == now.head
+  }
+
   (head, ring) = (now.head, now.volley.refuge)
   is_keyed = @is_keyed()
   target = @next_target(head)
@@ -139,6 +153,29 @@ spec fn Steering.is_held_toward(self, head: Spot, goal: Spot) -> Bool {
 
 spec fn way_to_go(distance: Int) -> Int {
   if distance.abs() <= leeway { 0 } else { distance.sign() }
+}
+
+fn unaided(take controls: Steering, head: Spot) -> Spot { controls.next_target(head) }
+
+fn aided(take controls: Steering, now: Game, shows_ring: Bool) -> Spot {
+  controls.steer(now, shows_ring)
+}
+
+// Help never overrides a key, the mouse or a finger, and never moves her off clean paper.
+pub proof fn help_only_finishes_a_dodge(now: Game, controls: Steering, shows_ring: Bool) {
+  spec target = aided(controls, now, shows_ring)
+  claim if target != unaided(controls, now.head) {
+    controls.keys.is_empty()
+      and controls.new_keys.is_empty()
+      and controls.pointer is none
+      and controls.has_made_for_ring
+      and shows_ring
+      and now.phase == :falling
+      and target == now.volley.refuge
+      and frame.gap(now.head, target) <= 45
+      and (any mark in now.volley.marks { mark.touches(now.head) }
+        or any postmark in now.letter.postmarks { postmark.mark.touches(now.head) })
+  }
 }
 
 fn after_steering(take now: Game, take controls: Steering, shows_ring: Bool) -> Game {

@@ -25,17 +25,21 @@ fn ticks_to_escape(head: Spot, refuge: Spot) -> Int {
   reaction_ticks + frame.ticks_to_reach(head, refuge)
 }
 
-// The first mark is right on the target if that leaves the reserve, or takes no room at all.
-// Otherwise it still touches a face that's there, unless it can't do that and leave her any room.
 pub spec fn Volley.is_aimed_at(self, target: Spot, ink: [Postmark], reserve: Int) -> Bool {
   first = @marks.first() else return false
-  centered = Mark { ..first, x: target.x, y: target.y }
-  if first == centered { return true }
+  is_on_target(first, target, clean_spots(ink, @refuge), reserve)
+}
 
-  room = clean_spots(ink, @refuge)
+// The first mark is right on the target if that leaves the reserve, or takes no room at all.
+// Otherwise it may move to leave more. It still touches a face that's there, unless it can't do
+// that and leave her any room.
+spec fn is_on_target(first: Mark, target: Spot, room: [Spot], reserve: Int) -> Bool {
+  centered = Mark { ..first, x: target.x, y: target.y }
   left = room.count(spot => centered.leaves_room_at(spot))
-  left < min(reserve, room.size)
-    and (first.touches(target) or sparing.cannot_threaten(centered, target, room))
+  first == centered
+    or left < min(reserve, room.size)
+      and room.count(spot => first.leaves_room_at(spot)) > left
+      and (first.touches(target) or sparing.cannot_threaten(centered, target, room))
 }
 
 // What an office or its clerk would like to do, if it didn't have to be fair, and how many clean
@@ -82,9 +86,26 @@ fn clean_spots(ink: [Postmark], last_refuge: Spot) -> List<Spot> {
 // room that they leave.
 fn scatter(intent: Intent, ink: [Mark], clean: [Spot], edit rng: Rng) -> (List<Mark>, List<Spot>) {
   proved require not clean.is_empty()
+  claim not result.1.is_empty() and every spot in result.1 { clean.has(spot) }
+  claim every spot in result.1 {
+    every mark in result.0 { mark.leaves_room_at(spot) }
+  }
+
+  claim every mark in result.0 { mark.is_centered_on_stamp() and mark.has_usual_tilt() }
+  claim result.0.size == intent.dies.size
+  claim every i in 0..result.0.size { result.0[i].die == intent.dies[i] }
+  claim if result.0.first() is some(first) {
+    is_on_target(first, intent.target, clean, intent.reserve)
+  }
 
   var falling = List<Mark>(), room: List<Spot> = clean
   for i, die in intent.dies {
+    invariant if i == 0 {
+      room == clean
+    } else {
+      is_on_target(falling[0], intent.target, clean, intent.reserve)
+    }
+
     tilt = i8(rng.between(-marks.steepest_tilt, marks.steepest_tilt))
     centered = Mark { die, x: intent.target.x, y: intent.target.y, tilt }
     others = ink + copy falling
@@ -102,7 +123,10 @@ fn scatter(intent: Intent, ink: [Mark], clean: [Spot], edit rng: Rng) -> (List<M
 }
 
 fn place_first(centered: Mark, intent: Intent, others: [Mark], room: [Spot]) -> Mark {
-  proved require not room.is_empty()
+  proved require not room.is_empty() and centered.is_centered_on_stamp()
+  proved require (centered.x, centered.y) == (intent.target.x, intent.target.y)
+  claim result.is_move_of(centered) and any spot in room { result.leaves_room_at(spot) }
+  claim is_on_target(result, intent.target, room, intent.reserve)
 
   if sparing.shortfall(centered, room, intent.reserve) == 0 { return centered }
   sparing.threaten(centered, intent.target, others, room, intent.reserve)
@@ -110,7 +134,11 @@ fn place_first(centered: Mark, intent: Intent, others: [Mark], room: [Spot]) -> 
 }
 
 fn place_flank(mark: Mark, reserve: Reserve, others: [Mark], room: [Spot]) -> Mark {
-  proved require not room.is_empty()
+  proved require not room.is_empty() and mark.is_centered_on_stamp()
+  claim result.is_move_of(mark) and any spot in room { result.leaves_room_at(spot) }
+  claim if room.count(spot => mark.leaves_room_at(spot)) >= min(reserve, room.size) {
+    result == mark
+  }
 
   if sparing.shortfall(mark, room, reserve) == 0 { return mark }
   sparing.seek_bare_paper(mark, others, room, reserve)

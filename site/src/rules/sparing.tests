@@ -48,7 +48,7 @@ test "a mark that gives way finds the bare paper, and takes none of her reserve"
   (x, y) = each((90, 80), (370, 480))
   gap = Spot.nearest(x, y)
   ink = patches
-    .map(it => Mark { die: :cork, x: it.0, y: it.1 })
+    .map(it => Mark { die: :cork, x: it.x, y: it.y })
     .filter(cork => cork.leaves_room_at(head) and not cork.comes_within(70, x, y))
   moved = seek_bare_paper(on_her(:obliterator), ink, [head], 4)
   expect moved.leaves_room_at(head) and percent(ink + [moved]) - percent(ink) >= 4
