@@ -12,7 +12,7 @@ It's written in Stet, whose pages are experimental, and has only been tried in C
 Steer with the mouse, the arrow keys or WASD, or drag with a finger. P or Escape pauses, and there you can turn off the sound, or the green ring that points out a safe spot.
 
 - **The mouse** steers over the stamp and the paper around it. When it leaves, she heads for the place in her frame that's nearest to where it's first seen outside. It then doesn't steer until it's back.
-- **The keys** forgive letting go up to 100 ms late. That help comes only after a key has steered her toward the ring under the present outlines, and only while the ring is shown. It never fights a held key or exceeds her usual speed. The mouse and a finger get none.
+- **The keys** forgive letting go up to 100 ms late. That help comes only after a key has steered her toward the ring under the present outlines, and only while the ring is shown. If the keys are all up, and have left her beside the ring where she'd be inked, she eases toward it until she's clear. So it never fights a held key or exceeds her usual speed. A fresh press that leads away from the ring cancels it, as does a pause. The mouse and a finger get none.
 
 A round goes like this.
 
@@ -31,25 +31,30 @@ These are proved for every game and every way of steering. They're about the gam
 - **Every mark leaves her room that she can reach.** There's always a spot, which the green ring shows, where no ink touches her face, old or falling. She has 0.36 seconds to notice the outlines. Wherever she goes meanwhile, she then has time to get there through ink all the way, since the marks wait for as long as that takes.
   - If a mouse or a finger steers her straight at it in time, her face takes no ink.
   - The keys get her within 3 units of it on each axis in the same time, if they're held toward it, and each is let go in the tick when she's that near. That this is near enough is only tested, for every die and place, and every tilt at which a mark can fall.
-- **Marks are aimed at her, but give way to leave her that room.** An office's first mark in each round is centered on her face, unless there it would take the ring's spot. Marks give way only if, as aimed, they'd take every clean spot of a grid. Then only those that would take the ring's spot move. That the grid has a spot every 14 units is only tested, and so are how far a mark moves and how the clerk aims ahead of her.
+- **Marks are aimed at her, but spare her room.** Her room is the clean spots of a grid, and each round tries to leave a reserve of them. An office's first mark is centered on her face if that leaves the reserve, or takes no room at all. If it's off center, it leaves more room than it would have. It then still touches her face, unless no place on the stamp lets that die, at its tilt, both do so and leave her a spot. The clerk's mark keeps the same rule, about the place that he aims at.
+- **Nothing dodges for her unasked.** The keys' help is earned only by a key that takes her nearer the ring while it's shown, and lapses with those outlines. It acts only when no key is down, no mouse or finger has steered since, ink or an outline touches her face, and she's within 45 units of the ring on each axis. It only ever heads her for the ring, as the player could.
 - **Ink stays where it lands.** A journey starts with none, and no mark or stain is ever moved or removed. Her face takes ink only when marks land, and then just if some ink touches it.
 - **Her face hides no ink on the finished envelope.** If she ends on a mark, she's moved to the last green ring. That she otherwise stays put is only tested.
 - **The clerk returns only when the measured ink falls short,** and then he always does, unless he's had his three tries at that office. Each time he lands his obliterator, which nobody else uses.
 - **Postmark dates never go backward, and offices appear in route order.** A delivered letter has marks from the first office to the last, with none skipped. Its address lists them in that order, each with the date of its marks.
 - **Every journey ends in a delivered letter,** within four minutes of play. No tick of the rules panics or hangs. That the page then shows the envelope, and doesn't panic itself, is only tested.
+- **Short ink never raises the offer.** Under 50%, the offer is the usual sum times the percentage, divided by 50 and rounded down, and otherwise it's the usual sum. With the same poise, offices and close shaves, less ink never fetches more.
 - **Her final expression follows from her poise.** She's radiant if and only if her face has no ink. Otherwise she's haughty down to 75, miffed down to 45, furious down to 15, and then inconsolable. Each mood gets the expression of the same name.
 
 These are only tested too:
 
 - The geometry that says whether a mark touches her, and the percentage that's inked, which is sampled on a grid. The proofs rely on both, and tests compare them with slow models, and with distances and areas worked out by hand.
-- Turning key presses, the mouse and a finger into steering. Also pausing, saving, keeping the last envelope, the collector's offer, and turning a count of days into a date.
+- That her room lasts. The grid has a spot every 14 units, and the reserve is 6 for each of the offices' rounds to come, plus 4. In 20 journeys that only follow the ring, she has to dodge in at least 9 of 10 rounds at every office, and in at least 18 of them no point ends under more than four marks.
+- That a mark which gives way finds bare paper, and how the clerk aims ahead of her.
+- That the keys' help is enough. In 20 journeys, letting go 60 or 100 ms late inks her in at most 2 rounds in 100.
+- Turning key presses, the mouse and a finger into steering. Also pausing, saving, keeping the last envelope and the best offer, the counts that go into an offer, and turning a count of days into a date.
 - What's drawn. Page tests play whole journeys, and check the envelope's marks, towns and dates against what they saw on the way, and each of her five final expressions. They also measure the first screen and the desk in windows of many shapes.
-- That what's drawn can be seen. test/pixels.py, which needs Python 3 and Chromium, reads seven screenshots of one journey. It looks for the outline and the ink of every die, the green ring, and her mouth under the stains on the envelope.
+- That what's drawn can be seen. test/pixels.py, which needs Python 3 and Chromium, reads eight screenshots. It looks for the outline and the ink of every die, the green ring on paper and over her wig, and her mouth under the stains on the envelope.
 
 The sounds are only checked to run without an error. Nobody has listened to them.
 
 ## The code
 
-In site/src, rules/ has the game, with no vars or views. Start at game.stet, at promises.stet for the claims that span a tick, and at delivery.stet for the one that spans a journey. art/ has the pictures, session.stet runs the clock, steering.stet has the controls and the proof about the keys, and the other files are the screens and their parts.
+In site/src, rules/ has the game, with no vars or views. Start at game.stet, at promises.stet for the claims that span a tick, and at delivery.stet for the one that spans a journey. aim.stet and sparing.stet place the marks. art/ has the pictures, session.stet runs the clock, steering.stet has the controls and the proofs about the keys, and the other files are the screens and their parts.
 
-The page uses Stet's look, dialog, shortcuts, icons and zoomable. The steering keys don't go through shortcuts, which hears presses but not releases. The collector's offer doesn't use data_table, since it's a sum of three lines and not rows of records.
+The page uses Stet's look, dialog, shortcuts, icons and zoomable. The steering keys don't go through shortcuts, which hears presses but not releases. The collector's offer doesn't use data_table, since it's a sum of three or four lines and not rows of records.
