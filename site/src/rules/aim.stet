@@ -78,6 +78,10 @@ pub fn plan(
 }
 
 fn clean_spots(ink: [Postmark], last_refuge: Spot) -> List<Spot> {
+  claim every spot in candidates {
+    if has_room_at(ink, spot) { result.has(spot) }
+  }
+
   clean = candidates.filter(spot => has_room_at(ink, spot))
   if clean.is_empty() { [last_refuge] } else { clean }
 }

@@ -7,8 +7,7 @@ pub type Reserve = Int where 1 <= it <= 1000
 
 fn spots_spared(mark: Mark, room: [Spot]) -> Int { room.count(spot => mark.leaves_room_at(spot)) }
 
-// How many more spots it would have to spare. If she's below her reserve already, that's all that
-// it takes.
+// How many spots of her reserve a mark takes. Once she's down to the reserve, every spot counts.
 pub fn shortfall(mark: Mark, room: [Spot], reserve: Reserve) -> Int {
   min(reserve, room.size) - min(reserve, spots_spared(mark, room))
 }
