@@ -20,7 +20,15 @@ A round goes like this.
 - **Dodge.** When the marks land, her face has to be on clean paper. Her wig and gown don't matter. Of her 100 poise, a direct hit costs 20, a graze 10, and a splash from old ink that she's touching 5. She can cross old ink between thumps, but it slows her. The letter is delivered however she looks.
 - **Mind the clerk.** Each office wants more of the stamp inked, from 8% to 50%. Ink on ink counts once, and ink off the edge doesn't count. If it's short, the clerk has up to three tries by hand. He aims where she's going, and gives her only the least warning that the rules below allow.
 
-At the end a collector offers 10 crowns for each point of poise, 100 for each office that didn't need the clerk, and 20 for each close shave. Every letter is delivered, but if the stamp arrives under 50% inked, that sum is multiplied by the percentage, divided by 50 and rounded down. The last screen then shows what was taken off, and the best offer counts the reduced sum. A kept envelope is valued in the same way whenever it's opened, which never changes the best offer.
+At each office the collector has one commission, which she's free to ignore. Every journey draws them afresh. One of the first three offices has the obliterator, and the other five have bull's-eyes and poses, at least two of each.
+
+- **Bull's-eye.** When the office's date circle begins to stalk her, a gold target appears, at least 100 units from her face and on fairly bare paper if possible. It's won if the date circle's middle lands within 20 units of the target's.
+- **Pose.** With the outlines of the office's first round, a gold wreath appears on clean room, at least 80 units from the green ring. It's won if her face is within 15 units of it at the thump.
+- **Obliterator.** It's won if the clerk returns to that office and she dodges his first try. The office still forfeits its 100 crowns. If he stays away, it's missed when the ink is passed.
+
+There's one chance at each, and missing costs nothing. None is won if her face takes ink at the deciding thump, even a splash. The shadow or the outlines wait until she could have reached the gold, whether or not she tries. If there's no fair place for it, the commission is withdrawn, unpaid. Gold shows even when the ring is off, and nothing steers her to it.
+
+At the end the collector offers 10 crowns for each point of poise, 100 for each office that didn't need the clerk, 20 for each close shave, and 200 for each commission won. Each office where she won has a gold seal on the envelope. Every letter is delivered, but if the stamp arrives under 50% inked, that sum is multiplied by the percentage, divided by 50 and rounded down. The last screen then shows what was taken off, and the best offer counts the reduced sum. A kept envelope is valued in the same way whenever it's opened, which never changes the best offer. One that was kept before there were commissions has no seals, and no line for them.
 
 ## The rules that it keeps
 
