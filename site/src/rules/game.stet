@@ -2,6 +2,7 @@
 import json { Json }
 import random { Rng }
 import ./aim { Intent, Volley }
+import ./commission { Kind, Order, Standing }
 import ./delivery { ticks_to_go }
 import ./envelope { Envelope, has_room_at, percent_inked }
 import ./face { Face, Outcome }
@@ -39,7 +40,11 @@ pub type Game {
   // These two start again from zero at each office.
   pub readonly rounds_done: Size = 0,
   pub readonly clerk_tries: Int where 0 <= it <= clerk_patience = 0,
+  pub readonly commissions: Order,
+  pub readonly standing: Standing = :open,
   rng: Rng,
+  // The collector draws from numbers of his own, so that he never changes how a mark falls.
+  collector_rng: Rng,
 }
   claim @inked == percent_inked(@letter.postmarks)
   // There's always clean room for her head, and no mark that's on its way will take it.
@@ -92,10 +97,19 @@ pub fn Game.new(seed: Int) -> Game {
     and result.face.poise == 100
 
   letter = Envelope()
-  Game { inked: percent_inked(letter.postmarks), letter, rng: random.new(seed) }
+  var collector_rng = random.stream(seed, 1)
+  commissions = commission.draw_order(edit collector_rng)
+  Game {
+    inked: percent_inked(letter.postmarks),
+    letter,
+    commissions,
+    rng: random.new(seed),
+    collector_rng,
+  }
 }
 
 pub fn Game.quota(self) -> Int { route.quota(@letter.office) }
+pub fn Game.wanted(self) -> Kind { @commissions[@letter.office] }
 pub fn Game.is_short(self) -> Bool { @inked < @quota() }
 pub fn Game.is_clerk_here(self) -> Bool { @clerk_tries > 0 }
 pub fn Game.needs_clerk(self) -> Bool { @is_short() and @clerk_tries < clerk_patience }
@@ -193,6 +207,9 @@ fn Game.land(edit self) {
   @rounds_done += 1
   @phase = :lifting
   @ticks_left = lifting_ticks
+  if @standing == :open and @wanted() == :obliterator and @is_clerk_here() {
+    @standing = if @outcome.cost == 0 { :won } else { :missed }
+  }
 }
 
 fn Game.finish_round(edit self) {
@@ -203,6 +220,9 @@ fn Game.finish_round(edit self) {
   } else {
     @phase = :inspecting
     @ticks_left = inspecting_ticks
+
+    // With enough ink, there will be no obliterator.
+    if @standing == :open and not @is_short() { @standing = :missed }
   }
 }
 
@@ -236,6 +256,7 @@ fn Game.send_on(edit self) {
   }
 
   @letter.forward(u8(@rng.between(2, 11)))
+  @standing = :open
   @phase = :arriving
   @ticks_left = arriving_ticks
 }

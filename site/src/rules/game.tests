@@ -228,3 +228,50 @@ test "nothing changes once the letter is delivered" {
   expect journey.letter.postmarks == delivered.letter.postmarks
     and journey.visits == delivered.visits
 }
+
+// Plays on to the next thump. She waits for the outlines at `bait`, and then goes to `goal`.
+fn take_thump(edit journey: Game, bait: Spot, goal: fn(Game) -> Spot) {
+  while journey.phase != :falling { journey.tick(bait) }
+  while journey.phase == :falling { journey.tick(goal(journey)) }
+}
+
+fn ring(journey: Game) -> Spot { journey.volley.refuge }
+
+// Port Drizzle has the obliterator, and is inspecting what its own rounds have left. She has had
+// the first office's clerk stamp the middle, so that there's little for him to add there.
+fn after_port_drizzle(inked: Int) -> Game {
+  for seed in 0..200 {
+    var journey = Game(seed)
+    if journey.commissions[1] != :obliterator { continue }
+    while journey.letter.office == 0 or journey.rounds_done < 3 {
+      is_gathering = journey.letter.office == 0 and journey.clerk_tries < 2
+      take_thump(edit journey, if is_gathering { frame.sitting } else { wasteful(journey) }, ring)
+    }
+
+    while journey.phase != :inspecting { journey.tick(journey.head) }
+    if journey.inked == inked { return journey }
+  }
+
+  panic("no journey had just that much ink")
+}
+
+test "the clerk's first try decides the obliterator, whatever his second does" {
+  dodges_first = each(true, false)
+  var journey = after_port_drizzle(15)
+  expect journey.standing == :open
+
+  verdict: Standing = if dodges_first { :won } else { :missed }
+  take_thump(edit journey, frame.sitting, it => if dodges_first { ring(it) } else { it.head })
+  expect journey.clerk_tries == 1 and journey.standing == verdict
+
+  take_thump(edit journey, frame.sitting, it => if dodges_first { it.head } else { ring(it) })
+  expect journey.clerk_tries == 2 and (journey.outcome == :struck) == dodges_first
+  expect journey.standing == verdict
+}
+
+test "with enough ink no clerk comes, so the obliterator is missed" {
+  var journey = after_port_drizzle(16)
+  expect journey.standing == :missed
+  while journey.letter.office == 1 { journey.tick(journey.head) }
+  expect journey.visits[1].clerk_tries == 0 and journey.standing == :open
+}
