@@ -12,12 +12,12 @@ pub const reaction_ticks = 18
 // These marks come down together, after their outlines have shown for `warning` ticks.
 pub data Volley { marks: List<Mark>, refuge: Spot, warning: Int }
 
-// She may run the wrong way before she notices the outlines. If that leaves her short of time, the
-// marks come that much later.
-pub fn Volley.wait_for(edit self, head: Spot, edit ticks_left: Int) {
-  if @warning - ticks_left > reaction_ticks { return }
-  added = max(0, ticks_to_escape(head, @refuge) - @warning)
-  @warning += added
+// She may run the wrong way before she notices `goal`. If that leaves her short of time to get
+// there, the wait that began when it appeared lasts that much longer.
+pub fn wait_for(goal: Spot, head: Spot, edit whole_wait: Int, edit ticks_left: Int) {
+  if whole_wait - ticks_left > reaction_ticks { return }
+  added = max(0, ticks_to_escape(head, goal) - whole_wait)
+  whole_wait += added
   ticks_left += added
 }
 
@@ -77,7 +77,7 @@ pub fn plan(
   }
 }
 
-fn clean_spots(ink: [Postmark], last_refuge: Spot) -> List<Spot> {
+pub fn clean_spots(ink: [Postmark], last_refuge: Spot) -> List<Spot> {
   claim every spot in candidates {
     if has_room_at(ink, spot) { result.has(spot) }
   }

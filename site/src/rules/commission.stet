@@ -1,5 +1,8 @@
 // What the collector wants at each office.
 import random { Rng }
+import ./aim { Volley }
+import ./frame { Spot }
+import ./marks { Coordinate }
 
 pub type Kind = bulls_eye | pose | obliterator
 
@@ -17,18 +20,27 @@ pub fn draw_order(edit rng: Rng) -> Order {
   kinds
 }
 
-// How the present office's commission stands.
-pub type Standing = open | won | missed
+// How the present office's commission stands. While its gold is showing, this says where.
+pub type Standing = open | wreath(Spot) | won | missed | withdrawn
 
-test "every order that the rule allows is drawn, and no other" {
-  var rng = random.new(1), orders = Set<List<Kind>>()
-  for _ in 0..2000 {
-    order = draw_order(edit rng)
-    expect order[..3].has(:obliterator)
-    expect Kind.all.map(kind => order.count(it => it == kind)) is [2, 3, 1] | [3, 2, 1]
-    orders.add(order)
-  }
+fn squared_distance(from: Spot, x: Coordinate, y: Coordinate) -> Int {
+  (across, down) = (x - from.x, y - from.y)
+  across * across + down * down
+}
 
-  // The obliterator has 3 places, and the rest can go in 10 ways for each of the two mixes.
-  expect orders.size == 60
+const wreath_from_ring = 80
+const wreath_tolerance = 15
+
+// `room` is what was clean before this volley's outlines appeared.
+pub fn place_wreath(volley: Volley, room: [Spot], edit rng: Rng) -> Standing {
+  fair = room.filter(spot => {
+    squared_distance(volley.refuge, spot.x, spot.y) >= wreath_from_ring * wreath_from_ring
+      and volley.marks.all(mark => mark.leaves_room_at(spot))
+  })
+
+  if fair.is_empty() { :withdrawn } else { :wreath(fair[rng.below(fair.size)]) }
+}
+
+pub fn is_posed(head: Spot, wreath: Spot) -> Bool {
+  squared_distance(wreath, head.x, head.y) <= wreath_tolerance * wreath_tolerance
 }

@@ -141,7 +141,7 @@ pub fn Game.tick(edit self, target: Spot) {
   @head = frame.slide(@head, target, envelope.is_in_ink(@letter.postmarks, @head))
   if @ticks_left > 1 {
     @ticks_left -= 1
-    if @phase == :falling { @volley.wait_for(@head, edit @ticks_left) }
+    if @phase == :falling { @hold_outlines() }
     return
   }
 
@@ -169,6 +169,19 @@ fn Game.show_outlines(edit self, target: Spot) {
   @volley = aim.plan(@intent(target), @head, @letter.postmarks, @volley.refuge, edit @rng)
   @phase = :falling
   @ticks_left = @volley.warning
+  if @standing == :open and @wanted() == :pose {
+    room = aim.clean_spots(@letter.postmarks, @volley.refuge)
+    @standing = commission.place_wreath(@volley, room, edit @collector_rng)
+    @hold_outlines()
+  }
+}
+
+// The outlines wait until she could reach the ring, and any wreath.
+fn Game.hold_outlines(edit self) {
+  aim.wait_for(@volley.refuge, @head, edit @volley.warning, edit @ticks_left)
+  if @standing is :wreath(wreath) {
+    aim.wait_for(wreath, @head, edit @volley.warning, edit @ticks_left)
+  }
 }
 
 // An office aims where she is. The clerk is quicker, and aims where she's going.
@@ -207,9 +220,18 @@ fn Game.land(edit self) {
   @rounds_done += 1
   @phase = :lifting
   @ticks_left = lifting_ticks
-  if @standing == :open and @wanted() == :obliterator and @is_clerk_here() {
-    @standing = if @outcome.cost == 0 { :won } else { :missed }
+  @standing = @standing_after_thump()
+}
+
+// A thump settles the commission if its gold was showing, or if it's the obliterator that he wants.
+fn Game.standing_after_thump(self) -> Standing {
+  is_met = match @standing {
+    :wreath(wreath) => commission.is_posed(@head, wreath)
+    :open if @wanted() == :obliterator and @is_clerk_here() => true
+    else => return @standing
   }
+
+  if is_met and @outcome.cost == 0 { :won } else { :missed }
 }
 
 fn Game.finish_round(edit self) {

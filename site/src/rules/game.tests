@@ -275,3 +275,45 @@ test "with enough ink no clerk comes, so the obliterator is missed" {
   while journey.letter.office == 1 { journey.tick(journey.head) }
   expect journey.visits[1].clerk_tries == 0 and journey.standing == :open
 }
+
+// The first office has stained her. Now the second's outlines are up, with this wreath.
+fn posing_at(wreath: Spot) -> Game {
+  var journey = Game(1)
+  journey.commissions = [:obliterator, :pose, :pose, :bulls_eye, :bulls_eye, :pose]
+  corner = Spot { x: 398, y: 92 }
+  while journey.letter.office == 0 or journey.phase != :falling { journey.tick(corner) }
+  expect journey.standing is :wreath(_) and not journey.face.stains.is_empty()
+  journey.standing = :wreath(wreath)
+  journey
+}
+
+test "a pose is won within 15 of the wreath, though she was stained before" {
+  var journey = posing_at(Spot { x: 120, y: 400 })
+  (place, verdict) = each(
+    (Spot { x: 129, y: 412 }, Standing.won),
+    (Spot { x: 130, y: 412 }, Standing.missed),
+    (ring(journey), Standing.missed),
+  )
+
+  before = copy journey.face
+  take_thump(edit journey, place, _ => place)
+  expect journey.head == place and journey.standing == verdict
+  expect journey.outcome.cost == 0 and journey.face.stains == before.stains
+
+  // There's no second wreath.
+  take_thump(edit journey, place, it => {
+    expect it.standing == verdict
+    ring(it)
+  })
+}
+
+test "a splash spoils a pose" {
+  var journey = Game(1)
+  journey.commissions = [:obliterator, :pose, :pose, :bulls_eye, :bulls_eye, :pose]
+  while journey.letter.office == 0 { journey.tick(Spot { x: 398, y: 92 }) }
+  while journey.phase != :falling { journey.tick(frame.sitting) }
+  puddle = Spot { x: 398, y: 92 }
+  journey.standing = :wreath(puddle)
+  take_thump(edit journey, puddle, _ => puddle)
+  expect journey.head == puddle and journey.outcome == :splashed and journey.standing == :missed
+}
