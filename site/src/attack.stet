@@ -41,7 +41,7 @@ view Stampers(height: F64) {
 // The shadow of the next die closes in on her.
 view Stalker() {
   live die = session.journey.dies()[0]
-  live remoteness = (session.time_left / F64(game.stalking_ticks)).powi(2)
+  live remoteness = (session.time_left / F64(session.journey.shadow_ticks)).powi(2)
 
   <g class="stalker" transform="translate({session.head_x} {session.head_y})">
     <Footprint

@@ -110,7 +110,7 @@ fn scatter(intent: Intent, ink: [Mark], clean: [Spot], edit rng: Rng) -> (List<M
       is_on_target(falling[0], intent.target, clean, intent.reserve)
     }
 
-    tilt = i8(rng.between(-marks.steepest_tilt, marks.steepest_tilt))
+    tilt = draw_tilt(edit rng)
     centered = Mark { die, x: intent.target.x, y: intent.target.y, tilt }
     others = ink + copy falling
     mark = if i == 0 {
@@ -124,6 +124,14 @@ fn scatter(intent: Intent, ink: [Mark], clean: [Spot], edit rng: Rng) -> (List<M
   }
 
   (falling, room)
+}
+
+fn draw_tilt(edit rng: Rng) -> i8 { i8(rng.between(-marks.steepest_tilt, marks.steepest_tilt)) }
+
+// The tilt that the next round's first mark will have.
+pub fn next_tilt(rng: Rng) -> i8 {
+  var ahead = copy rng
+  draw_tilt(edit ahead)
 }
 
 fn place_first(centered: Mark, intent: Intent, others: [Mark], room: [Spot]) -> Mark {
@@ -174,7 +182,7 @@ const flanks: List<(Int, Int)> = [
   (125, 0), (85, 75), (0, 100), (-85, 75), (-125, 0), (-85, -75), (0, -100), (85, -75),
 ]
 
-const candidates: List<Spot> = grid_of_spots()
+pub const candidates: List<Spot> = grid_of_spots()
 
 fn grid_of_spots() -> List<Spot> {
   var spots = List<Spot>()

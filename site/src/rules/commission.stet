@@ -1,8 +1,10 @@
 // What the collector wants at each office.
 import random { Rng }
 import ./aim { Volley }
+import ./envelope { Postmark }
 import ./frame { Spot }
-import ./marks { Coordinate }
+import ./marks { Coordinate, Mark, leeway }
+import ./sparing { Reserve }
 
 pub type Kind = bulls_eye | pose | obliterator
 
@@ -21,11 +23,57 @@ pub fn draw_order(edit rng: Rng) -> Order {
 }
 
 // How the present office's commission stands. While its gold is showing, this says where.
-pub type Standing = open | wreath(Spot) | won | missed | withdrawn
+pub type Standing = open | target(Spot) | wreath(Spot) | won | missed | withdrawn
 
 fn squared_distance(from: Spot, x: Coordinate, y: Coordinate) -> Int {
   (across, down) = (x - from.x, y - from.y)
   across * across + down * down
+}
+
+const target_from_face = 100
+const target_tolerance = 20
+
+// This is what decides where the next date circle will fall. Even a circle's tilt counts, since it
+// can change how a distance is rounded.
+pub data Prospect { room: List<Spot>, reserve: Reserve, tilt: i8 }
+
+// Whether the date circle would be centered on her, wherever the keys might leave her by `target`.
+fn Prospect.is_centered_near(self, target: Spot) -> Bool {
+  for y in target.y - leeway..=target.y + leeway {
+    for x in target.x - leeway..=target.x + leeway {
+      circle = Mark { die: :date_circle, x, y, tilt: @tilt }
+      if sparing.shortfall(circle, @room, @reserve) > 0 { return false }
+    }
+  }
+
+  true
+}
+
+// The target goes to any of the barest places that are fair.
+pub fn place_target(head: Spot, ink: [Postmark], prospect: Prospect, edit rng: Rng) -> Standing {
+  var far = aim.candidates.filter(
+    spot => squared_distance(head, spot.x, spot.y) >= target_from_face * target_from_face
+  )
+
+  rng.shuffle(edit far)
+  ranked = far.map(spot => (inkiness(spot, ink), spot)).sorted_by(it => it.0)
+  (_, target) = ranked.first_where(it => prospect.is_centered_near(it.1)) else return :withdrawn
+  :target(target)
+}
+
+// The paper under a date circle is judged at these distances from its middle.
+const probes: List<(i8, i8)> = [
+  (0, 0), (20, 0), (0, 20), (-20, 0), (0, -20),
+  (42, 0), (30, 30), (0, 42), (-30, 30), (-42, 0), (-30, -30), (0, -42), (30, -30),
+]
+
+// All places with up to two inked probes are fairly bare, so that the target has many to go to.
+fn inkiness(spot: Spot, ink: [Postmark]) -> Int {
+  max(2, probes.count(((x, y)) => ink.any(it => it.mark.covers(spot.x + x, spot.y + y))))
+}
+
+pub fn is_bulls_eye(circle: Mark, target: Spot) -> Bool {
+  squared_distance(target, circle.x, circle.y) <= target_tolerance * target_tolerance
 }
 
 const wreath_from_ring = 80

@@ -2,7 +2,7 @@
 import json { Json }
 import random { Rng }
 import ./aim { Intent, Volley }
-import ./commission { Kind, Order, Standing }
+import ./commission { Kind, Order, Prospect, Standing }
 import ./delivery { ticks_to_go }
 import ./envelope { Envelope, has_room_at, percent_inked }
 import ./face { Face, Outcome }
@@ -34,6 +34,8 @@ pub type Game {
   pub readonly visits: List<Visit> = [],
   pub readonly phase: Phase = :arriving,
   pub readonly ticks_left: Int = arriving_ticks,
+  // This is how long the latest shadow stalks her in all, which is longer if it waits for a target.
+  pub readonly shadow_ticks: Int = stalking_ticks,
   // This is the volley that's falling, or else the one that landed last.
   pub readonly volley: Volley = Volley { marks: [], refuge: frame.sitting, warning: 0 },
   pub readonly outcome: Outcome = :dodged,
@@ -117,6 +119,9 @@ pub fn Game.needs_clerk(self) -> Bool { @is_short() and @clerk_tries < clerk_pat
 // How long the outlines of a falling volley have been showing.
 pub fn Game.ticks_outlined(self) -> Int { @volley.warning - @ticks_left }
 
+// How long the shadow of a stalking die has been showing.
+pub fn Game.ticks_stalked(self) -> Int { @shadow_ticks - @ticks_left }
+
 fn Game.has_rounds_left(self) -> Bool {
   @rounds_done < route.regulations[@letter.office].rounds.size
 }
@@ -141,6 +146,7 @@ pub fn Game.tick(edit self, target: Spot) {
   @head = frame.slide(@head, target, envelope.is_in_ink(@letter.postmarks, @head))
   if @ticks_left > 1 {
     @ticks_left -= 1
+    if @phase == :stalking { @hold_shadow() }
     if @phase == :falling { @hold_outlines() }
     return
   }
@@ -161,6 +167,24 @@ fn Game.stalk(edit self) {
 
   @phase = :stalking
   @ticks_left = stalking_ticks
+  @shadow_ticks = stalking_ticks
+  if @standing == :open and @wanted() == :bulls_eye and @dies()[0] == :date_circle {
+    @standing = commission.place_target(@head, @letter.postmarks, @prospect(), edit @collector_rng)
+    @hold_shadow()
+  }
+}
+
+fn Game.prospect(self) -> Prospect {
+  Prospect { room: @room(), reserve: @reserve(), tilt: aim.next_tilt(@rng) }
+}
+
+fn Game.room(self) -> List<Spot> { aim.clean_spots(@letter.postmarks, @volley.refuge) }
+
+// The shadow waits until she could reach any target.
+fn Game.hold_shadow(edit self) {
+  if @standing is :target(target) {
+    aim.wait_for(target, @head, edit @shadow_ticks, edit @ticks_left)
+  }
 }
 
 fn Game.show_outlines(edit self, target: Spot) {
@@ -170,8 +194,7 @@ fn Game.show_outlines(edit self, target: Spot) {
   @phase = :falling
   @ticks_left = @volley.warning
   if @standing == :open and @wanted() == :pose {
-    room = aim.clean_spots(@letter.postmarks, @volley.refuge)
-    @standing = commission.place_wreath(@volley, room, edit @collector_rng)
+    @standing = commission.place_wreath(@volley, @room(), edit @collector_rng)
     @hold_outlines()
   }
 }
@@ -226,6 +249,7 @@ fn Game.land(edit self) {
 // A thump settles the commission if its gold was showing, or if it's the obliterator that he wants.
 fn Game.standing_after_thump(self) -> Standing {
   is_met = match @standing {
+    :target(target) => commission.is_bulls_eye(@volley.marks[0], target)
     :wreath(wreath) => commission.is_posed(@head, wreath)
     :open if @wanted() == :obliterator and @is_clerk_here() => true
     else => return @standing

@@ -9,7 +9,7 @@ fn play_rounds(seed: Int, lure: fn(Game) -> Spot) -> (Game, List<Game>) {
   var rounds = List<Game>()
   var journey = Game(seed), bait = frame.sitting
   while journey.phase != :delivered {
-    if journey.phase == :stalking and journey.ticks_left == stalking_ticks { bait = lure(journey) }
+    if journey.phase == :stalking and journey.ticks_stalked() == 0 { bait = lure(journey) }
     has_noticed = journey.volley.warning - journey.ticks_left >= aim.reaction_ticks
     journey.tick(match journey.phase {
       :stalking => bait
@@ -316,4 +316,33 @@ test "a splash spoils a pose" {
   journey.standing = :wreath(puddle)
   take_thump(edit journey, puddle, _ => puddle)
   expect journey.head == puddle and journey.outcome == :splashed and journey.standing == :missed
+}
+
+// The second office's date circle has begun to stalk her, with a target at (300, 200).
+fn stalked_for_bulls_eye(has_poise: Bool) -> Game {
+  var journey = Game(1)
+  journey.commissions = [:obliterator, :bulls_eye, :pose, :pose, :bulls_eye, :pose]
+  while journey.letter.office == 0 or journey.phase != :stalking {
+    is_dodging = has_poise and journey.phase == :falling
+    journey.tick(if is_dodging { ring(journey) } else { Spot { x: 150, y: 400 } })
+  }
+
+  expect journey.standing is :target(_) and journey.face.poise == (if has_poise { 100 } else { 0 })
+  journey.standing = :target(Spot { x: 300, y: 200 })
+  journey
+}
+
+test "a bull's-eye is won if the date circle lands within 20 of the target" {
+  (x, verdict) = each((312, Standing.won), (313, Standing.missed))
+  var journey = stalked_for_bulls_eye(each(true, false))
+  take_thump(edit journey, Spot { x, y: 216 }, ring)
+  expect (journey.volley.marks[0].x, journey.volley.marks[0].y) == (x, 216)
+  expect journey.outcome.cost == 0 and journey.standing == verdict
+}
+
+test "a graze spoils a bull's-eye, even if she has no poise left to lose" {
+  var journey = stalked_for_bulls_eye(each(true, false))
+  take_thump(edit journey, Spot { x: 300, y: 200 }, _ => Spot { x: 380, y: 200 })
+  expect (journey.volley.marks[0].x, journey.volley.marks[0].y) == (300, 200)
+  expect journey.outcome == :grazed and journey.standing == :missed
 }
