@@ -39,6 +39,10 @@ view Valuation(worth: Appraisal) {
     <dd>{worth.for_offices()}</dd>
     <dt>{worth.close_shaves.with_noun("close shave")}</dt>
     <dd>{worth.for_daring()}</dd>
+    if worth.commissions is some(won) {
+      <dt>{won.with_noun("commission")}</dt>
+      <dd>{worth.for_commissions().with_commas()}</dd>
+    }
     if worth.is_short() {
       <dt>"Insufficiently cancelled ({worth.inked}%)"</dt>
       <dd>{(-worth.taken_off()).with_commas().replace("-", "−")}</dd>

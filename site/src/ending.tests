@@ -66,14 +66,14 @@ test "a flawless journey leaves her radiant, on an envelope with every mark in o
 
   expect tab.texts(css(".kicker")) == ["Delivered after {(days[5] - 28.0).to_fixed(0)} days"]
 
-  counts = tab.texts(css("dt"))[1..3].map(line => player.number(line.cut(' ').0))
+  counts = tab.texts(css("dt"))[1..4].map(line => player.number(line.cut(' ').0))
   sums = sums_shown(tab)
   expect counts[0] >= 1.0 and counts[1] >= 1.0
-  expect sums[..3] == [1000.0, 100.0 * counts[0], 20.0 * counts[1]]
-  usual = sums[..3].sum()
+  expect sums[..4] == [1000.0, 100.0 * counts[0], 20.0 * counts[1], 200.0 * counts[2]]
+  usual = sums[..4].sum()
   reduced = (usual * inked / 50.0).floor()
   expected: List<F64> = if inked < 50.0 { [reduced - usual, reduced] } else { [usual] }
-  expect sums[3..] == expected
+  expect sums[4..] == expected
   expect tab.texts(css(".best")) == ["Your best offer is {tab.texts(css("dd.total"))[0]}."]
 }
 
@@ -86,7 +86,8 @@ test "if she never moves she's inconsolable and worthless, and can be posted aga
   expect player.expression(tab, "#cover") == "inconsolable"
   expect tab.count(css("#cover .ink .print")) == 25 + 6 * 3
   expect tab.count(css("#cover .stains .die-obliterator")) == 18
-  expect tab.texts(css("dd")) == ["0", "0", "0", "0", "0 crowns"]
+  expect tab.texts(css("dd")) == ["0", "0", "0", "0", "0", "0 crowns"]
+  expect tab.texts(css("dt"))[3] == "0 commissions" and tab.count(css(".seal")) == 0
 
   tab.click("Post another")
   expect tab.count(css(".print")) == 0 and tab.texts(css(".poise b, .gauge b")) == ["100", "0%"]
@@ -120,16 +121,27 @@ test "the envelope keeps the expression that she ended with" {
   expect tab.count(css("#cover .features path[d='{drawn.brow}']")) == 2
 }
 
-// Opens an envelope with 100 poise, stored as it was before short ink lowered the offer.
-fn open_kept(offices_passed: Int, close_shaves: Int, inked: Int) -> BrowserTab {
+// Opens a kept envelope, on which she won at the offices in `seals`. Without those, it's stored as
+// it was before there were commissions, or short ink lowered the offer.
+fn open_kept(
+  offices_passed: Int,
+  close_shaves: Int,
+  inked: Int,
+  poise: Int = 100,
+  seals: List<Int>? = none,
+) -> BrowserTab {
   visits = List.filled_by(6, office => {
     tries = if office < offices_passed { 0 } else { 3 }
     measured = inked * (office + 1) / 6
-    "\{\"office\":{office},\"day\":{4 * office},\"inked\":{measured},\"clerk_tries\":{tries}}"
+    won = if seals is some(offices) { ",\"won_commission\":{offices.has(office)}" } else { "" }
+    "\{\"office\":{office},\"day\":{4 * office},\"inked\":{measured},\"clerk_tries\":{tries}{won}}"
   })
 
-  letter = `{"postmarks":[{"mark":{"die":"cork","x":80,"y":90,"tilt":3},"office":0,"day":0}],"office":1,"day":20}`
-  face = "\{\"stains\":[],\"splashes\":[],\"poise\":100,\"close_shaves\":{close_shaves}}"
+  postmark = `{"mark":{"die":"cork","x":80,"y":90,"tilt":3},"office":0,"day":0}`
+  letter = "\{\"postmarks\":[{postmark}],\"office\":1,\"day\":20}"
+  splashes = List.filled((100 - poise) / 5, postmark).join(",")
+  face =
+    "\{\"stains\":[],\"splashes\":[{splashes}],\"poise\":{poise},\"close_shaves\":{close_shaves}}"
   kept = "\"letter\":{letter},\"visits\":[{visits.join(",")}],\"face\":{face}"
 
   tab = open_tab("/")
@@ -165,6 +177,51 @@ test "with enough ink, nothing is taken off" {
   expect tab.texts(css("dd")) == ["1,000", "500", "260", "1,760 crowns"]
 }
 
+test "an envelope from before commissions opens as it did, with no seals and no line for them" {
+  tab = open_kept(5, 13, 56)
+  expect tab.texts(css("dd")) == ["1,000", "500", "260", "1,760 crowns"]
+  expect not tab.has_text(css("dl"), "commission") and tab.count(css(".seal")) == 0
+  expect tab.texts(css(".best")) == ["Your best offer is 1,760 crowns."]
+}
+
+test "each commission adds 200 to the usual sum" {
+  seals: List<Int> = [0, 1, 3, 4, 5]
+  tab = open_kept(4, 11, 50, poise: 90, seals: seals)
+  expect tab.texts(css("dt"))[3..] == ["5 commissions", "A collector offers"]
+  expect tab.texts(css("dd")) == ["900", "400", "220", "1,000", "2,520 crowns"]
+
+  short = open_kept(4, 11, 47, poise: 90, seals: seals)
+  expect short.texts(css("dd")) == ["900", "400", "220", "1,000", "−152", "2,368 crowns"]
+}
+
+test "just the offices where she won have seals, on the screen and in the saved picture" {
+  tab = open_kept(4, 11, 50, poise: 90, seals: [0, 1, 3, 4, 5])
+  expect player.sealed_towns(tab)
+    == ["Great Ormolu", "Port Drizzle", "Mirage Wells", "Isle of Sulk", "Far Utterly"]
+
+  entries = look_and_save(tab).1
+    .split_text(`class="forwarding"`)
+    .list()[1..]
+    .map(it => it.contains(`class="seal"`))
+  expect entries == [true, true, false, true, true, true]
+}
+
+test "a seal hides no writing, and is out of any mark's reach" {
+  tab = open_kept(4, 11, 50, seals: [0, 1, 2, 3, 4, 5])
+  tab.set_reduced_motion(true)
+  seals = tab.bounding_boxes(css("#cover .seal"))
+  stamp = tab.bounding_box(css("#cover .stamp > rect:first-of-type"))
+  expect seals.size == 6
+  for seal in seals {
+    expect seal.x + seal.width < stamp.x - 116.0 * stamp.width / 428.0
+    for box in tab.bounding_boxes(css("#cover text, .forwarding > path")) {
+      expect seal.x + seal.width <= box.x
+        or seal.y + seal.height <= box.y
+        or box.y + box.height <= seal.y
+    }
+  }
+}
+
 test "the best offer counts a short letter's reduced sum" {
   set_time_limit(4m)
 
@@ -181,10 +238,10 @@ test "the best offer counts a short letter's reduced sum" {
   }
 
   sums = sums_shown(tab)
-  inked = player.number(tab.texts(css("dt"))[3].cut('(').1?.strip_suffix("%)"))
-  expect sums[3] < 0.0 and sums[4] == (sums[..3].sum() * inked / 50.0).floor()
-  expect sums[4] > 0.0 and sums[4] == sums[..4].sum()
-  expect tab.texts(css(".best")) == ["Your best offer is {tab.texts(css("dd"))[4]}."]
+  inked = player.number(tab.texts(css("dt"))[4].cut('(').1?.strip_suffix("%)"))
+  expect sums[4] < 0.0 and sums[5] == (sums[..4].sum() * inked / 50.0).floor()
+  expect sums[5] > 0.0 and sums[5] == sums[..5].sum()
+  expect tab.texts(css(".best")) == ["Your best offer is {tab.texts(css("dd"))[5]}."]
 }
 
 test "a worse journey doesn't replace the best offer" {

@@ -78,3 +78,7 @@ pub fn walk_to(tab: BrowserTab, to_x: F64, to_y: F64) {
 
   tab.set_frame_rate(10)
 }
+
+pub fn sealed_towns(tab: BrowserTab) -> List<Text> {
+  tab.texts(css(".forwarding:has(.seal) text:first-child"))
+}

@@ -5,6 +5,7 @@ import ../rules/route
 import ../world { Place }
 import ./colors { carmine, manila, soot }
 import ./duchess { Figure }
+import ./gold { Seal }
 import ./portrait { Portrait }
 import ./postmarks { Ink }
 import ./stamp { Stamp }
@@ -51,7 +52,7 @@ view Stationery() {
   <rect x="25" y="25" width="1190" height="730" fill="none" stroke={carmine}/>
 }
 
-// Each office strikes out its own name, and says why.
+// Each office strikes out its own name, and says why. A seal goes in the margin, far from the ink.
 view Address(visits: List<Visit>) {
   <g font-family={colors.serif} font-style="italic" fill={soot}>
     <text x="76" y="92" font-size="22" fill={carmine}>"From Her Grace the Duchess of Ormolu"</text>
@@ -78,6 +79,7 @@ view Address(visits: List<Visit>) {
             stroke-linecap="round"
           />
         }
+        if visit.has_seal() { <g transform="translate(-36 -4)"><Seal/></g> }
       </g>
     }
   </g>

@@ -23,8 +23,18 @@ pub const inspecting_ticks = 75
 pub const clerk_patience = 3
 
 // How the letter left an office.
-pub data Visit { key office: Office, day: Int, inked: Int, clerk_tries: Int }
+pub data Visit {
+  key office: Office,
+  day: Int,
+  inked: Int,
+  clerk_tries: Int,
+  // This is none on an envelope that was kept before there were commissions.
+  won_commission: Bool? = none,
+}
+
 pub Visit is Json
+
+pub fn Visit.has_seal(self) -> Bool { @won_commission == true }
 
 pub type Game {
   pub readonly head: Spot = frame.sitting,
@@ -291,6 +301,7 @@ fn Game.send_on(edit self) {
     day: @letter.day,
     inked: @inked,
     clerk_tries: @clerk_tries,
+    won_commission: @standing == :won,
   })
 
   @rounds_done = 0

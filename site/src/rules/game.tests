@@ -1,3 +1,4 @@
+import ./appraisal
 import ./marks { Mark }
 
 // Plays a whole journey, in which `lure` picks where she waits while the dies stalk her. She sets
@@ -273,7 +274,8 @@ test "with enough ink no clerk comes, so the obliterator is missed" {
   var journey = after_port_drizzle(16)
   expect journey.standing == :missed
   while journey.letter.office == 1 { journey.tick(journey.head) }
-  expect journey.visits[1].clerk_tries == 0 and journey.standing == :open
+  expect journey.visits[1].clerk_tries == 0 and not journey.visits[1].has_seal()
+  expect journey.standing == :open
 }
 
 // The first office has stained her. Now the second's outlines are up, with this wreath.
@@ -345,4 +347,72 @@ test "a graze spoils a bull's-eye, even if she has no poise left to lose" {
   take_thump(edit journey, Spot { x: 300, y: 200 }, _ => Spot { x: 380, y: 200 })
   expect (journey.volley.marks[0].x, journey.volley.marks[0].y) == (300, 200)
   expect journey.outcome == :grazed and journey.standing == :missed
+}
+
+// She makes for any gold once she's noticed it, and otherwise dodges to the ring. For the
+// obliterator, she lures the office's own marks to where the journey's first mark fell.
+fn collect(journey: Game) -> Spot {
+  match (journey.phase, journey.standing) {
+    (:stalking, :target(target)) if journey.ticks_stalked() >= 18 => target
+    (:falling, :wreath(wreath)) if journey.ticks_outlined() >= 18 => wreath
+    (:falling, _) if journey.ticks_outlined() >= 18 => ring(journey)
+    (:stalking, :open) if journey.wanted() == :obliterator and not journey.is_clerk_here() => {
+      first = journey.letter.postmarks.first() else return journey.head
+      Spot.nearest(first.mark.x, first.mark.y)
+    }
+    else => journey.head
+  }
+}
+
+// Plays a journey, and returns how each office's commission stood when the letter left it.
+fn play_commissions(seed: Int, steer: fn(Game) -> Spot) -> (Game, List<(Kind, Standing)>) {
+  var journey = Game(seed), ends = List<(Kind, Standing)>()
+  while journey.phase != :delivered {
+    latest = (journey.wanted(), copy journey.standing)
+    journey.tick(steer(journey))
+    if journey.visits.size > ends.size { ends.push(latest) }
+  }
+
+  (journey, ends)
+}
+
+test "a player who goes for the commissions wins nearly all of them, and is paid for each" {
+  set_time_limit(120s)
+
+  var ends = List<(Kind, Standing)>(), offers = List<Int>()
+  for seed in 0..20 {
+    (journey, its_ends) = play_commissions(seed, collect)
+    worth = appraisal.appraise(journey.face, journey.visits)
+    expect journey.face.mood() == :radiant
+    expect journey.visits.map(visit => visit.has_seal()) == its_ends.map(it => it.1 == :won)
+    expect worth.for_commissions() == 200 * its_ends.count(it => it.1 == :won)
+    ends.append(its_ends)
+    offers.push(worth.total())
+  }
+
+  gold = ends.filter(it => it.0 != :obliterator)
+  expect gold.size == 100 and gold.all(it => it.1 is :won | :withdrawn)
+  expect gold.count(it => it.1 == :withdrawn) <= 10
+  expect ends.count(it => it == (:obliterator, :won)) >= 18
+  expect offers.sorted()[9] >= 2600
+}
+
+test "a player who only follows the ring wins hardly any, and meets them in many orders" {
+  set_time_limit(120s)
+
+  journeys = List.filled_by(20, seed => play(seed, it => it.head))
+  expect journeys.sum(it => it.visits.count(visit => visit.has_seal())) <= 6
+  expect Set.of(journeys.map(it => it.commissions)).size >= 10
+}
+
+test "if she ignores the gold, the marks fall just the same whatever the commissions are" {
+  seed = each(1, 2, 3)
+  letters = [Kind.bulls_eye, Kind.pose, Kind.obliterator].map(kind => {
+    var journey = Game(seed)
+    journey.commissions = List.filled(6, kind)
+    while journey.phase != :delivered { journey.tick(ring(journey)) }
+    (journey.letter.postmarks, journey.visits.map(visit => visit.clerk_tries))
+  })
+
+  expect letters[0] == letters[1] and letters[1] == letters[2]
 }
