@@ -60,6 +60,7 @@ h1, h2, p { margin: 0; }
   --stage-width: min(52vw, (100dvh - 24px) * 540 / 640);
   display: grid;
   grid-template:
+    "itinerary stamp commission" auto
     "itinerary stamp mirror" auto
     "buttons stamp gauge" auto / minmax(0, 17.5rem) var(--stage-width) minmax(0, 17.5rem);
   gap: 1rem;
@@ -67,10 +68,24 @@ h1, h2, p { margin: 0; }
 
 .blotter { grid-area: stamp; position: relative; align-self: center; container-type: inline-size; }
 
+@media (orientation: landscape) and (min-height: 700px) {
+  .desk { grid-template-rows: 1fr auto 1fr; }
+}
+
+/* In the lowest windows, the commission takes the map's place. */
+@media (orientation: landscape) and (max-height: 380px) {
+  .desk {
+    grid-template-areas: "commission stamp mirror" "itinerary stamp mirror" "buttons stamp gauge";
+    row-gap: 6px;
+  }
+
+  .chart { display: none; }
+}
+
 @media (orientation: portrait) {
   .desk {
-    --stage-width: min(100vw - 24px, (100dvh - 276px) * 540 / 640);
-    grid-template: "itinerary buttons" "gauge gauge" "stamp stamp" "mirror mirror" / 1fr auto;
+    --stage-width: min(100vw - 24px, (100dvh - 296px) * 540 / 640);
+    grid-template: "itinerary buttons" "gauge gauge" "commission commission" "stamp stamp" "mirror mirror" / 1fr auto;
     gap: 6px;
     width: min(100%, max(22rem, var(--stage-width)));
   }

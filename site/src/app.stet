@@ -1,4 +1,5 @@
 import widgets/shortcuts
+import ./collector { Commission }
 import ./ending { Ending }
 import ./notices { Notices }
 import ./panels { InkGauge, Itinerary, Mirror }
@@ -29,6 +30,7 @@ view Desk() {
       <Stage/>
       <Notices/>
     </div>
+    <Commission/>
     <Mirror/>
     <InkGauge/>
     <Pause/>

@@ -19,6 +19,10 @@ test "the first screen warns that short ink lowers the offer" {
     .has_text(css(".how-to"), "Short ink at the end lowers the collector’s offer.")
 }
 
+test "the first screen explains commissions" {
+  expect open_tab("/").has_text(css(".how-to"), "Each office has a commission worth 200 crowns")
+}
+
 test "the first screen fits a phone" {
   tab = open_tab("/")
   tab.resize(360, 740)
@@ -43,7 +47,7 @@ test "the page opens on its title on a phone that's held sideways" {
 test "in a window of any shape, the page opens with its title and its button in sight" {
   set_time_limit(2m)
 
-  expect opens_with_title_in_sight(each(320, 568, 768, 1366), each(320, 480, 541, 620))
+  expect opens_with_title_in_sight(each(320, 568, 768, 1366), each(320, 480, 541, 620, 641, 841))
 }
 
 test "pressing things at random breaks nothing" {

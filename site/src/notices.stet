@@ -1,4 +1,5 @@
 // The slips of paper that announce each office, and its verdict on the ink.
+import ./collector
 import ./rules/game { Game }
 import ./session
 import ./world
@@ -8,9 +9,12 @@ pub view Notices() {
 
   <div class="notices" role="status">
     if journey.phase == :arriving {
-      <p class="notice">
+      <p class="notice arrival">
         <b>{world.place(journey.letter.office).title}</b>
         <span>"{world.date(journey.letter.day)} · {journey.quota()}% must be inked"</span>
+        <span class="wanted">
+          "The collector’s commission: {collector.title(journey.wanted())}"
+        </span>
       </p>
     } else if journey.phase == :inspecting {
       <p class="notice verdict" class.short={journey.is_short()}>

@@ -3,9 +3,11 @@ import ./player { start_game, wait_for }
 
 with test_tabs
 
-test "the first office announces itself" {
-  tab = start_game()
-  expect tab.texts(css(".notice > *")) == ["Great Ormolu", "28 March 1887 · 8% must be inked"]
+test "the first office announces itself, and its commission" {
+  wanted = each("Bull’s-eye", "Pose", "Obliterator")
+  tab = player.start_with(wanted)
+  expect tab.texts(css(".notice > *"))
+    == ["Great Ormolu", "28 March 1887 · 8% must be inked", "The collector’s commission: {wanted}"]
 }
 
 test "with enough ink, the letter goes on and the clerk stays away" {

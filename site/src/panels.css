@@ -7,7 +7,7 @@ time { margin-left: auto; font-size: 0.85rem; white-space: nowrap; }
 
 .mirror { grid-area: mirror; display: grid; gap: 0.6rem; align-self: end; }
 
-.likeness { justify-self: center; width: min(80%, 27dvh); }
+.likeness { justify-self: center; width: min(80%, 27dvh, 100dvh - 440px); }
 
 .reflection {
   display: block;
@@ -48,6 +48,9 @@ q { align-content: center; min-height: 2.6em; font-size: 1.1rem; font-style: ita
 
 @media (orientation: portrait) {
   .itinerary :global(.chart) { display: none; }
+  .mirror, .gauge { padding-block: 0.2rem; }
+  .gauge { grid-template-columns: 2.8rem 1fr; }
+  .gauge small { line-height: 1.1; }
 }
 
 /* Here the strips are too narrow for a picture beside their words. */

@@ -13,6 +13,20 @@ pub fn start_game(has_sound: Bool = false) -> BrowserTab {
   tab
 }
 
+// Starts again until the first office has this commission.
+pub fn start_with(wanted: Str) -> BrowserTab {
+  tab = start_game()
+  while commission(tab) != "{wanted}:" {
+    tab.click("Pause")
+    tab.click("Start again")
+  }
+
+  tab
+}
+
+// The heading of the collector's note, such as "Pose:" or "Pose won!".
+pub fn commission(tab: BrowserTab) -> Text { tab.texts(css(".commission b"))[0] }
+
 pub fn wait_for(tab: BrowserTab, selector: Str) {
   for _ in 0..2000 {
     if tab.count(css(selector)) > 0 { return }

@@ -1,11 +1,11 @@
 .title-screen {
   display: grid;
-  grid-template-columns: minmax(0, 31rem) minmax(0, min(34rem, 78dvh));
+  grid-template-columns: minmax(0, 35rem) minmax(0, min(34rem, 78dvh));
   align-items: center;
   gap: 1.5rem;
 }
 
-.sheet { display: grid; gap: 0.9rem; padding: 2.2rem; }
+.sheet { display: grid; gap: 0.8rem; padding: 1.6rem 2.2rem; }
 h1 { font-size: clamp(2rem, 4vw, 2.7rem); font-style: italic; line-height: 1; }
 .lede { font-size: 1.15rem; }
 .how-to { display: grid; gap: 0.6rem; margin: 0; padding-left: 1.3rem; }
@@ -29,6 +29,6 @@ h1 { font-size: clamp(2rem, 4vw, 2.7rem); font-style: italic; line-height: 1; }
 }
 
 /* The button has the focus. Below the instructions, it would scroll the title out of a low window. */
-@media (max-height: 600px) {
+@media (max-height: 640px), (max-width: 1000px) and (max-height: 840px) {
   .how-to, .muted { order: 1; }
 }

@@ -40,6 +40,10 @@ pub view Title() {
           <b>"Mind the clerk. "</b>
           "If too little of the stamp is inked, he comes back to do it by hand. Short ink at the end lowers the collector’s offer."
         </li>
+        <li>
+          <b>"Go for gold. "</b>
+          "Each office has a commission worth 200 crowns: hit a target, pose in a wreath or bait the clerk. Win it with a clean face, or ignore it."
+        </li>
       </ol>
       <button class="primary" autofocus on.click={session.start()}>"Post the letter"</button>
       if saved.last_envelope is some(kept) {

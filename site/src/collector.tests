@@ -1,0 +1,87 @@
+import test_tabs { BrowserTab, css, wait }
+import ./player { commission, start_with, wait_for }
+
+with test_tabs
+
+test "the note says what to do, then that it was missed, and starts afresh at the next office" {
+  set_time_limit(2m)
+
+  (wanted, task) = each(
+    ("Bull’s-eye", "Lure the date circle onto the gold target, then dodge."),
+    ("Pose", "Have her face in the gold wreath at the first thump."),
+    ("Obliterator", "Waste ink so the clerk returns, then dodge his first try."),
+  )
+
+  tab = start_with(wanted)
+  wait_for(tab, ".outline")
+  expect tab.texts(css(".commission")) == ["{wanted}: {task}"]
+  wait_for(tab, ".ink .die-obliterator")
+  expect tab.texts(css(".commission")) == ["{wanted} missed. That costs her nothing."]
+  wait_for(tab, ".arrival")
+  expect commission(tab).ends_with(":")
+}
+
+test "dodging the clerk wins the obliterator, and starting again forgets it" {
+  set_time_limit(4m)
+
+  tab = start_with("Obliterator")
+  wait_for(tab, ".stalker .arm")
+  wait_for(tab, ".outline")
+  player.walk_to_refuge(tab)
+  wait_for(tab, ".thump")
+  expect tab.texts(css(".commission")) == ["Obliterator won! The collector adds 200 crowns."]
+
+  wait_for(tab, ".arrival")
+  tab.click("Pause")
+  tab.click("Start again")
+  expect commission(tab).ends_with(":")
+  wait(3m)
+  expect tab.texts(css("dt"))[3] == "0 commissions" and tab.count(css(".seal")) == 0
+}
+
+test "a withdrawn commission says why" {
+  expect title(:pose) + ending(:withdrawn) == "Pose withdrawn."
+  expect advice(:pose, :withdrawn) == "There was no fair place for the gold."
+}
+
+// Whether all of its words are on the note, in the window and off the stamp's paper.
+fn can_be_read(tab: BrowserTab, width: Int, height: Int) -> Bool {
+  tab.resize(width, height)
+  (note, words) = (tab.bounding_box(css(".commission")), tab.bounding_box(css(".commission p")))
+  stage = tab.bounding_box(css(".stage"))
+
+  min(note.x, note.y) >= 0.0
+    and note.x + note.width <= F64(width)
+    and note.y + note.height <= F64(height)
+    and note.y <= words.y
+    and words.y + words.height <= note.y + note.height
+    and not tab.overflows_horizontally(css(".commission"))
+    and (note.x >= stage.x + stage.width
+      or note.x + note.width <= stage.x
+      or note.y + note.height <= stage.y)
+}
+
+test "the commission can be read in every round, and doesn't cover the stamp" {
+  set_time_limit(5m)
+
+  tab = start_with(each("Bull’s-eye", "Pose", "Obliterator"))
+  for _ in 0..4 {
+    wait_for(tab, ".outline")
+    for (width, height) in [(320, 568), (800, 390), (1280, 720), (568, 320)] {
+      expect can_be_read(tab, width, height)
+    }
+
+    wait_for(tab, ".thump")
+  }
+}
+
+test "the arrival slip stays above the picture" {
+  tab = start_with("Obliterator")
+  tab.set_reduced_motion(true)
+  (width, height) = each((320, 568), (1280, 720))
+  tab.resize(width, height)
+  (slip, stage) = (tab.bounding_box(css(".arrival")), tab.bounding_box(css(".stage")))
+
+  // The picture begins 94 units down, and a tilted corner of the slip may dip a little into it.
+  expect (slip.y + slip.height - stage.y) * 540.0 / stage.width < 98.0
+}
