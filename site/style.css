@@ -68,7 +68,8 @@ h1, h2, p { margin: 0; }
 
 .blotter { grid-area: stamp; position: relative; align-self: center; container-type: inline-size; }
 
-@media (orientation: landscape) and (min-height: 700px) {
+/* Where there's height to spare, it goes above and below the panels. */
+@media (orientation: landscape) and ((min-height: 700px) or ((min-height: 481px) and (max-width: 1000px))) {
   .desk { grid-template-rows: 1fr auto 1fr; }
 }
 

@@ -1,5 +1,5 @@
 #!/usr/bin/env python3
-"""Checks that the outlines, the green ring, the ink and her face can really be seen.
+"""Checks that the outlines, the green ring, the gold, the ink and her face can really be seen.
 
 A page test finds an element even if it's transparent or covered. So this has `stet eval` take the
 pictures in site/src/camera.tests, and looks at their pixels.
@@ -93,6 +93,11 @@ def ring_share(picture, x, y):
     return picture.share(rim(x, y, 0, radius, radius, radius), lambda r, g, b: g > max(r, b) + 60)
 
 
+def gold_share(picture, x, y, radius):
+    circle = rim(x, y, 0, radius, radius, radius)
+    return picture.share(circle, lambda r, g, b: r > 220 and 160 < g < 220 and b < 100)
+
+
 def ink_share(picture, x, y, *shape):
     edge, parts = rim(x, y, *shape), [i / 20 for i in range(1, 20)]
     inside = [(x + (u - x) * part, y + (v - y) * part) for u, v in edge for part in parts]
@@ -105,10 +110,12 @@ def mouth_share(picture, x, y):
 
 
 # How each thing is measured, and the share of its points that must have its color. An outline's
-# dashes are two thirds of its edge, and the ring is unbroken.
+# dashes are two thirds of its edge, the ring and the target are unbroken, and a wreath has gaps.
 CHECKS = {
     "outline": (outline_share, 0.5),
     "ring": (ring_share, 0.9),
+    "target": (lambda *place: gold_share(*place, 20), 0.9),
+    "wreath": (lambda *place: gold_share(*place, 50), 0.3),
     "ink": (ink_share, 0.1),
     "mouth": (mouth_share, 0.9),
 }
@@ -118,7 +125,7 @@ def main():
     command = "stet eval site/src/stage.stet --json --for 9m camera.take_pictures()"
     printed = subprocess.run(command.split(), stdout=subprocess.PIPE, text=True, check=True).stdout
 
-    unseen = {"ring", "mouth"}
+    unseen = {"ring", "mouth", "target", "wreath"}
     unseen |= {f"{kind} of {die}" for kind in ("outline", "ink") for die in DIES.values()}
     failures = []
     for kind, details in re.findall(r"<(\w+) ([-\w. ]+)>", printed):

@@ -4,7 +4,7 @@ import test_tabs { BrowserTab, css, wait }
 import ./player { number, wait_for }
 
 pub fn take_pictures() -> Text {
-  tab = player.start_game()
+  tab = player.start_with("Bull’s-eye")
 
   // The first outline is on a phone, which has styles of its own. It's caught early and late.
   tab.resize(390, 700)
@@ -33,6 +33,7 @@ pub fn take_pictures() -> Text {
 
   // She waits just below the ring, so that it's over her wig.
   tab.click("Post another")
+  player.start_again_for(tab, "Pose")
   wait_for(tab, ".outline")
   (ring_x, ring_y) = ring_place(tab)
   player.point_at(tab, ring_x + 14.0, ring_y + 42.0)
@@ -47,7 +48,13 @@ fn ring_place(tab: BrowserTab) -> (F64, F64) {
 
 fn photograph_stage(tab: BrowserTab, name: Str) -> Text {
   (x, y) = ring_place(tab)
-  photograph(tab, name, ".stage") + note_marks(tab, "outline", ".outline") + "<ring {x} {y}>"
+  photograph(tab, name, ".stage") + note_marks(tab, "outline", ".outline") + "<ring {x} {y}>" + note_gold(tab, "target") + note_gold(tab, "wreath")
+}
+
+fn note_gold(tab: BrowserTab, shape: Str) -> Text {
+  if tab.count(css(".gold .{shape}")) == 0 { return "" }
+  (x, y) = player.position(tab, ".gold")
+  "<{shape} {x} {y}>"
 }
 
 // The stamp is found by its red border, which is 428 wide and begins 16 in.

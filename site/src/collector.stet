@@ -1,4 +1,5 @@
-// The collector's note, which says what he wants at this office, and then how that turned out.
+// The collector's note, which says what he wants here and how that turned out, and his gold.
+import ./art/gold { Target, Wreath }
 import ./rules/appraisal
 import ./rules/commission { Kind, Standing }
 import ./session
@@ -42,5 +43,13 @@ fn advice(kind: Kind, standing: Standing) -> Text {
     (_, :bulls_eye) => "Lure the date circle onto the gold target, then dodge."
     (_, :pose) => "Have her face in the gold wreath at the first thump."
     (_, :obliterator) => "Waste ink so the clerk returns, then dodge his first try."
+  }
+}
+
+pub view Gold() {
+  match session.journey.standing {
+    :target(at) => <g class="gold" transform="translate({at.x} {at.y})"><Target/></g>
+    :wreath(at) => <g class="gold" transform="translate({at.x} {at.y})"><Wreath/></g>
+    else => {}
   }
 }

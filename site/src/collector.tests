@@ -39,6 +39,73 @@ test "dodging the clerk wins the obliterator, and starting again forgets it" {
   expect tab.texts(css("dt"))[3] == "0 commissions" and tab.count(css(".seal")) == 0
 }
 
+test "the wreath shows with the ring off, holds still, and can be won by the keys" {
+  set_time_limit(2m)
+
+  tab = start_with("Pose")
+  tab.store(:local, "dodging-the-postmark", `{"has_sound":false,"shows_refuge":false}`)
+  wait_for(tab, ".stalker")
+  expect tab.count(css(".gold")) == 0
+  wait_for(tab, ".outline")
+  expect tab.count(css(".gold .wreath")) == 1 and tab.count(css(".refuge")) == 0
+  (x, y) = player.position(tab, ".gold")
+  player.walk_to(tab, x, y)
+  expect player.position(tab, ".gold") == (x, y)
+  wait_for(tab, ".thump")
+  expect tab.count(css(".gold")) == 0 and commission(tab) == "Pose won!"
+}
+
+test "the target shows from the shadow to the thump, and a pause uses none of her time" {
+  set_time_limit(2m)
+
+  tab = start_with("Bull’s-eye")
+  expect tab.count(css(".gold")) == 0
+  wait_for(tab, ".stalker")
+  (x, y) = player.position(tab, ".gold:has(.target)")
+  tab.press("p")
+  wait(1m)
+  tab.click("Carry on")
+  player.walk_to(tab, x, y, during: ".stalker")
+  wait_for(tab, ".outline")
+  expect player.position(tab, ".gold") == (x, y) and commission(tab) == "Bull’s-eye:"
+  player.walk_to_refuge(tab)
+  wait_for(tab, ".thump")
+  expect tab.count(css(".gold")) == 0 and commission(tab) == "Bull’s-eye won!"
+}
+
+test "the offices whose notes said that she won have the seals, and keep them after a reload" {
+  set_time_limit(5m)
+
+  tab = player.start_game()
+  var winners = List<Text>()
+  loop {
+    wait_for(tab, ".outline, .gold, #cover")
+    if tab.count(css("#cover")) > 0 { break }
+    if tab.count(css(".gold .target")) > 0 {
+      (x, y) = player.position(tab, ".gold")
+      player.walk_to(tab, x, y, during: ".stalker")
+      wait_for(tab, ".outline")
+    }
+
+    if tab.count(css(".gold .wreath")) > 0 {
+      (x, y) = player.position(tab, ".gold")
+      player.walk_to(tab, x, y)
+    } else {
+      player.walk_to_refuge(tab)
+    }
+
+    wait_for(tab, ".thump")
+    town = tab.texts(css("li[aria-current] span"))[1]
+    if commission(tab).ends_with("won!") and not winners.has(town) { winners.push(town) }
+  }
+
+  tab.reload()
+  tab.click("See your last envelope")
+  expect winners.size == 5 and player.sealed_towns(tab) == winners
+  expect tab.texts(css("dt"))[3] == "5 commissions" and tab.texts(css("dd"))[3] == "1,000"
+  expect tab.texts(css(".best")) == ["Your best offer is {tab.texts(css("dd.total"))[0]}."]
+}
+
 test "a withdrawn commission says why" {
   expect title(:pose) + ending(:withdrawn) == "Pose withdrawn."
   expect advice(:pose, :withdrawn) == "There was no fair place for the gold."

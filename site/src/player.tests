@@ -13,15 +13,18 @@ pub fn start_game(has_sound: Bool = false) -> BrowserTab {
   tab
 }
 
-// Starts again until the first office has this commission.
 pub fn start_with(wanted: Str) -> BrowserTab {
   tab = start_game()
+  start_again_for(tab, wanted)
+  tab
+}
+
+// Starts again until the first office has this commission.
+pub fn start_again_for(tab: BrowserTab, wanted: Str) {
   while commission(tab) != "{wanted}:" {
     tab.click("Pause")
     tab.click("Start again")
   }
-
-  tab
 }
 
 // The heading of the collector's note, such as "Pose:" or "Pose won!".
@@ -77,10 +80,10 @@ pub fn walk_to_refuge(tab: BrowserTab) {
   walk_to(tab, number(tab.attribute(ring, "cx")), number(tab.attribute(ring, "cy")))
 }
 
-// Taps the arrow keys, a tick at a time, until she's there or the marks land.
-pub fn walk_to(tab: BrowserTab, to_x: F64, to_y: F64) {
+// Taps the arrow keys, a tick at a time, until she's there or what's shown `during` it has gone.
+pub fn walk_to(tab: BrowserTab, to_x: F64, to_y: F64, during: Str = ".outline") {
   tab.set_frame_rate(50)
-  while tab.count(css(".outline")) > 0 {
+  while tab.count(css(during)) > 0 {
     (x, y) = head(tab)
     ways = [("left", x - to_x), ("right", to_x - x), ("up", y - to_y), ("down", to_y - y)]
     needed = ways.filter(way => way.1 > 4.0)

@@ -4,6 +4,7 @@ import ./art/portrait { Portrait }
 import ./art/postmarks { Ink }
 import ./art/stamp { Stamp }
 import ./attack { Attack }
+import ./collector { Gold }
 import ./rules/envelope
 import ./rules/frame
 import ./session
@@ -54,6 +55,7 @@ pub view Stage() {
         <Portrait face={session.journey.face} expression={@expression} gaze={@gaze}/>
         if @is_under_outline or @is_in_ink { <circle class="peril" r={frame.head_radius}/> }
       </g>
+      <Gold/>
       <Attack/>
     </svg>
     <PointerPad/>

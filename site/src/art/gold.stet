@@ -2,6 +2,38 @@
 import ./colors
 
 const bright = "#ffc82e"
+const dark = "#4d3000"
+
+// A dark edge shows the gold on paper, and its brightness shows it over ink. Its outer ring is as
+// far as the date circle's middle may stray.
+pub view Target() {
+  <g class="target" fill="none" stroke-linecap="round" stroke-linejoin="round">
+    <g stroke={dark} stroke-width="9.5"><Sights/></g>
+    <g stroke={bright} stroke-width="5.5"><Sights/></g>
+  </g>
+}
+
+view Sights() {
+  <circle r="20"/>
+  <circle r="9"/>
+  <path d="M0 0h0M-36-20v-16h16M20-36h16v16M36 20v16h-16M-20 36h-16v-16"/>
+}
+
+// Two laurel branches frame her face, and a spark marks the middle.
+pub view Wreath() {
+  <g class="wreath" fill={bright} stroke={dark} stroke-width="2" stroke-linejoin="round">
+    for side in [-1, 1] {
+      for turn in [128, 104, 80, 56, 32, 8] {
+        <g transform="scale({side} 1) rotate({turn}) translate(0 46)">
+          for splay in [-24, 40] {
+            <path d="M0 0Q-11-10-26 0Q-11 10 0 0Z" transform="rotate({splay})"/>
+          }
+        </g>
+      }
+    }
+    <path d={star(4, 10.0, 3.5)} stroke-width="1.5"/>
+  </g>
+}
 
 // It fits in a circle of radius 22.
 pub view Seal() {
