@@ -13,14 +13,36 @@
 }
 
 b { display: block; font-size: 1.1em; }
-.won { border-color: #8a6414; background: #ffd75e; }
+.won { border-color: #8a6414; background: #ffe9a3; animation: glow 1.2s ease-out; }
+.won svg { flex: none; width: 3rem; animation: press 0.35s ease-in; }
 .over { border-color: #b9ae98; background: #e6dcc8; }
+
+.fee {
+  fill: #ffc82e;
+  stroke: #4d3000;
+  stroke-width: 7;
+  stroke-linejoin: round;
+  paint-order: stroke;
+  font-size: 46px;
+  font-weight: bold;
+  text-anchor: middle;
+}
+
+@keyframes glow {
+  from { background: #ffc82e; box-shadow: 0 0 24px 10px #ffc82e; }
+}
+
+@keyframes press {
+  from { opacity: 0; scale: 3; }
+}
 
 @media (orientation: portrait) {
   .commission { height: 42px; padding: 0 0.4rem; gap: 0.4rem; border-width: 2px; font-size: 14px; }
+  .won svg { width: 32px; }
   b { display: inline; font-size: 1em; }
 }
 
 @media (orientation: landscape) and ((max-height: 540px) or (max-width: 1000px)) {
   .commission { height: 88px; padding: 0 0.35rem; gap: 0.4rem; border-width: 2px; font-size: 14px; }
+  .won svg { width: 18%; }
 }

@@ -1,5 +1,5 @@
 // The collector's note, which says what he wants here and how that turned out, and his gold.
-import ./art/gold { Target, Wreath }
+import ./art/gold { Seal, Sparks, Target, Wreath }
 import ./rules/appraisal
 import ./rules/commission { Kind, Standing }
 import ./session
@@ -14,6 +14,9 @@ pub view Commission() {
     class.over={@standing is :missed | :withdrawn}
     aria-label="The commission"
   >
+    if @standing == :won {
+      <svg viewBox="-23 -23 46 46" aria-hidden="true"><Seal/></svg>
+    }
     <p role="status">
       <b>"{title(@kind)}{ending(@standing)}"</b>
       " "
@@ -50,6 +53,22 @@ pub view Gold() {
   match session.journey.standing {
     :target(at) => <g class="gold" transform="translate({at.x} {at.y})"><Target/></g>
     :wreath(at) => <g class="gold" transform="translate({at.x} {at.y})"><Wreath/></g>
+    :won if session.applause_left > 0 => <Applause/>
     else => {}
   }
+}
+
+// Sparks burst from her face, and fade.
+view Applause() {
+  live to_go = F64(session.applause_left) / F64(session.applause_ticks)
+  live spread = 1.0 - @to_go * @to_go
+
+  <g
+    class="applause"
+    transform="translate({session.head_x} {session.head_y})"
+    opacity={min(1.0, 3.0 * @to_go)}
+  >
+    <g transform="scale({0.6 + 0.9 * @spread}) rotate({25.0 * @spread})"><Sparks/></g>
+    <text class="fee" y={-50.0 - 30.0 * @spread}>"+{appraisal.commission_fee}"</text>
+  </g>
 }

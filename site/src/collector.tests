@@ -111,6 +111,28 @@ test "a withdrawn commission says why" {
   expect advice(:pose, :withdrawn) == "There was no fair place for the gold."
 }
 
+test "a win brings sparks, a seal and a fanfare, and its note still fits" {
+  set_time_limit(3m)
+
+  tab = player.start_game(has_sound: true)
+  player.start_again_for(tab, "Obliterator")
+  wait(15s)
+  wait_for(tab, ".outline:has(.edge[width='140'])")
+  expect tab.count(css(".applause, .seal")) == 0
+  player.point_at_refuge(tab)
+  wait_for(tab, ".thump")
+  expect tab.texts(css(".applause")) == ["+200"] and tab.count(css(".commission .seal")) == 1
+  expect tab.texts(css(".mirror q")) == ["One is a collector’s item."]
+  expect tab.browser_messages().is_empty()
+  wait(1300ms)
+  expect tab.count(css(".applause")) == 0
+
+  tab.set_reduced_motion(true)
+  for (width, height) in windows { expect can_be_read(tab, width, height) }
+}
+
+const windows = [(320, 568), (800, 390), (1280, 720), (568, 320)]
+
 // Whether all of its words are on the note, in the window and off the stamp's paper.
 fn can_be_read(tab: BrowserTab, width: Int, height: Int) -> Bool {
   tab.resize(width, height)
@@ -134,10 +156,7 @@ test "the commission can be read in every round, and doesn't cover the stamp" {
   tab = start_with(each("Bull’s-eye", "Pose", "Obliterator"))
   for _ in 0..4 {
     wait_for(tab, ".outline")
-    for (width, height) in [(320, 568), (800, 390), (1280, 720), (568, 320)] {
-      expect can_be_read(tab, width, height)
-    }
-
+    for (width, height) in windows { expect can_be_read(tab, width, height) }
     wait_for(tab, ".thump")
   }
 }

@@ -9,6 +9,8 @@ pub fn latest(journey: Game) -> Text {
     return "Unhand that stamp, you horrid little man!"
   }
 
+  if journey.standing == :won and journey.outcome.cost == 0 { return "One is a collector’s item." }
+
   choices = on_outcome(journey.outcome)
   choices[journey.letter.postmarks.size % choices.size]
 }

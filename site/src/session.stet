@@ -14,6 +14,10 @@ pub var screen = Screen.title
 pub var is_paused = false
 pub var journey = Game(0)
 
+// A win is applauded for this long, which is over before the next outline.
+pub const applause_ticks = 60
+pub var applause_left = 0
+
 var controls = Steering()
 var clock = Pace()
 
@@ -31,6 +35,7 @@ fn between(from: Int, to: Int) -> F64 { (F64(from) + F64(to - from) * @tick_frac
 pub fn start() {
   @journey = Game(Random.below(1 << 32))
   @controls = Steering()
+  @applause_left = 0
   @last_head = @journey.head
   @screen = :playing
   resume()
@@ -88,6 +93,12 @@ fn play_frame(elapsed_ms: F64) {
 fn tick() {
   @last_head = @journey.head
   phase_before = @journey.phase
+  had_won = @journey.standing == :won
   @journey.tick(@controls.steer(@journey, saved.shows_refuge))
   if @journey.phase != phase_before { sound.announce(@journey) }
+  if @applause_left > 0 { @applause_left -= 1 }
+  if @journey.standing == :won and not had_won {
+    @applause_left = applause_ticks
+    sound.fanfare()
+  }
 }

@@ -29,8 +29,11 @@ pub fn announce(journey: Game) {
   }
 }
 
-fn tune(pitches: [F64]) {
-  for i, pitch in pitches { tone(pitch, pitch, 0.35, delay: 0.13 * F64(i)) }
+// This follows the thump that wins a commission.
+pub fn fanfare() { tune([784.0, 1046.5, 1318.5, 1568.0, 2093.0], delay: 0.15) }
+
+fn tune(pitches: [F64], delay: F64 = 0.0) {
+  for i, pitch in pitches { tone(pitch, pitch, 0.35, delay: delay + 0.13 * F64(i)) }
 }
 
 // The pitch glides between two frequencies as the note dies away.

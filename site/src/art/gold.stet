@@ -35,6 +35,14 @@ pub view Wreath() {
   </g>
 }
 
+pub view Sparks() {
+  <g fill={bright} stroke={dark} stroke-width="1.5" stroke-linejoin="round">
+    for turn in 0..360 by 30 {
+      <path d={star(4, 13.0, 4.5)} transform="rotate({turn}) translate(0 {if turn % 60 == 0 { 72 } else { 98 }})"/>
+    }
+  </g>
+}
+
 // It fits in a circle of radius 22.
 pub view Seal() {
   <g class="seal" fill={colors.gold} stroke="#8a6414" stroke-linejoin="round">
