@@ -104,6 +104,12 @@ def ink_share(picture, x, y, *shape):
     return picture.share(inside, lambda r, g, b: r < 165)
 
 
+def stamper_share(picture, x, y):
+    """The top of the block is pale, so whatever is dark beside its handle is the ink below."""
+    top = [(x + side * u, y + v) for side in (-1, 1) for u in range(25, 45) for v in range(-20, 20)]
+    return picture.share(top, lambda r, g, b: r < 150)
+
+
 def mouth_share(picture, x, y):
     lips = [(x + across, y + down) for across in range(-5, 6) for down in range(20, 27)]
     return picture.share(lips, lambda r, g, b: r > g + 15 and g < 130)
@@ -117,6 +123,7 @@ CHECKS = {
     "target": (lambda *place: gold_share(*place, 20), 0.9),
     "wreath": (lambda *place: gold_share(*place, 50), 0.3),
     "ink": (ink_share, 0.1),
+    "stamper": (stamper_share, 0.3),
     "mouth": (mouth_share, 0.9),
 }
 
@@ -125,7 +132,7 @@ def main():
     command = "stet eval site/src/stage.stet --json --for 9m camera.take_pictures()"
     printed = subprocess.run(command.split(), stdout=subprocess.PIPE, text=True, check=True).stdout
 
-    unseen = {"ring", "mouth", "target", "wreath"}
+    unseen = {"ring", "mouth", "target", "wreath", "stamper"}
     unseen |= {f"{kind} of {die}" for kind in ("outline", "ink") for die in DIES.values()}
     failures = []
     for kind, details in re.findall(r"<(\w+) ([-\w. ]+)>", printed):

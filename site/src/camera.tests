@@ -14,7 +14,7 @@ pub fn take_pictures() -> Text {
   wait(1400ms)
   notes += photograph_stage(tab, "about-to-land")
 
-  // She sits still, so the rest are drawn over ink and her face, and the clerk comes.
+  // She hardly moves, so the rest are drawn over ink and her face, and the clerk comes.
   tab.resize(900, 600)
   for (name, selector) in [
     ("wavy-lines", ".edge[width='184']"),
@@ -24,6 +24,13 @@ pub fn take_pictures() -> Text {
   ] {
     while tab.count(css(selector)) == 0 { wait(500ms) }
     notes += photograph_stage(tab, name)
+
+    // She then waits below the first three marks, so that the clerk holds his stamper over them.
+    if name == "hand-stamp" { player.point_at(tab, 230.0, 447.0) }
+    if name == "clerk" {
+      (x, y) = player.position(tab, ".stamper")
+      notes += "<stamper {x} {y - 27.0}>"
+    }
   }
 
   tab.set_reduced_motion(true)
@@ -48,7 +55,11 @@ fn ring_place(tab: BrowserTab) -> (F64, F64) {
 
 fn photograph_stage(tab: BrowserTab, name: Str) -> Text {
   (x, y) = ring_place(tab)
-  photograph(tab, name, ".stage") + note_marks(tab, "outline", ".outline") + "<ring {x} {y}>" + note_gold(tab, "target") + note_gold(tab, "wreath")
+  photograph(tab, name, ".stage")
+    + note_marks(tab, "outline", ".outline")
+    + "<ring {x} {y}>"
+    + note_gold(tab, "target")
+    + note_gold(tab, "wreath")
 }
 
 fn note_gold(tab: BrowserTab, shape: Str) -> Text {

@@ -38,7 +38,10 @@ pub view Wreath() {
 pub view Sparks() {
   <g fill={bright} stroke={dark} stroke-width="1.5" stroke-linejoin="round">
     for turn in 0..360 by 30 {
-      <path d={star(4, 13.0, 4.5)} transform="rotate({turn}) translate(0 {if turn % 60 == 0 { 72 } else { 98 }})"/>
+      <path
+        d={star(4, 13.0, 4.5)}
+        transform="rotate({turn}) translate(0 {if turn % 60 == 0 { 72 } else { 98 }})"
+      />
     }
   </g>
 }

@@ -6,9 +6,14 @@ import ./postmarks { Footprint }
 const uniform = "#2c3f63"
 const clerk_skin = "#eebf9c"
 
-// The block is its die's footprint, drawn in slices to give it some depth.
+// The block is its die's footprint, drawn in slices to give it some depth. The clerk holds his over
+// paper that she may have to flee to, so the ink shows through it and his arm.
 pub view Stamper(mark: Mark, height: F64, is_held: Bool) {
-  <g class="stamper" transform="translate({mark.x} {F64(mark.y) - height})">
+  <g
+    class="stamper"
+    transform="translate({mark.x} {F64(mark.y) - height})"
+    opacity={if is_held { 0.3 } else { 1.0 }}
+  >
     for rise in 0..=27 by 3 {
       <Footprint
         die={mark.die}
