@@ -62,6 +62,7 @@ pub fn plan(
   claim result.marks.size == intent.dies.size
   claim every i in 0..intent.dies.size { result.marks[i].die == intent.dies[i] }
   claim intent.dies.is_empty() or result.is_aimed_at(intent.target, ink, intent.reserve)
+  claim if result.marks.first() is some(first) { first.tilt == next_tilt(old rng) }
 
   clean = clean_spots(ink, last_refuge)
   (falling, room) = scatter(intent, ink.map(it => it.mark), clean, edit rng)
@@ -99,15 +100,16 @@ fn scatter(intent: Intent, ink: [Mark], clean: [Spot], edit rng: Rng) -> (List<M
   claim result.0.size == intent.dies.size
   claim every i in 0..result.0.size { result.0[i].die == intent.dies[i] }
   claim if result.0.first() is some(first) {
-    is_on_target(first, intent.target, clean, intent.reserve)
+    is_on_target(first, intent.target, clean, intent.reserve) and first.tilt == next_tilt(old rng)
   }
 
   var falling = List<Mark>(), room: List<Spot> = clean
   for i, die in intent.dies {
     invariant if i == 0 {
-      room == clean
+      room == clean and identical(rng, old rng)
     } else {
       is_on_target(falling[0], intent.target, clean, intent.reserve)
+        and falling[0].tilt == next_tilt(old rng)
     }
 
     tilt = draw_tilt(edit rng)

@@ -38,19 +38,44 @@ const target_tolerance = 20
 pub data Prospect { room: List<Spot>, reserve: Reserve, tilt: i8 }
 
 // Whether the date circle would be centered on her, wherever the keys might leave her by `target`.
-fn Prospect.is_centered_near(self, target: Spot) -> Bool {
+pub fn Prospect.is_centered_near(self, target: Spot) -> Bool {
+  claim result == every y in target.y - 3..=target.y + 3 {
+    every x in target.x - 3..=target.x + 3 { @is_centered_at(x, y) }
+  }
+
   for y in target.y - leeway..=target.y + leeway {
     for x in target.x - leeway..=target.x + leeway {
-      circle = Mark { die: :date_circle, x, y, tilt: @tilt }
-      if sparing.shortfall(circle, @room, @reserve) > 0 { return false }
+      if not @is_centered_at(x, y) { return false }
     }
   }
 
   true
 }
 
+fn Prospect.is_centered_at(self, x: Coordinate, y: Coordinate) -> Bool {
+  sparing.shortfall(Mark { die: :date_circle, x, y, tilt: @tilt }, @room, @reserve) == 0
+}
+
+pub spec fn is_within(distance: Int, spot: Spot, x: Int, y: Int) -> Bool {
+  (x - spot.x) * (x - spot.x) + (y - spot.y) * (y - spot.y) <= distance * distance
+}
+
+pub spec fn are_apart(distance: Int, a: Spot, b: Spot) -> Bool {
+  (b.x - a.x) * (b.x - a.x) + (b.y - a.y) * (b.y - a.y) >= distance * distance
+}
+
+pub spec fn Prospect.is_fair_target(self, target: Spot, head: Spot) -> Bool {
+  are_apart(100, head, target) and @is_centered_near(target)
+}
+
 // The target goes to any of the barest places that are fair.
 pub fn place_target(head: Spot, ink: [Postmark], prospect: Prospect, edit rng: Rng) -> Standing {
+  claim match result {
+    :target(target) => prospect.is_fair_target(target, head)
+    :withdrawn => every spot in aim.candidates { not prospect.is_fair_target(spot, head) }
+    else => false
+  }
+
   var far = aim.candidates.filter(
     spot => squared_distance(head, spot.x, spot.y) >= target_from_face * target_from_face
   )
@@ -79,8 +104,19 @@ pub fn is_bulls_eye(circle: Mark, target: Spot) -> Bool {
 const wreath_from_ring = 80
 const wreath_tolerance = 15
 
+pub spec fn is_fair_wreath(wreath: Spot, volley: Volley) -> Bool {
+  are_apart(80, volley.refuge, wreath)
+    and every mark in volley.marks { mark.leaves_room_at(wreath) }
+}
+
 // `room` is what was clean before this volley's outlines appeared.
 pub fn place_wreath(volley: Volley, room: [Spot], edit rng: Rng) -> Standing {
+  claim match result {
+    :wreath(wreath) => room.has(wreath) and is_fair_wreath(wreath, volley)
+    :withdrawn => every spot in room { not is_fair_wreath(spot, volley) }
+    else => false
+  }
+
   fair = room.filter(spot => {
     squared_distance(volley.refuge, spot.x, spot.y) >= wreath_from_ring * wreath_from_ring
       and volley.marks.all(mark => mark.leaves_room_at(spot))

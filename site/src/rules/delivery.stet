@@ -3,13 +3,17 @@ import ./frame { Spot }
 import ./game {
   Game, arriving_ticks, clerk_patience, inspecting_ticks, lifting_ticks, stalking_ticks,
 }
-import ./route { longest_warning, most_rounds }
+import ./route { longest_warning }
 
 const longest_round = stalking_ticks + longest_warning + lifting_ticks
 const longest_try = longest_round + inspecting_ticks
 
-const longest_visit =
-  arriving_ticks + most_rounds * longest_round + inspecting_ticks + clerk_patience * longest_try
+// Once in a visit, a shadow may wait this much longer for her to reach a target.
+const longest_delay = longest_warning - stalking_ticks
+
+// This is all of a visit but the office's own rounds.
+const longest_stay =
+  arriving_ticks + longest_delay + inspecting_ticks + clerk_patience * longest_try
 
 // The most that's left to play, if every outline is slow and the clerk has all of his tries.
 pub spec fn ticks_to_go(now: Game) -> Int {
@@ -21,17 +25,26 @@ pub spec fn ticks_to_go(now: Game) -> Int {
   }
 
   rounds_begun = now.rounds_done + (if now.phase is :stalking | :falling { 1 } else { 0 })
-  later_rounds = if now.is_clerk_here() { 0 } else { max(0, most_rounds - rounds_begun) }
+  rounds = route.regulations[now.letter.office].rounds.size
+  later_rounds = if now.is_clerk_here() { 0 } else { max(0, rounds - rounds_begun) }
   to_verdict = if now.phase == :inspecting {
     0
   } else {
     rest_of_round + later_rounds * longest_round + inspecting_ticks
   }
 
+  delay = match now.standing {
+    :open if now.wanted() == :bulls_eye => longest_delay
+    :target(_) if now.phase == :stalking => longest_warning - now.shadow_ticks
+    else => 0
+  }
+
   now.ticks_left
+    + delay
     + to_verdict
     + (clerk_patience - now.clerk_tries) * longest_try
-    + (route.last_office - now.letter.office) * longest_visit
+    + (route.last_office - now.letter.office) * longest_stay
+    + route.rounds_beyond(now.letter.office) * longest_round
 }
 
 // Plays a new game, steering her toward one target in each tick.
@@ -43,7 +56,7 @@ pub fn play(seed: Int, targets: [Spot]) -> Game {
   var journey = Game(seed)
   for played, target in targets {
     invariant journey.phase == :delivered
-      or played + ticks_to_go(journey) <= (route.last_office + 1) * longest_visit
+      or (played + ticks_to_go(journey)) * frame.tick_ms <= 4 * 60_000
 
     journey.tick(target)
   }

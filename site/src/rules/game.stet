@@ -94,6 +94,38 @@ pub type Game {
   }
   // The collector goes by the last of them, which has all of the ink.
   claim if @phase == :delivered { @visits.last()?.inked == @inked }
+  // A shadow lasts its usual time, unless it waits for a target.
+  claim if @phase == :stalking {
+    max(@ticks_left, stalking_ticks) <= @shadow_ticks <= route.longest_warning
+      and (@shadow_ticks == stalking_ticks or @standing is :target(_))
+  }
+  // A target belongs to a bull's-eye's date circle, which would be centered on her there. Wherever
+  // she goes before she can notice it, there will be time to reach it.
+  claim if @standing is :target(_) {
+    @wanted() == :bulls_eye
+      and not @is_clerk_here()
+      and @rounds_done == route.dating_round(@letter.office)
+      and (@phase == :stalking or @phase == :falling and @volley.marks[0].die == :date_circle)
+  }
+  claim if @phase == :stalking and @standing is :target(target) {
+    @prospect().is_centered_near(target)
+      and (@ticks_stalked() * frame.tick_ms > 360
+        or frame.can_reach(@head, target, @shadow_ticks - 360 / frame.tick_ms))
+  }
+  // A wreath belongs to a pose's first outlines. It's on clean room, which she has time to reach.
+  claim if @standing is :wreath(wreath) {
+    @wanted() == :pose
+      and not @is_clerk_here()
+      and @rounds_done == 0
+      and @phase == :falling
+      and has_room_at(@letter.postmarks, wreath)
+      and commission.is_fair_wreath(wreath, @volley)
+      and (@ticks_outlined() * frame.tick_ms > 360
+        or frame.can_reach(@head, wreath, @volley.warning - 360 / frame.tick_ms))
+  }
+  // A commission is open from the letter's arrival until her one chance at it.
+  claim if @phase == :arriving { @standing == :open and @rounds_done == 0 }
+  claim if @standing == :open { @has_chance_to_come() }
   // Each phase has an end, and an office never begins a round that it doesn't have.
   claim @ticks_left >= 1
   claim if not @is_clerk_here() and @phase is :arriving | :stalking | :falling {
@@ -107,6 +139,7 @@ pub fn Game.new(seed: Int) -> Game {
   claim result.phase == :arriving
     and result.letter.postmarks.is_empty()
     and result.face.poise == 100
+  claim result.standing == :open and result.visits.is_empty()
 
   letter = Envelope()
   var collector_rng = random.stream(seed, 1)
@@ -132,6 +165,18 @@ pub fn Game.ticks_outlined(self) -> Int { @volley.warning - @ticks_left }
 // How long the shadow of a stalking die has been showing.
 pub fn Game.ticks_stalked(self) -> Int { @shadow_ticks - @ticks_left }
 
+spec fn Game.has_chance_to_come(self) -> Bool {
+  rounds_begun = @rounds_done + (if @phase is :stalking | :falling { 1 } else { 0 })
+  is_in_rounds = not @is_clerk_here() and @phase is not :inspecting | :delivered
+  match @wanted() {
+    :bulls_eye => is_in_rounds and rounds_begun <= route.dating_round(@letter.office)
+    :pose => is_in_rounds and @rounds_done == 0 and @phase is :arriving | :stalking
+    :obliterator => is_in_rounds
+      or @clerk_tries == 0 and @phase == :inspecting and @is_short()
+      or @clerk_tries == 1 and @phase is :stalking | :falling
+  }
+}
+
 fn Game.has_rounds_left(self) -> Bool {
   @rounds_done < route.regulations[@letter.office].rounds.size
 }
@@ -152,12 +197,23 @@ pub fn Game.tick(edit self, target: Spot) {
   claim @phase == :delivered or ticks_to_go(self) < ticks_to_go(old self)
   claim if old @phase == :delivered { identical(self, old self) }
 
+  // While a shadow or an outline shows, she gets her stride, and it never ends early.
+  claim if old @phase is :stalking | :falling {
+    @head == frame.slide(old @head, target, envelope.is_in_ink(old @letter.postmarks, old @head))
+      and (@phase == old @phase) == (old @ticks_left > 1)
+      and (@phase != old @phase or @ticks_left >= old @ticks_left - 1)
+  }
+
   if @phase == :delivered { return }
   @head = frame.slide(@head, target, envelope.is_in_ink(@letter.postmarks, @head))
   if @ticks_left > 1 {
     @ticks_left -= 1
-    if @phase == :stalking { @hold_shadow() }
-    if @phase == :falling { @hold_outlines() }
+    if @phase == :falling {
+      hold_outlines(edit @volley, @standing, @head, edit @ticks_left)
+    } else if @standing is :target(gold) {
+      aim.wait_for(gold, @head, edit @shadow_ticks, edit @ticks_left)
+    }
+
     return
   }
 
@@ -172,48 +228,44 @@ pub fn Game.tick(edit self, target: Spot) {
 }
 
 fn Game.stalk(edit self) {
-  proved require @phase != :delivered
-  proved require if @is_clerk_here() { @is_short() } else { @has_rounds_left() }
+  proved require @phase is :arriving | :lifting and not @is_clerk_here() and @has_rounds_left()
+
+  if @standing == :open and @wanted() == :bulls_eye and @dies()[0] == :date_circle {
+    @standing = commission.place_target(@head, @letter.postmarks, @prospect(), edit @collector_rng)
+  }
 
   @phase = :stalking
   @ticks_left = stalking_ticks
   @shadow_ticks = stalking_ticks
-  if @standing == :open and @wanted() == :bulls_eye and @dies()[0] == :date_circle {
-    @standing = commission.place_target(@head, @letter.postmarks, @prospect(), edit @collector_rng)
-    @hold_shadow()
+  if @standing is :target(gold) {
+    aim.wait_for(gold, @head, edit @shadow_ticks, edit @ticks_left)
   }
 }
 
 fn Game.prospect(self) -> Prospect {
-  Prospect { room: @room(), reserve: @reserve(), tilt: aim.next_tilt(@rng) }
-}
-
-fn Game.room(self) -> List<Spot> { aim.clean_spots(@letter.postmarks, @volley.refuge) }
-
-// The shadow waits until she could reach any target.
-fn Game.hold_shadow(edit self) {
-  if @standing is :target(target) {
-    aim.wait_for(target, @head, edit @shadow_ticks, edit @ticks_left)
-  }
+  room = aim.clean_spots(@letter.postmarks, @volley.refuge)
+  Prospect { room, reserve: @reserve(), tilt: aim.next_tilt(@rng) }
 }
 
 fn Game.show_outlines(edit self, target: Spot) {
   proved require @phase == :stalking
 
+  is_pose_due = @standing == :open and @wanted() == :pose
   @volley = aim.plan(@intent(target), @head, @letter.postmarks, @volley.refuge, edit @rng)
   @phase = :falling
   @ticks_left = @volley.warning
-  if @standing == :open and @wanted() == :pose {
-    @standing = commission.place_wreath(@volley, @room(), edit @collector_rng)
-    @hold_outlines()
+  if is_pose_due {
+    room = aim.clean_spots(@letter.postmarks, @volley.refuge)
+    @standing = commission.place_wreath(@volley, room, edit @collector_rng)
+    hold_outlines(edit @volley, @standing, @head, edit @ticks_left)
   }
 }
 
 // The outlines wait until she could reach the ring, and any wreath.
-fn Game.hold_outlines(edit self) {
-  aim.wait_for(@volley.refuge, @head, edit @volley.warning, edit @ticks_left)
-  if @standing is :wreath(wreath) {
-    aim.wait_for(wreath, @head, edit @volley.warning, edit @ticks_left)
+fn hold_outlines(edit volley: Volley, standing: Standing, head: Spot, edit ticks_left: Int) {
+  aim.wait_for(volley.refuge, head, edit volley.warning, edit ticks_left)
+  if standing is :wreath(gold) {
+    aim.wait_for(gold, head, edit volley.warning, edit ticks_left)
   }
 }
 
@@ -246,6 +298,7 @@ pub fn Game.reserve(self) -> Reserve {
 fn Game.land(edit self) {
   proved require @phase == :falling
 
+  is_met = @meets_commission()
   earlier = @letter.postmarks.size
   @letter.press(@volley.marks)
   @outcome = @face.endure(@head, @letter.postmarks[earlier..], @letter.postmarks[..earlier])
@@ -253,19 +306,22 @@ fn Game.land(edit self) {
   @rounds_done += 1
   @phase = :lifting
   @ticks_left = lifting_ticks
-  @standing = @standing_after_thump()
+  if is_met is some(met) {
+    @standing = if met and @outcome.cost == 0 { :won } else { :missed }
+  }
 }
 
-// A thump settles the commission if its gold was showing, or if it's the obliterator that he wants.
-fn Game.standing_after_thump(self) -> Standing {
-  is_met = match @standing {
+// Whether this thump is what the collector asked for, if she stays clean. It's none if the thump
+// isn't the one that decides his commission.
+fn Game.meets_commission(self) -> Bool? {
+  proved require @phase == :falling
+
+  match @standing {
     :target(target) => commission.is_bulls_eye(@volley.marks[0], target)
     :wreath(wreath) => commission.is_posed(@head, wreath)
     :open if @wanted() == :obliterator and @is_clerk_here() => true
-    else => return @standing
+    else => none
   }
-
-  if is_met and @outcome.cost == 0 { :won } else { :missed }
 }
 
 fn Game.finish_round(edit self) {
@@ -274,11 +330,10 @@ fn Game.finish_round(edit self) {
   if not @is_clerk_here() and @has_rounds_left() {
     @stalk()
   } else {
-    @phase = :inspecting
-    @ticks_left = inspecting_ticks
-
     // With enough ink, there will be no obliterator.
     if @standing == :open and not @is_short() { @standing = :missed }
+    @phase = :inspecting
+    @ticks_left = inspecting_ticks
   }
 }
 
@@ -287,14 +342,16 @@ fn Game.finish_inspection(edit self) {
 
   if @needs_clerk() {
     @clerk_tries += 1
-    @stalk()
+    @phase = :stalking
+    @ticks_left = stalking_ticks
+    @shadow_ticks = stalking_ticks
   } else {
     @send_on()
   }
 }
 
 fn Game.send_on(edit self) {
-  proved require @phase == :inspecting
+  proved require @phase == :inspecting and not @needs_clerk()
 
   @visits.push(Visit {
     office: @letter.office,

@@ -52,14 +52,16 @@ pub proof fn outlines_hold_still(now: Game, target: Spot) {
 }
 
 // A mark never comes early. It's put off only in its outline's first 0.36 seconds, and then just
-// for as long as she needs.
+// for as long as she needs to reach the ring or a wreath.
 pub proof fn outlines_wait_only_while_she_notices_them(now: Game, target: Spot) {
   spec noticing = 360 / frame.tick_ms
   claim if after_tick(now, target) returns next {
     if now.phase == :falling and next.volley.warning != now.volley.warning {
       next.ticks_outlined() <= noticing
         and next.volley.warning > now.volley.warning
-        and not can_reach(next.head, next.volley.refuge, next.volley.warning - noticing - 1)
+        and (not can_reach(next.head, next.volley.refuge, next.volley.warning - noticing - 1)
+          or next.standing is :wreath(wreath)
+            and not can_reach(next.head, wreath, next.volley.warning - noticing - 1))
     }
   }
 }

@@ -45,7 +45,19 @@ pub const regulations: List<Regulations> = [
 pub fn quota(office: Office) -> u8 { regulations[office].quota }
 
 // How many rounds the offices after this one have.
-pub fn rounds_beyond(office: Office) -> Int { regulations[office + 1..].sum(it => it.rounds.size) }
+pub fn rounds_beyond(office: Office) -> Int {
+  claim result >= 0
+
+  regulations[office + 1..].sum(it => it.rounds.size)
+}
+
+// The round in which an office's date circle is aimed at her.
+pub spec fn dating_round(office: Office) -> Int {
+  claim 0 <= result < regulations[office].rounds.size
+  claim every i, dies in regulations[office].rounds { (dies[0] == :date_circle) == (i == result) }
+
+  [0, 0, 0, 1, 2, 3][office]
+}
 
 expect rounds_beyond(0) == 16 and rounds_beyond(4) == 4 and rounds_beyond(last_office) == 0
 expect regulations.size == last_office + 1
