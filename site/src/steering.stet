@@ -1,4 +1,5 @@
 // Turns the keys, the mouse and a finger into one spot for her to head for.
+import ./rules/commission
 import ./rules/envelope
 import ./rules/frame { Spot, can_reach }
 import ./rules/game { Game }
@@ -200,6 +201,32 @@ pub proof fn the_keys_reach_the_refuge(now: Game, controls: Steering, shows_ring
 
   held_keys_gain_ground(now.head, refuge, controls.heading(), frame.slowest_stride)
   held_keys_gain_ground(now.head, refuge, controls.heading(), full_reach)
+}
+
+// They do the same for the gold, whose shadow or outlines are showing.
+pub proof fn the_keys_reach_the_gold(now: Game, controls: Steering, shows_ring: Bool, gold: Spot) {
+  require now.standing == :wreath(gold) or now.standing == :target(gold) and now.phase == :stalking
+  require can_reach(now.head, gold, now.ticks_left) and controls.is_held_toward(now.head, gold)
+
+  claim if after_steering(now, controls, shows_ring) returns next {
+    if next.phase == now.phase {
+      can_reach(next.head, gold, next.ticks_left)
+    } else {
+      frame.gap(next.head, gold) <= leeway
+    }
+  }
+
+  // A wreath is too far from the ring for the keys' help to draw her off it.
+  if now.phase == :falling { ring_is_beyond_help(now.volley.refuge, gold) }
+  help_only_finishes_a_dodge(now, controls, shows_ring)
+  prove aided(controls, now, shows_ring) == unaided(controls, now.head)
+  held_keys_gain_ground(now.head, gold, controls.heading(), frame.slowest_stride)
+  held_keys_gain_ground(now.head, gold, controls.heading(), full_reach)
+}
+
+proof fn ring_is_beyond_help(ring: Spot, wreath: Spot) {
+  require commission.are_apart(80, ring, wreath)
+  claim frame.gap(ring, wreath) > longest_overshoot + leeway
 }
 
 proof fn held_keys_gain_ground(head: Spot, goal: Spot, heading: Heading, reach: u8) {

@@ -123,6 +123,49 @@ test "by the keys alone, she can set off 0.36 seconds late and stay clean" (
   expect journey.face.mood() == :radiant
 }
 
+// She runs off toward `astray` until she notices what has appeared, and then makes for it.
+fn gold_or_ring(journey: Game, astray: Spot) -> Spot {
+  match (journey.phase, journey.standing) {
+    (:stalking, :target(gold)) if journey.ticks_stalked() >= 18 => gold
+    (:falling, :wreath(gold)) if journey.ticks_outlined() >= 18 => gold
+    (:falling, _) if journey.ticks_outlined() >= 18 => journey.volley.refuge
+    else => astray
+  }
+}
+
+type Device = keys | mouse | finger
+
+test "wherever she strays before she notices it, she can win any gold with a clean face" (
+  seed: u16,
+  strays: List<Spot>,
+  device: Device,
+  shows_ring: Bool,
+) {
+  set_time_limit(120s)
+
+  var journey = Game(seed), controls = Steering(), aimed = sitting
+  while journey.phase != :delivered {
+    astray = if strays.is_empty() {
+      journey.head
+    } else {
+      strays[journey.letter.postmarks.size % strays.size]
+    }
+
+    goal = gold_or_ring(journey, astray)
+    match device {
+      :keys => hold_arrows(edit controls, journey.head, goal)
+      :mouse => controls.point_at(F64(goal.x), F64(goal.y))
+      :finger => controls.drag_by(journey.head, F64(goal.x - aimed.x), F64(goal.y - aimed.y))
+    }
+
+    aimed = goal
+    journey.tick(controls.steer(journey, shows_ring))
+    expect journey.wanted() == :obliterator or journey.standing != :missed
+  }
+
+  expect journey.face.mood() == :radiant
+}
+
 // She waits 0.36 seconds, holds the arrows toward the ring, and lets go of each `late` ticks after
 // she's within 3 of it that way. This returns how many rounds inked her, and how many there were.
 fn play_late(seed: Int, late: Int, shows_ring: Bool) -> (Int, Int) {

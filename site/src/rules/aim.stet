@@ -62,7 +62,11 @@ pub fn plan(
   claim result.marks.size == intent.dies.size
   claim every i in 0..intent.dies.size { result.marks[i].die == intent.dies[i] }
   claim intent.dies.is_empty() or result.is_aimed_at(intent.target, ink, intent.reserve)
-  claim if result.marks.first() is some(first) { first.tilt == next_tilt(old rng) }
+  claim if intent.dies.first() is some(die) {
+    centered = Mark { die, x: intent.target.x, y: intent.target.y, tilt: next_tilt(old rng) }
+    sparing.shortfall(centered, clean_spots(ink, last_refuge), intent.reserve) != 0
+      or result.marks[0] == centered
+  }
 
   clean = clean_spots(ink, last_refuge)
   (falling, room) = scatter(intent, ink.map(it => it.mark), clean, edit rng)

@@ -16,6 +16,10 @@ pub data Appraisal {
 pub const commission_fee = 200
 
 pub fn appraise(face: Face, visits: [Visit]) -> Appraisal {
+  claim if every visit in visits { visit.won_commission is not none } {
+    result.commissions == visits.count(visit => visit.won_commission == true)
+  }
+
   last_visit = visits.last() else panic("the letter wasn't delivered")
   Appraisal {
     poise: face.poise,

@@ -52,7 +52,7 @@ pub fn Prospect.is_centered_near(self, target: Spot) -> Bool {
   true
 }
 
-fn Prospect.is_centered_at(self, x: Coordinate, y: Coordinate) -> Bool {
+pub fn Prospect.is_centered_at(self, x: Coordinate, y: Coordinate) -> Bool {
   sparing.shortfall(Mark { die: :date_circle, x, y, tilt: @tilt }, @room, @reserve) == 0
 }
 
@@ -98,6 +98,8 @@ fn inkiness(spot: Spot, ink: [Postmark]) -> Int {
 }
 
 pub fn is_bulls_eye(circle: Mark, target: Spot) -> Bool {
+  claim result == is_within(20, target, circle.x, circle.y)
+
   squared_distance(target, circle.x, circle.y) <= target_tolerance * target_tolerance
 }
 
@@ -126,5 +128,7 @@ pub fn place_wreath(volley: Volley, room: [Spot], edit rng: Rng) -> Standing {
 }
 
 pub fn is_posed(head: Spot, wreath: Spot) -> Bool {
+  claim result == is_within(15, wreath, head.x, head.y)
+
   squared_distance(wreath, head.x, head.y) <= wreath_tolerance * wreath_tolerance
 }

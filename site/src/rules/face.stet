@@ -39,7 +39,7 @@ pub spec fn Face.is_as_clean_as(self, other: Face) -> Bool {
 // that she's touching.
 pub fn Face.endure(edit self, head: Spot, fresh: [Postmark], earlier: [Postmark]) -> Outcome {
   spec is_clear = not envelope.is_in_ink(fresh, head) and not envelope.is_in_ink(earlier, head)
-  claim @is_as_clean_as(old self) == is_clear
+  claim @is_as_clean_as(old self) == is_clear and (result.cost == 0) == is_clear
   claim @poise == max(0, old @poise - result.cost)
 
   // Nothing ever comes off her face.

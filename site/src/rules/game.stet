@@ -87,7 +87,9 @@ pub type Game {
   }
   // The envelope's address lists each office that it has left, in order, with its postmarks' date.
   claim @visits.size == @letter.office + (if @phase == :delivered { 1 } else { 0 })
-  claim every i in 0..@visits.size { @visits[i].office == i }
+  claim every i in 0..@visits.size {
+    @visits[i].office == i and @visits[i].won_commission is not none
+  }
   claim every postmark in @letter.postmarks {
     postmark.office <= @letter.office
       and postmark.day == (@visits.get(postmark.office)?.day else @letter.day)
@@ -227,6 +229,13 @@ pub fn Game.tick(edit self, target: Spot) {
   }
 }
 
+// Whether two games differ only in their commissions, and in how long they have left to wait.
+pub spec fn Game.is_like(self, other: Game) -> Bool {
+  identical((@head, @face, @letter, @rng), (other.head, other.face, other.letter, other.rng))
+    and identical((@volley.marks, @volley.refuge), (other.volley.marks, other.volley.refuge))
+    and (@phase, @rounds_done, @clerk_tries) == (other.phase, other.rounds_done, other.clerk_tries)
+}
+
 fn Game.stalk(edit self) {
   proved require @phase is :arriving | :lifting and not @is_clerk_here() and @has_rounds_left()
 
@@ -249,6 +258,13 @@ fn Game.prospect(self) -> Prospect {
 
 fn Game.show_outlines(edit self, target: Spot) {
   proved require @phase == :stalking
+  claim if old @standing is :target(gold) and frame.gap(@head, gold) <= 3 {
+    (@volley.marks[0].x, @volley.marks[0].y) == (@head.x, @head.y)
+  }
+
+  prove if @standing is :target(gold) and frame.gap(@head, gold) <= 3 {
+    @prospect().is_centered_at(@head.x, @head.y)
+  }
 
   is_pose_due = @standing == :open and @wanted() == :pose
   @volley = aim.plan(@intent(target), @head, @letter.postmarks, @volley.refuge, edit @rng)

@@ -5,7 +5,7 @@ import ./frame { Spot, can_reach }
 import ./game { Game }
 import ./route
 
-fn after_tick(take now: Game, target: Spot) -> Game {
+pub fn after_tick(take now: Game, target: Spot) -> Game {
   now.tick(target)
   now
 }
