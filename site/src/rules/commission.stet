@@ -106,25 +106,56 @@ pub fn is_bulls_eye(circle: Mark, target: Spot) -> Bool {
 const wreath_from_ring = 80
 const wreath_tolerance = 15
 
-pub spec fn is_fair_wreath(wreath: Spot, volley: Volley) -> Bool {
-  are_apart(80, volley.refuge, wreath)
-    and every mark in volley.marks { mark.leaves_room_at(wreath) }
+pub fn is_fair_wreath(wreath: Spot, volley: Volley, ink: [Postmark]) -> Bool {
+  claim result
+    == (are_apart(80, volley.refuge, wreath)
+      and every mark in volley.marks { mark.leaves_room_at(wreath) }
+      and every postmark in ink { postmark.mark.leaves_room_at(wreath) })
+
+  squared_distance(volley.refuge, wreath.x, wreath.y) >= wreath_from_ring * wreath_from_ring
+    and volley.marks.all(mark => mark.leaves_room_at(wreath))
+    and envelope.has_room_at(ink, wreath)
 }
 
-// `room` is what was clean before this volley's outlines appeared.
-pub fn place_wreath(volley: Volley, room: [Spot], edit rng: Rng) -> Standing {
+// The wreath goes to any fair spot of the grid. Late in a journey, the only ones may lie between.
+pub fn place_wreath(volley: Volley, ink: [Postmark], edit rng: Rng) -> Standing {
   claim match result {
-    :wreath(wreath) => room.has(wreath) and is_fair_wreath(wreath, volley)
-    :withdrawn => every spot in room { not is_fair_wreath(spot, volley) }
+    :wreath(wreath) => is_fair_wreath(wreath, volley, ink)
+    :withdrawn => has_no_wreath_above(frame.lowest + 1, volley, ink)
     else => false
   }
 
-  fair = room.filter(spot => {
-    squared_distance(volley.refuge, spot.x, spot.y) >= wreath_from_ring * wreath_from_ring
-      and volley.marks.all(mark => mark.leaves_room_at(spot))
-  })
-
+  var fair = aim.candidates.filter(spot => is_fair_wreath(spot, volley, ink))
+  if fair.is_empty() { fair = every_fair_wreath(volley, ink) }
   if fair.is_empty() { :withdrawn } else { :wreath(fair[rng.below(fair.size)]) }
+}
+
+spec fn has_no_wreath_above(row: Int, volley: Volley, ink: [Postmark]) -> Bool {
+  every y in frame.highest..min(row, frame.lowest + 1) {
+    every x in frame.leftmost..=frame.rightmost { not is_fair_wreath(Spot { x, y }, volley, ink) }
+  }
+}
+
+fn every_fair_wreath(volley: Volley, ink: [Postmark]) -> List<Spot> {
+  claim every spot in result { is_fair_wreath(spot, volley, ink) }
+  claim if result.is_empty() { has_no_wreath_above(frame.lowest + 1, volley, ink) }
+
+  var fair = List<Spot>()
+  for y in frame.highest..=frame.lowest {
+    invariant if fair.is_empty() { has_no_wreath_above(y, volley, ink) }
+
+    for x in frame.leftmost..=frame.rightmost {
+      invariant if fair.is_empty() {
+        has_no_wreath_above(y, volley, ink) and every left in frame.leftmost..x {
+          not is_fair_wreath(Spot { x: left, y }, volley, ink)
+        }
+      }
+
+      if is_fair_wreath(Spot { x, y }, volley, ink) { fair.push(Spot { x, y }) }
+    }
+  }
+
+  fair
 }
 
 pub fn is_posed(head: Spot, wreath: Spot) -> Bool {

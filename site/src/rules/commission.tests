@@ -18,11 +18,25 @@ test "a wreath goes only on room that the outlines leave, at least 80 from the r
     warning: 50,
   }
 
-  (near_ring, outlined) = (Spot { x: 147, y: 164 }, Spot { x: 379, y: 400 })
-  fair = each(Spot { x: 148, y: 164 }, Spot { x: 380, y: 400 })
+  ink = [Postmark { mark: Mark { die: :cork, x: 300, y: 200 }, office: 0, day: 0 }]
+  (x, y) = each((147, 164), (379, 400), (379, 200))
+  expect not is_fair_wreath(Spot { x, y }, volley, ink)
+  expect is_fair_wreath(Spot { x: x + 1, y }, volley, ink)
+}
+
+test "a pose is withdrawn only if there's no fair place, even between the grid's spots" {
   var rng = random.new(1)
-  expect place_wreath(volley, [near_ring, outlined], edit rng) == :withdrawn
-  expect place_wreath(volley, [near_ring, fair, outlined], edit rng) == :wreath(fair)
+  (ring, sliver) = (Spot { x: 62, y: 92 }, Spot { x: 237, y: 295 })
+  volley = Volley { marks: [], refuge: ring, warning: 50 }
+  circles = aim.candidates.map(spot => Mark { die: :date_circle, x: spot.x, y: spot.y })
+  flood = circles
+    .filter(mark => mark.leaves_room_at(ring))
+    .map(mark => Postmark { mark, office: 0, day: 0 })
+  expect place_wreath(volley, flood, edit rng) == :withdrawn
+
+  ink = flood.filter(it => it.mark.leaves_room_at(sliver))
+  :wreath(spot) = place_wreath(volley, ink, edit rng) else panic("it's withdrawn")
+  expect frame.gap(spot, sliver) <= 3 and not aim.candidates.has(spot)
 }
 
 test "a target allows for the keys' 3 units, when a date circle would take her last spot" {

@@ -120,8 +120,7 @@ pub type Game {
       and not @is_clerk_here()
       and @rounds_done == 0
       and @phase == :falling
-      and has_room_at(@letter.postmarks, wreath)
-      and commission.is_fair_wreath(wreath, @volley)
+      and commission.is_fair_wreath(wreath, @volley, @letter.postmarks)
       and (@ticks_outlined() * frame.tick_ms > 360
         or frame.can_reach(@head, wreath, @volley.warning - 360 / frame.tick_ms))
   }
@@ -271,8 +270,7 @@ fn Game.show_outlines(edit self, target: Spot) {
   @phase = :falling
   @ticks_left = @volley.warning
   if is_pose_due {
-    room = aim.clean_spots(@letter.postmarks, @volley.refuge)
-    @standing = commission.place_wreath(@volley, room, edit @collector_rng)
+    @standing = commission.place_wreath(@volley, @letter.postmarks, edit @collector_rng)
     hold_outlines(edit @volley, @standing, @head, edit @ticks_left)
   }
 }
