@@ -18,7 +18,7 @@ A round goes like this.
 
 - **Lure.** A shadow follows her, and the next mark is aimed where she is when its red outline appears. As her room gets scarce, it may fall off center to spare some, but still threatens her face. It misses her only when it can't both touch her face and leave her room. It then seeks bare paper, as does any other mark that has to give way. Packing the marks side by side saves room for later.
 - **Dodge.** When the marks land, her face has to be on clean paper. Her wig and gown don't matter. Of her 100 poise, a direct hit costs 20, a graze 10, and a splash from old ink that she's touching 5. She can cross old ink between thumps, but it slows her. The letter is delivered however she looks.
-- **Mind the clerk.** Each office wants more of the stamp inked, from 8% to 50%. Ink on ink counts once, and ink off the edge doesn't count. If it's short, the clerk has up to three tries by hand. He aims where she's going, and gives her only the least warning that the rules below allow.
+- **Mind the clerk.** Each office wants more of the stamp inked, from 8% to 50%. Ink on ink counts once, and ink off the edge doesn't count. If it's short, the clerk has up to three tries by hand. He aims where she's going, and gives her only the least warning that the rules below allow. The ink shows through his stamper.
 
 At each office the collector has one commission, which she's free to ignore. Every journey draws them afresh. One of the first three offices has the obliterator, and the other five have bull's-eyes and poses, at least two of each.
 
@@ -26,7 +26,7 @@ At each office the collector has one commission, which she's free to ignore. Eve
 - **Pose.** With the outlines of the office's first round, a gold wreath appears on clean room, at least 80 units from the green ring. It's won if her face is within 15 units of it at the thump.
 - **Obliterator.** It's won if the clerk returns to that office and she dodges his first try. The office still forfeits its 100 crowns. If he stays away, it's missed when the ink is passed.
 
-There's one chance at each, and missing costs nothing. None is won if her face takes ink at the deciding thump, even a splash. The shadow or the outlines wait until she could have reached the gold, whether or not she tries. If there's no fair place for it, the commission is withdrawn, unpaid. Gold shows even when the ring is off, and nothing steers her to it.
+There's one chance at each, and missing costs nothing. None is won if her face takes ink at the deciding thump, even a splash. The shadow or the outlines wait until she could have reached the gold, whether or not she tries. If there's no fair place for it, the commission is withdrawn, unpaid. Gold shows even when the ring is off, and nothing steers her to it. A note by the stamp says what to do, and then how it went.
 
 At the end the collector offers 10 crowns for each point of poise, 100 for each office that didn't need the clerk, 20 for each close shave, and 200 for each commission won. Each office where she won has a gold seal on the envelope. Every letter is delivered, but if the stamp arrives under 50% inked, that sum is multiplied by the percentage, divided by 50 and rounded down. The last screen then shows what was taken off, and the best offer counts the reduced sum. A kept envelope is valued in the same way whenever it's opened, which never changes the best offer. One that was kept before there were commissions has no seals, and no line for them.
 
@@ -41,28 +41,36 @@ These are proved for every game and every way of steering. They're about the gam
   - The keys get her within 3 units of it on each axis in the same time, if they're held toward it, and each is let go in the tick when she's that near. That this is near enough is only tested, for every die and place, and every tilt at which a mark can fall.
 - **Marks are aimed at her, but spare her room.** Her room is the clean spots of a grid, and each round tries to leave a reserve of them. An office's first mark is centered on her face if that leaves the reserve, or takes no room at all. If it's off center, it leaves more room than it would have. It then still touches her face, unless no place on the stamp lets that die, at its tilt, both do so and leave her a spot. The clerk's mark keeps the same rule, about the place that he aims at.
 - **Nothing dodges for her unasked.** The keys' help is earned only by a key that takes her nearer the ring while it's shown, and lapses with those outlines. It acts only when no key is down, no mouse or finger has steered since, ink or an outline touches her face, and she's within 45 units of the ring on each axis. It only ever heads her for the ring, as the player could.
+- **Any gold that's shown can be won.** It appears at the time and the distance given above, holds still, and goes at the thump. She has 0.36 seconds to notice it, and wherever she goes meanwhile, she then has time to get there through ink all the way.
+  - A mouse or a finger that steers straight at it gets her onto it, and the keys get her within 3 units on each axis, as for the ring. Their help never draws her off it.
+  - If she's that near a target when the outline appears, the date circle is centered on her, and she can then dodge as usual. On a wreath she wins. That she's also clean 3 units from it is only tested, as for the ring.
+  - The search for a wreath gives up only if no place in her frame is fair, and the search for a target only if no spot of the grid is.
+- **The collector pays once for each commission won, and for no other.** It's won just at its deciding thump, on the terms above, with no new ink on her face. Once it's won, missed or withdrawn it stays so, and no letter leaves an office before then. The office is listed as won just if it was, and each one that is adds 200 to the usual sum. That the seals are drawn from that list is only tested.
+- **A commission changes only how long the shadow or the outlines wait.** Take two games that differ only in their commissions and their waits. If she's in the same place and steered the same way when a wait ends, both get the same marks, ring and clerk.
+- **Every order that's drawn keeps the rule above,** and it doesn't change during a journey.
 - **Ink stays where it lands.** A journey starts with none, and no mark or stain is ever moved or removed. Her face takes ink only when marks land, and then just if some ink touches it.
 - **Her face hides no ink on the finished envelope.** If she ends on a mark, she's moved to the last green ring. That she otherwise stays put is only tested.
 - **The clerk returns only when the measured ink falls short,** and then he always does, unless he's had his three tries at that office. Each time he lands his obliterator, which nobody else uses.
 - **Postmark dates never go backward, and offices appear in route order.** A delivered letter has marks from the first office to the last, with none skipped. Its address lists them in that order, each with the date of its marks.
 - **Every journey ends in a delivered letter,** within four minutes of play. No tick of the rules panics or hangs. That the page then shows the envelope, and doesn't panic itself, is only tested.
-- **Short ink never raises the offer.** Under 50%, the offer is the usual sum times the percentage, divided by 50 and rounded down, and otherwise it's the usual sum. With the same poise, offices and close shaves, less ink never fetches more.
+- **Short ink never raises the offer.** Under 50%, the offer is the usual sum times the percentage, divided by 50 and rounded down, and otherwise it's the usual sum. With the same poise, offices, close shaves and commissions, less ink never fetches more.
 - **Her final expression follows from her poise.** She's radiant if and only if her face has no ink. Otherwise she's haughty down to 75, miffed down to 45, furious down to 15, and then inconsolable. Each mood gets the expression of the same name.
 
 These are only tested too:
 
 - The geometry that says whether a mark touches her, and the percentage that's inked, which is sampled on a grid. The proofs rely on both, and tests compare them with slow models, and with distances and areas worked out by hand.
 - That her room lasts. The grid has a spot every 14 units, and the reserve is 6 for each of the offices' rounds to come, plus 4. In 20 journeys that only follow the ring, she has to dodge in at least 9 of 10 rounds at every office, and in at least 18 of them no point ends under more than four marks.
+- That commissions are worth going for. In 20 journeys, a player who does so loses at most 10 of the 100 golds to withdrawal and wins the rest, wins at least 18 obliterators, and has a median offer of at least 2,600. One who only follows the ring wins at most 6 of the 120. Also that orders and places vary, and that a target finds bare paper.
 - That a mark which gives way finds bare paper, and how the clerk aims ahead of her.
 - That the keys' help is enough. In 20 journeys, letting go 60 or 100 ms late inks her in at most 2 rounds in 100.
-- Turning key presses, the mouse and a finger into steering. Also pausing, saving, keeping the last envelope and the best offer, the counts that go into an offer, and turning a count of days into a date.
-- What's drawn. Page tests play whole journeys, and check the envelope's marks, towns and dates against what they saw on the way, and each of her five final expressions. They also measure the first screen and the desk in windows of many shapes.
-- That what's drawn can be seen. test/pixels.py, which needs Python 3 and Chromium, reads eight screenshots. It looks for the outline and the ink of every die, the green ring on paper and over her wig, and her mouth under the stains on the envelope.
+- Turning key presses, the mouse and a finger into steering. Also pausing, saving, keeping the last envelope and the best offer, the other counts that go into an offer, and turning a count of days into a date.
+- What's drawn. Page tests play whole journeys, and check the envelope's marks, towns and dates against what they saw on the way, the seals, and each of her five final expressions. They also measure the first screen, the desk and the collector's note in windows of many shapes.
+- That what's drawn can be seen. test/pixels.py, which needs Python 3 and Chromium, reads eight screenshots. It looks for the outline and the ink of every die, the green ring on paper and over her wig, the target and the wreath, the ink under the clerk's stamper, and her mouth under the stains on the envelope.
 
 The sounds are only checked to run without an error. Nobody has listened to them.
 
 ## The code
 
-In site/src, rules/ has the game, with no vars or views. Start at game.stet, at promises.stet for the claims that span a tick, and at delivery.stet for the one that spans a journey. aim.stet and sparing.stet place the marks. art/ has the pictures, session.stet runs the clock, steering.stet has the controls and the proofs about the keys, and the other files are the screens and their parts.
+In site/src, rules/ has the game, with no vars or views. Start at game.stet, at promises.stet for the claims that span a tick, and at delivery.stet for the one that spans a journey. aim.stet and sparing.stet place the marks. commission.stet places the gold, and terms.stet has the claims about commissions that span a tick. art/ has the pictures, session.stet runs the clock, steering.stet has the controls and the proofs about the keys, and the other files are the screens and their parts.
 
-The page uses Stet's look, dialog, shortcuts, icons and zoomable. The steering keys don't go through shortcuts, which hears presses but not releases. The collector's offer doesn't use data_table, since it's a sum of three or four lines and not rows of records.
+The page uses Stet's look, dialog, shortcuts, icons and zoomable. The steering keys don't go through shortcuts, which hears presses but not releases. The collector's offer doesn't use data_table, since it's a sum of a few lines and not rows of records. A win doesn't use toasts, which float over the page and could cover the stamp in the middle of a round.
