@@ -7,6 +7,10 @@ It's written in Stet, whose pages are experimental, and has only been tried in C
     stet run --watch    # serves it at http://127.0.0.1:8080, and needs Node 22.15 or later
     stet prove --thorough && stet test --thorough --scripts
 
+## A question for the owner
+
+**May the crossing to the Isle of Sulk always take at least five days?** Its date has to be five days behind, and SPEC.md says that postmark dates never go backward. After a crossing of two to four days, the island would date the letter before Mirage Wells did. So those crossings, three in ten, now take five days, and the two offices then give the same date. The alternative is to keep them, and have the island be less than five days behind on those letters.
+
 ## How to play
 
 Steer with the mouse, the arrow keys or WASD, or drag with a finger. P or Escape pauses, and there you can turn off the sound, or the green ring that points out a safe spot.
@@ -27,6 +31,8 @@ At each office the collector has one commission, which she's free to ignore. Eve
 - **Obliterator.** It's won if the clerk returns to that office and she dodges his first try. The office still forfeits its 100 crowns. If he stays away, it's missed when the ink is passed.
 
 There's one chance at each, and missing costs nothing. None is won if her face takes ink at the deciding thump, even a splash. The shadow or the outlines wait until she could have reached the gold, whether or not she tries. If there's no fair place for it, the commission is withdrawn, unpaid. Gold shows even when the ring is off, and nothing steers her to it. A note by the stamp says what to do, and then how it went.
+
+The letter takes 2 to 11 days from one office to the next, but at least five to the Isle of Sulk. The island keeps Sulk Time, which is always five days behind the mainland's calendar. That's the date on its date circle, its arrival slip, the list of offices and its line of the address. The circle and the address add "S.T.", and the slip explains it. The other offices keep the mainland's calendar, and "Delivered after" counts the days that really passed. An envelope that was kept before Sulk Time has its old dates, and no "S.T.".
 
 At the end the collector offers 10 crowns for each point of poise, 100 for each office that didn't need the clerk, 20 for each close shave, and 200 for each commission won. Each office where she won has a gold seal on the envelope. Every letter is delivered, but if the stamp arrives under 50% inked, that sum is multiplied by the percentage, divided by 50 and rounded down. The last screen then shows what was taken off, and the best offer counts the reduced sum. A kept envelope is valued in the same way whenever it's opened, which never changes the best offer. One that was kept before there were commissions has no seals, and no line for them.
 
