@@ -1,12 +1,22 @@
 // The envelope keeps every mark that lands, and measures how much of the stamp they cover.
 import json { Json }
+import ./calendar { Calendar }
 import ./frame { Spot }
 import ./marks { Mark }
 import ./route { Office }
 
-// `day` counts from the day on which the letter was posted.
-pub data Postmark { mark: Mark, office: Office, day: Int }
+pub data Postmark {
+  mark: Mark,
+  office: Office,
+  // This is how many days had really passed since the letter was posted.
+  day: Int,
+  // On an envelope that was kept before Sulk Time, even the island has the mainland's.
+  calendar: Calendar = :mainland,
+}
+
 pub Postmark is Json
+
+pub spec fn Postmark.date(self) -> Int { @calendar.due_date(@day) }
 
 // A postmark is never older than the one before it, and comes from the same office or the next.
 spec fn may_follow(earlier: Postmark, later: Postmark) -> Bool {
@@ -29,23 +39,35 @@ pub Envelope is Json
 
 pub fn Envelope.new() -> Envelope { Envelope {} }
 
+pub fn Envelope.calendar(self) -> Calendar { route.calendar_at(@office) }
+
 // Adds marks, in the name of the office where the letter is now.
 pub fn Envelope.press(edit self, fresh: [Mark]) {
   claim @postmarks
-    == old @postmarks + fresh.map(mark => Postmark { mark, office: @office, day: @day })
+    == old @postmarks
+      + fresh.map(mark => Postmark { mark, office: @office, day: @day, calendar: @calendar() })
   claim @office == old @office and @day == old @day
 
-  @postmarks.append(fresh.map(mark => Postmark { mark, office: @office, day: @day }))
+  @postmarks.append(fresh.map(mark => Postmark {
+    mark,
+    office: @office,
+    day: @day,
+    calendar: @calendar(),
+  }))
 }
 
 pub fn Envelope.is_marked_here(self) -> Bool { @postmarks.last()?.office == @office }
 
+// A letter that reached the island in under five days would be dated before its last postmark. So
+// it takes at least as long as the next office's calendar is behind.
 pub fn Envelope.forward(edit self, days_on_the_way: u8) {
   proved require @office < route.last_office and @is_marked_here()
   claim @postmarks == old @postmarks and @office == old @office + 1
+  claim @day - old @day
+    == if @office == route.island { max(5, days_on_the_way) } else { days_on_the_way }
 
   @office += 1
-  @day += days_on_the_way
+  @day += max(days_on_the_way, @calendar().days_behind)
 }
 
 pub fn has_room_at(postmarks: [Postmark], spot: Spot) -> Bool {

@@ -29,3 +29,26 @@ test "each postmark has the office and the day on which it was made" {
   letter.press([circle(4, 4)])
   expect letter.postmarks.map(it => (it.office, it.day)) == [(0, 0), (0, 0), (1, 4), (2, 7)]
 }
+
+// The dates of a letter that's at Mirage Wells on day 15, and whose last two crossings are drawn
+// so.
+fn last_three_dates(to_island: u8, onward: u8) -> List<Int> {
+  var letter = Envelope()
+  letter.press([circle(1, 1)])
+  for days in [4, 2, 9, to_island, onward] {
+    letter.forward(days)
+    letter.press([circle(1, 1)])
+  }
+
+  letter.postmarks[3..].map(it => it.calendar.date_of(it.day))
+}
+
+test "the island's date is five days behind, and Far Utterly's follows from the real day" {
+  expect last_three_dates(8, 3) == [15, 18, 26]
+  expect last_three_dates(6, 2) == [15, 16, 23]
+  expect last_three_dates(11, 11) == [15, 21, 37]
+}
+
+test "a crossing to the island takes at least five days, so that its date doesn't go backward" {
+  expect last_three_dates(each(2, 3, 4, 5), 2) == [15, 15, 22]
+}

@@ -2,6 +2,7 @@
 import json { Json }
 import random { Rng }
 import ./aim { Intent, Volley }
+import ./calendar { Calendar }
 import ./commission { Kind, Order, Prospect, Standing }
 import ./delivery { ticks_to_go }
 import ./envelope { Envelope, has_room_at, percent_inked }
@@ -26,6 +27,8 @@ pub const clerk_patience = 3
 pub data Visit {
   key office: Office,
   day: Int,
+  // On an envelope that was kept before Sulk Time, even the island has the mainland's.
+  calendar: Calendar = :mainland,
   inked: Int,
   clerk_tries: Int,
   // This is none on an envelope that was kept before there were commissions.
@@ -93,6 +96,20 @@ pub type Game {
   claim every postmark in @letter.postmarks {
     postmark.office <= @letter.office
       and postmark.day == (@visits.get(postmark.office)?.day else @letter.day)
+  }
+  // The island's marks and its line of the address are in Sulk Time, and no others are.
+  claim every postmark in @letter.postmarks {
+    (postmark.calendar == :sulk_time) == (postmark.office == route.island)
+  }
+  claim every visit in @visits {
+    (visit.calendar == :sulk_time) == (visit.office == route.island)
+  }
+  // Even so, no postmark bears an earlier date than the one before it, and nor will the next.
+  claim every i in 1..@letter.postmarks.size {
+    @letter.postmarks[i - 1].date() <= @letter.postmarks[i].date()
+  }
+  claim if @letter.postmarks.last() is some(last) {
+    last.date() <= @letter.calendar().due_date(@letter.day)
   }
   // The collector goes by the last of them, which has all of the ink.
   claim if @phase == :delivered { @visits.last()?.inked == @inked }
@@ -370,6 +387,7 @@ fn Game.send_on(edit self) {
   @visits.push(Visit {
     office: @letter.office,
     day: @letter.day,
+    calendar: @letter.calendar(),
     inked: @inked,
     clerk_tries: @clerk_tries,
     won_commission: @standing == :won,

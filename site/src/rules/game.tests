@@ -416,3 +416,20 @@ test "if she ignores the gold, the marks fall just the same whatever the commiss
 
   expect letters[0] == letters[1] and letters[1] == letters[2]
 }
+
+// These figures are from before the island had a calendar. The crossing to it then took four days
+// in the last two journeys, which now makes them a day longer.
+test "Sulk Time changes neither where the marks fall nor what the collector offers" {
+  (seed, days, sums, offer) = each(
+    (1, 28, (5652, 7000, 3), 2840),
+    (3, 32 + 1, (7006, 7716, 107), 2920),
+    (6, 32 + 1, (6860, 6533, -62), 2880),
+  )
+
+  journey = play_commissions(seed, collect).0
+  landed = journey.letter.postmarks.map(it => it.mark)
+  expect (landed.sum(it => Int(it.x)), landed.sum(it => Int(it.y)), landed.sum(it => Int(it.tilt)))
+    == sums
+  expect appraisal.appraise(journey.face, journey.visits).total() == offer
+  expect journey.letter.day == days
+}

@@ -12,8 +12,8 @@ pub fn after_tick(take now: Game, target: Spot) -> Game {
 
 // Ink never moves or goes. The only new ink is that of the outlines whose time has run out.
 pub proof fn only_outlined_marks_land(now: Game, target: Spot) {
-  spec (office, day) = (now.letter.office, now.letter.day)
-  spec outlined = now.volley.marks.map(mark => Postmark { mark, office, day })
+  spec (office, day, calendar) = (now.letter.office, now.letter.day, now.letter.calendar())
+  spec outlined = now.volley.marks.map(mark => Postmark { mark, office, day, calendar })
   claim if after_tick(now, target) returns next {
     if now.phase == :falling and now.ticks_left <= 1 {
       next.letter.postmarks == now.letter.postmarks + outlined

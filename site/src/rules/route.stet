@@ -1,10 +1,17 @@
 // The post offices that the letter passes through, in order, and what each does to the stamp.
+import ./calendar { Calendar }
 import ./marks { Die }
 
 pub const last_office = 5
 
 // An office is known by its place on the route.
 pub type Office = Int where 0 <= it <= last_office
+
+pub const island = 4
+
+pub fn calendar_at(office: Office) -> Calendar {
+  if office == island { :sulk_time } else { :mainland }
+}
 
 pub const shortest_warning = 36
 
