@@ -60,8 +60,9 @@ test "a flawless journey leaves her radiant, on an envelope with every mark in o
   dates = tab.texts(css(".ink .date"))
   days = dates.map(date => day_of(date))
   for i, note in tab.texts(css(".forwarding text:nth-child(2)")) {
-    expect note.upper_ascii().ends_with(". {dates[i]}")
-    expect i == 0 or days[i - 1] < days[i]
+    is_island = towns[i] == "Isle of Sulk"
+    expect note.upper_ascii().ends_with(". {dates[i]}{if is_island { " S.T." } else { "" }}")
+    expect i == 0 or days[i - 1] < days[i] or is_island and days[i - 1] == days[i]
   }
 
   expect tab.texts(css(".kicker")) == ["Delivered after {(days[5] - 28.0).to_fixed(0)} days"]

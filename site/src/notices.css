@@ -20,6 +20,8 @@
 .notice b { font-size: 6.4cqw; }
 .arrival { margin-top: -1cqw; padding-block: 1.2cqw; outline-offset: -0.7cqw; line-height: 1.1; }
 .arrival b { font-size: 5.4cqw; }
+/* The island's calendar goes beside its name, since another line would cover the picture. */
+.heading { display: flex; align-items: baseline; justify-content: center; gap: 2cqw; white-space: nowrap; }
 .wanted { color: #7a5200; font-weight: bold; }
 .verdict { background: var(--safe); color: white; }
 .short { background: #b3151c; }

@@ -9,9 +9,13 @@ pub view Notices() {
 
   <div class="notices" role="status">
     if journey.phase == :arriving {
+      calendar = journey.letter.calendar()
       <p class="notice arrival">
-        <b>{world.place(journey.letter.office).title}</b>
-        <span>"{world.date(journey.letter.day)} · {journey.quota()}% must be inked"</span>
+        <span class="heading">
+          <b>{world.place(journey.letter.office).title}</b>
+          if calendar == :sulk_time { " " <i>"Sulk Time, five days behind"</i> }
+        </span>
+        <span>"{world.date(journey.letter.day, calendar)} · {journey.quota()}% must be inked"</span>
         <span class="wanted">
           "The collector’s commission: {collector.title(journey.wanted())}"
         </span>

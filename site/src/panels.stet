@@ -5,6 +5,7 @@ import ./art/portrait { Portrait }
 import ./art/tools { Clerk, Temper }
 import ./remarks
 import ./rules/face { Face }
+import ./rules/route
 import ./session
 import ./stage
 import ./world { Place }
@@ -20,7 +21,9 @@ pub view Itinerary() {
         <li aria-current={if office == @letter.office { "step" }}>
           <span class="dot" style.background-color={place.ink}></span>
           <span>{place.title}</span>
-          if day_at(office) is some(day) { <time>{world.date(day, pattern: "%-d %b")}</time> }
+          if day_at(office) is some(day) {
+            <time>{world.date(day, route.calendar_at(office), pattern: "%-d %b")}</time>
+          }
         </li>
       }
     </ol>

@@ -13,6 +13,14 @@ pub fn start_game(has_sound: Bool = false) -> BrowserTab {
   tab
 }
 
+// The page's random numbers follow from this one, so a test can choose its journey.
+pub data Luck { number: Int }
+
+pub Luck is Random {
+  fn below(self, n: Int) -> Int { @number % n }
+  fn bytes(self, n: Int) -> List<u8> { List.filled(n, u8(0)) }
+}
+
 pub fn start_with(wanted: Str) -> BrowserTab {
   tab = start_game()
   start_again_for(tab, wanted)

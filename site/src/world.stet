@@ -1,6 +1,7 @@
 // The invented world: what each office on the route is called, and what's said and printed there.
 import time
 import zone
+import ./rules/calendar { Calendar }
 import ./rules/route { Office }
 
 pub table Place | title: Str     | ink: Literal | slogan: Str {
@@ -16,18 +17,28 @@ pub fn place(office: Office) -> Place { Place.all[office] }
 
 const posted_on = time.Date { year: 1887, month: 3, day: 28 }
 
-pub fn date(day: Int, pattern: Str = "%-d %B %Y") -> Text {
-  then = posted_on.plus_days(day) else panic("the journey outlasted the calendar")
+pub fn date(day: Int, calendar: Calendar, pattern: Str = "%-d %B %Y") -> Text {
+  then = posted_on.plus_days(calendar.date_of(day)) else panic("the journey outlasted the calendar")
   zone.format(pattern, then.start_of_day())
 }
 
+// This follows the date on a date circle, and in the address.
+pub table suffix(calendar: Calendar) -> Str {
+  :mainland  => ""
+  :sulk_time => " S.T."
+}
+
+expect place(route.island) == :isle_of_sulk
 expect Place.all.size == route.last_office + 1
-expect date(0) == "28 March 1887"
-expect date(4) == "1 April 1887"
-expect date(35, pattern: "%-d %b") == "2 May"
+expect date(0, :mainland) == "28 March 1887"
+expect date(4, :mainland) == "1 April 1887"
+expect date(35, :mainland, pattern: "%-d %b") == "2 May"
 
 test "each day's date is the one after the day before's" {
   months = [("Mar", 31), ("Apr", 30), ("May", 31), ("Jun", 30)]
   calendar = months.flat_map(((month, days)) => List.filled_by(days, i => "{i + 1} {month} 1887"))
-  for day, expected in calendar[27..] { expect date(day, pattern: "%-d %b %Y") == expected }
+  for day, expected in calendar[27..] {
+    expect date(day, :mainland, pattern: "%-d %b %Y") == expected
+    expect date(day + 5, :sulk_time, pattern: "%-d %b %Y") == expected
+  }
 }

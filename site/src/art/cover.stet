@@ -59,6 +59,7 @@ view Address(visits: List<Visit>) {
     <text x="76" y="172" font-size="48">"Lord Percival Gadabout"</text>
     for visit in visits {
       place = world.place(visit.office)
+      date = world.date(visit.day, visit.calendar, pattern: "%-d %b")
       <g
         class="forwarding"
         fill={place.ink}
@@ -68,7 +69,7 @@ view Address(visits: List<Visit>) {
           {place.title}
         </text>
         <text x="14" y="29" font-size="21">
-          "{excuse(place)} {world.date(visit.day, pattern: "%-d %b")}"
+          "{excuse(place)} {date}{world.suffix(visit.calendar)}"
         </text>
         if visit.office < route.last_office {
           <path

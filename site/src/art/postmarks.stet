@@ -1,4 +1,5 @@
 // What the marks look like in ink.
+import ../rules/calendar { Calendar }
 import ../rules/envelope { Postmark }
 import ../rules/marks { Die, Mark }
 import ../world { Place }
@@ -42,7 +43,7 @@ pub view Print(postmark: Postmark) {
   >
     <Footprint die={postmark.mark.die} opacity="0.24"/>
     match postmark.mark.die {
-      :date_circle => <DateCircle place={place} day={postmark.day}/>
+      :date_circle => <DateCircle place={place} day={postmark.day} calendar={postmark.calendar}/>
       :wavy_lines => <WavyLines/>
       :hand_stamp => <HandStamp slogan={place.slogan}/>
       :cork => <Cork place={place}/>
@@ -51,7 +52,7 @@ pub view Print(postmark: Postmark) {
   </g>
 }
 
-view DateCircle(place: Place, day: Int) {
+view DateCircle(place: Place, day: Int, calendar: Calendar) {
   name = place.title.upper_ascii()
 
   <circle r="52" fill="none" stroke-width="4"/>
@@ -61,8 +62,20 @@ view DateCircle(place: Place, day: Int) {
       <text y="-36" transform="rotate({19 * (2 * i + 1 - name.size) / 2})">"{Char(letter)}"</text>
     }
   </g>
-  <text class="date" y="1" font-size="15">{world.date(day, pattern: "%-d %b").upper_ascii()}</text>
-  <text y="17" font-size="13">{world.date(day, pattern: "%Y")}</text>
+  <text class="date" y="1" font-size="15">
+    {world.date(day, calendar, pattern: "%-d %b").upper_ascii()}
+  </text>
+
+  // The island's year is squeezed, so that it fits inside the inner ring.
+  <text
+    class="year"
+    y="17"
+    font-size="13"
+    textLength={if calendar == :sulk_time { 48 }}
+    lengthAdjust="spacingAndGlyphs"
+  >
+    "{world.date(day, calendar, pattern: "%Y")}{world.suffix(calendar)}"
+  </text>
   <path d="M0 36l5 5-5 5-5-5ZM-17 35l3 3-3 3-3-3ZM17 35l3 3-3 3-3-3Z"/>
 }
 
