@@ -1,5 +1,5 @@
 #!/usr/bin/env python3
-"""Checks that the outlines, the green ring, the gold, the ink and her face can really be seen.
+"""Checks that the outlines, the green ring, the gold, a win's fee, the ink and her face can really be seen.
 
 A page test finds an element even if it's transparent or covered. So this has `stet eval` take the
 pictures in site/src/camera.tests, and looks at their pixels.
@@ -93,9 +93,21 @@ def ring_share(picture, x, y):
     return picture.share(rim(x, y, 0, radius, radius, radius), lambda r, g, b: g > max(r, b) + 60)
 
 
+def is_gold(r, g, b):
+    return r > 220 and 160 < g < 220 and b < 100
+
+
 def gold_share(picture, x, y, radius):
     circle = rim(x, y, 0, radius, radius, radius)
-    return picture.share(circle, lambda r, g, b: r > 220 and 160 < g < 220 and b < 100)
+    return picture.share(circle, is_gold)
+
+
+def fee_share(picture, x, y):
+    """Goes by the least seen of the four characters of "+200", whose baseline has its middle here."""
+    cells = [
+        [(x + left + u, y - v) for u in range(23) for v in range(32)] for left in (-46, -22, 1, 24)
+    ]
+    return min(picture.share(cell, is_gold) for cell in cells)
 
 
 def ink_share(picture, x, y, *shape):
@@ -122,6 +134,7 @@ CHECKS = {
     "ring": (ring_share, 0.9),
     "target": (lambda *place: gold_share(*place, 20), 0.9),
     "wreath": (lambda *place: gold_share(*place, 50), 0.3),
+    "fee": (fee_share, 0.1),
     "ink": (ink_share, 0.1),
     "stamper": (stamper_share, 0.3),
     "mouth": (mouth_share, 0.9),
@@ -132,7 +145,7 @@ def main():
     command = "stet eval site/src/stage.stet --json --for 9m camera.take_pictures()"
     printed = subprocess.run(command.split(), stdout=subprocess.PIPE, text=True, check=True).stdout
 
-    unseen = {"ring", "mouth", "target", "wreath", "stamper"}
+    unseen = {"ring", "mouth", "target", "wreath", "fee", "stamper"}
     unseen |= {f"{kind} of {die}" for kind in ("outline", "ink") for die in DIES.values()}
     failures = []
     for kind, details in re.findall(r"<(\w+) ([-\w. ]+)>", printed):

@@ -45,7 +45,37 @@ pub fn take_pictures() -> Text {
   (ring_x, ring_y) = ring_place(tab)
   player.point_at(tab, ring_x + 14.0, ring_y + 42.0)
   wait(800ms)
-  notes + photograph_stage(tab, "ring-over-wig")
+  notes += photograph_stage(tab, "ring-over-wig")
+  tab.close()
+  with Random = player.Luck { number: 9 } { notes + photograph_win() }
+}
+
+// She wins a bull's-eye from just above and left of the date circle, so that the stamper rises
+// through the "+200". It's caught at the thump, and on the way up.
+fn photograph_win() -> Text {
+  tab = player.start_with("Bull’s-eye")
+  tab.resize(900, 600)
+  wait(2s)
+  wait_for(tab, ".gold .target")
+  (x, y) = player.position(tab, ".gold")
+  player.point_at(tab, x, y)
+  wait_for(tab, ".outline")
+  player.point_at(tab, x - 60.0, y - 75.0)
+  wait(1500ms)
+  tab.set_frame_rate(50)
+  for _ in 0..100 {
+    if tab.count(css(".fee")) == 0 { wait(20ms) }
+  }
+
+  var notes = ""
+  for name in ["won", "rising"] {
+    (across, down) = player.head(tab)
+    baseline = down + number(tab.attribute(css(".fee"), "y"))
+    notes += photograph(tab, name, ".stage") + "<fee {across} {baseline}>"
+    wait(200ms)
+  }
+
+  notes
 }
 
 fn ring_place(tab: BrowserTab) -> (F64, F64) {

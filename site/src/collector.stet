@@ -53,13 +53,12 @@ pub view Gold() {
   match session.journey.standing {
     :target(at) => <g class="gold" transform="translate({at.x} {at.y})"><Target/></g>
     :wreath(at) => <g class="gold" transform="translate({at.x} {at.y})"><Wreath/></g>
-    :won if session.applause_left > 0 => <Applause/>
     else => {}
   }
 }
 
 // Sparks burst from her face, and fade.
-view Applause() {
+pub view Applause() {
   live to_go = F64(session.applause_left) / F64(session.applause_ticks)
   live spread = 1.0 - @to_go * @to_go
 

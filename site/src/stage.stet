@@ -4,7 +4,7 @@ import ./art/portrait { Portrait }
 import ./art/postmarks { Ink }
 import ./art/stamp { Stamp }
 import ./attack { Attack }
-import ./collector { Gold }
+import ./collector { Applause, Gold }
 import ./rules/envelope
 import ./rules/frame
 import ./session
@@ -57,6 +57,8 @@ pub view Stage() {
       </g>
       <Gold/>
       <Attack/>
+      // This comes last, so that a rising stamper passes behind it.
+      if session.journey.standing == :won and session.applause_left > 0 { <Applause/> }
     </svg>
     <PointerPad/>
   </div>
