@@ -57,7 +57,8 @@ These are proved for every game and every way of steering. They're about the gam
 - **Ink stays where it lands.** A journey starts with none, and no mark or stain is ever moved or removed. Her face takes ink only when marks land, and then just if some ink touches it.
 - **Her face hides no ink on the finished envelope.** If she ends on a mark, she's moved to the last green ring. That she otherwise stays put is only tested.
 - **The clerk returns only when the measured ink falls short,** and then he always does, unless he's had his three tries at that office. Each time he lands his obliterator, which nobody else uses.
-- **Postmark dates never go backward, and offices appear in route order.** A delivered letter has marks from the first office to the last, with none skipped. Its address lists them in that order, each with the date of its marks.
+- **Postmark dates never go backward, and offices appear in route order.** That goes for the dates as they're printed, Sulk Time included. A delivered letter has marks from the first office to the last, with none skipped. Its address lists them in that order, each with the date of its marks.
+- **The island is always five days behind.** Its marks and its line of the address all have one date, which is five days behind the real day, and every other office's have the real day. Only a crossing to the island is ever lengthened, and then just to five days. That the slip and the list of offices give the same date is only tested.
 - **Every journey ends in a delivered letter,** within four minutes of play. No tick of the rules panics or hangs. That the page then shows the envelope, and doesn't panic itself, is only tested.
 - **Short ink never raises the offer.** Under 50%, the offer is the usual sum times the percentage, divided by 50 and rounded down, and otherwise it's the usual sum. With the same poise, offices, close shaves and commissions, less ink never fetches more.
 - **Her final expression follows from her poise.** She's radiant if and only if her face has no ink. Otherwise she's haughty down to 75, miffed down to 45, furious down to 15, and then inconsolable. Each mood gets the expression of the same name.
@@ -67,16 +68,17 @@ These are only tested too:
 - The geometry that says whether a mark touches her, and the percentage that's inked, which is sampled on a grid. The proofs rely on both, and tests compare them with slow models, and with distances and areas worked out by hand.
 - That her room lasts. The grid has a spot every 14 units, and the reserve is 6 for each of the offices' rounds to come, plus 4. In 20 journeys that only follow the ring, she has to dodge in at least 9 of 10 rounds at every office, and in at least 18 of them no point ends under more than four marks.
 - That commissions are worth going for. In 20 journeys, a player who does so loses at most 10 of the 100 golds to withdrawal and wins the rest, wins at least 18 obliterators, and has a median offer of at least 2,600. One who only follows the ring wins at most 6 of the 120. Also that orders and places vary, and that a target finds bare paper.
+- That Sulk Time changes neither the marks nor the offer, in three journeys that were recorded before it, and that older envelopes keep their dates.
 - That a mark which gives way finds bare paper, and how the clerk aims ahead of her.
 - That the keys' help is enough. In 20 journeys, letting go 60 or 100 ms late inks her in at most 2 rounds in 100.
 - Turning key presses, the mouse and a finger into steering. Also pausing, saving, keeping the last envelope and the best offer, the other counts that go into an offer, and turning a count of days into a date.
-- What's drawn. Page tests play whole journeys, and check the envelope's marks, towns and dates against what they saw on the way, the seals, and each of her five final expressions. They also measure the first screen, the desk and the collector's note in windows of many shapes.
-- That what's drawn can be seen. test/pixels.py, which needs Python 3 and Chromium, reads eight screenshots. It looks for the outline and the ink of every die, the green ring on paper and over her wig, the target and the wreath, the ink under the clerk's stamper, and her mouth under the stains on the envelope.
+- What's drawn. Page tests play whole journeys, and check the envelope's marks, towns and dates against what they saw on the way, the seals, and each of her five final expressions. They also measure the first screen, the desk, the collector's note and the island's slip in windows of many shapes, and the lettering on the island's date circle.
+- That what's drawn can be seen. test/pixels.py, which needs Python 3 and Chromium, reads ten screenshots. It looks for the outline and the ink of every die, the green ring on paper and over her wig, the target and the wreath, the ink under the clerk's stamper, the "+200" in front of a rising stamper, and her mouth under the stains on the envelope.
 
 The sounds are only checked to run without an error. Nobody has listened to them.
 
 ## The code
 
-In site/src, rules/ has the game, with no vars or views. Start at game.stet, at promises.stet for the claims that span a tick, and at delivery.stet for the one that spans a journey. aim.stet and sparing.stet place the marks. commission.stet places the gold, and terms.stet has the claims about commissions that span a tick. art/ has the pictures, session.stet runs the clock, steering.stet has the controls and the proofs about the keys, and the other files are the screens and their parts.
+In site/src, rules/ has the game, with no vars or views. Start at game.stet, at promises.stet for the claims that span a tick, and at delivery.stet for the one that spans a journey. aim.stet and sparing.stet place the marks. calendar.stet has Sulk Time. commission.stet places the gold, and terms.stet has the claims about commissions that span a tick. art/ has the pictures, session.stet runs the clock, steering.stet has the controls and the proofs about the keys, and the other files are the screens and their parts.
 
 The page uses Stet's look, dialog, shortcuts, icons and zoomable. The steering keys don't go through shortcuts, which hears presses but not releases. The collector's offer doesn't use data_table, since it's a sum of a few lines and not rows of records. A win doesn't use toasts, which float over the page and could cover the stamp in the middle of a round.
