@@ -38,40 +38,54 @@ At the end the collector offers 10 crowns for each point of poise, 100 for each 
 
 ## The rules that it keeps
 
-These are proved for every game and every way of steering. They're about the game's state, and not about what's drawn. Distances are in units, of which the stamp is 460 wide.
+These are proved for every game and every way of steering, except where they say otherwise. Distances are in units, of which the stamp is 460 wide. The proofs are about the game's own record of a journey, and they all leave out three things, which are only tested.
+
+- **What the page shows of that record,** such as the outlines, the green ring, the gold, the seals, every printed date and the finished envelope.
+- **Turning key presses, the mouse and a finger into steering.**
+- **The geometry** that says whether a mark touches her, and how much of the stamp is inked. That includes her face being clean when the keys stop her 3 units from the ring or a wreath, which is tested for every die, place and tilt.
+
+Marks and dodging:
 
 - **Every mark shows its outline first.** Outlines last at least 0.7 seconds of play, hold still, and have their middles on the stamp. Just those marks then land.
 - **A stall can't skip an outline.** One frame plays at most 0.1 seconds, and nothing else moves the game on. That the page plays one frame for each that the browser draws is only tested.
-- **Every mark leaves her room that she can reach.** There's always a spot, which the green ring shows, where no ink touches her face, old or falling. She has 0.36 seconds to notice the outlines. Wherever she goes meanwhile, she then has time to get there through ink all the way, since the marks wait for as long as that takes.
+- **Every mark leaves her room that she can reach.** There's always a spot, the green ring's, where no ink touches her face, old or falling. She has 0.36 seconds to notice the outlines. Wherever she goes meanwhile, the marks wait until she could get there, even through ink all the way.
   - If a mouse or a finger steers her straight at it in time, her face takes no ink.
-  - The keys get her within 3 units of it on each axis in the same time, if they're held toward it, and each is let go in the tick when she's that near. That this is near enough is only tested, for every die and place, and every tilt at which a mark can fall.
-- **Marks are aimed at her, but spare her room.** Her room is the clean spots of a grid, and each round tries to leave a reserve of them. An office's first mark is centered on her face if that leaves the reserve, or takes no room at all. If it's off center, it leaves more room than it would have. It then still touches her face, unless no place on the stamp lets that die, at its tilt, both do so and leave her a spot. The clerk's mark keeps the same rule, about the place that he aims at.
-- **Nothing dodges for her unasked.** The keys' help is earned only by a key that takes her nearer the ring while it's shown, and lapses with those outlines. It acts only when no key is down, no mouse or finger has steered since, ink or an outline touches her face, and she's within 45 units of the ring on each axis. It only ever heads her for the ring, as the player could.
-- **Any gold that's shown can be won.** It appears at the time and the distance given above, holds still, and goes at the thump. She has 0.36 seconds to notice it, and wherever she goes meanwhile, she then has time to get there through ink all the way.
-  - A mouse or a finger that steers straight at it gets her onto it, and the keys get her within 3 units on each axis, as for the ring. Their help never draws her off it.
-  - If she's that near a target when the outline appears, the date circle is centered on her, and she can then dodge as usual. On a wreath she wins. That she's also clean 3 units from it is only tested, as for the ring.
-  - The search for a wreath gives up only if no place in her frame is fair, and the search for a target only if no spot of the grid is.
-- **The collector pays once for each commission won, and for no other.** It's won just at its deciding thump, on the terms above, with no new ink on her face. Once it's won, missed or withdrawn it stays so, and no letter leaves an office before then. The office is listed as won just if it was, and each one that is adds 200 to the usual sum. That the seals are drawn from that list is only tested.
-- **A commission changes only how long the shadow or the outlines wait.** Take two games that differ only in their commissions and their waits. If she's in the same place and steered the same way when a wait ends, both get the same marks, ring and clerk.
-- **Every order that's drawn keeps the rule above,** and it doesn't change during a journey.
+  - The keys get her within 3 units of it on each axis in the same time, if they're held toward it and each is let go the moment she's that near.
+- **Marks are aimed at her, but spare her room.** Her room is the clean spots of a grid, and each round tries to leave a reserve of them. A round's first mark is centered on her face if that leaves the reserve, or takes no room at all. It goes off center only to leave more room. It then still touches her face, unless it can't do that and leave her a spot. The clerk's mark is placed in the same way, but where he aims is only tested.
+- **Nothing dodges for her unasked.** The keys' help comes only after a key has taken her nearer the ring, while it's shown, and ends with those outlines. It never overrides a key, the mouse or a finger. It acts only while ink or an outline touches her face and she's within 45 units of the ring on each axis, and it only heads her for the ring.
 - **Ink stays where it lands.** A journey starts with none, and no mark or stain is ever moved or removed. Her face takes ink only when marks land, and then just if some ink touches it.
-- **Her face hides no ink on the finished envelope.** If she ends on a mark, she's moved to the last green ring. That she otherwise stays put is only tested.
 - **The clerk returns only when the measured ink falls short,** and then he always does, unless he's had his three tries at that office. Each time he lands his obliterator, which nobody else uses.
-- **Postmark dates never go backward, and offices appear in route order.** That goes for the dates as they're printed, Sulk Time included. A delivered letter has marks from the first office to the last, with none skipped. Its address lists them in that order, each with the date of its marks.
-- **The island is always five days behind.** Its marks and its line of the address all have one date, which is five days behind the real day, and every other office's have the real day. Only a crossing to the island is ever lengthened, and then just to five days. That the slip and the list of offices give the same date is only tested.
-- **Every journey ends in a delivered letter,** within four minutes of play. No tick of the rules panics or hangs. That the page then shows the envelope, and doesn't panic itself, is only tested.
+
+Commissions:
+
+- **The draw has one obliterator,** at one of the first three offices, and at least two bull's-eyes and two poses. A journey's commissions never change on the way.
+- **Any gold that's shown can be won.** A target or a wreath appears at the time and the distance given under "How to play", holds still, and goes at the thump. She has time to notice it and reach it, just as for the ring, and the keys' help never draws her off it.
+  - If she's within 3 units of a target when the outline appears, the date circle is centered on her, and she can then dodge as usual.
+  - If she's on a wreath at the thump, she wins.
+- **The search for a place for the gold is thorough.** It gives up on a wreath only if no place in her frame will do, and on a target only if no spot of the grid will. That nothing else withdraws a commission isn't proved, though tests find that withdrawals are rare.
+- **The collector pays 200 for each commission won, and for no other.** It's won just at its deciding thump, on the terms under "How to play", with no new ink on her face. Once it's won, missed or withdrawn it stays so, and no letter leaves an office before then.
+- **A commission changes only how long the shadow or the outlines wait.** If she's in the same place and steered the same way when the wait ends, she gets the same marks, ring and clerk, whatever the commission is.
+
+The letter:
+
+- **Postmark dates never go backward, and offices appear in route order.** That holds with the island's dates in Sulk Time. A delivered letter has marks from every office. Its address lists them in order, each with the date of its marks.
+- **The island is always five days behind.** Its marks and its line of the address are dated five days before the real day, and every other office's have the real day. Only a crossing to the island is ever lengthened, and then just to five days.
+- **Every journey ends in a delivered letter,** within four minutes of play. The rules never crash or hang. That the page around them doesn't is only tested.
+- **Her face hides no ink on the finished envelope.** Where she ends up is only tested: she stays put, unless she's on a mark, and then she's moved to the last green ring.
 - **Short ink never raises the offer.** Under 50%, the offer is the usual sum times the percentage, divided by 50 and rounded down, and otherwise it's the usual sum. With the same poise, offices, close shaves and commissions, less ink never fetches more.
-- **Her final expression follows from her poise.** She's radiant if and only if her face has no ink. Otherwise she's haughty down to 75, miffed down to 45, furious down to 15, and then inconsolable. Each mood gets the expression of the same name.
+- **Her final expression follows from her poise.** She's radiant just if her face has no ink. Otherwise she's haughty down to 75, miffed down to 45, furious down to 15, and then inconsolable. How much poise each hit costs is only tested.
 
-These are only tested too:
+## What's only tested
 
-- The geometry that says whether a mark touches her, and the percentage that's inked, which is sampled on a grid. The proofs rely on both, and tests compare them with slow models, and with distances and areas worked out by hand.
+- The geometry, and the percentage that's inked, which is sampled on a grid. Tests compare them with slow models, and with distances and areas worked out by hand.
 - That her room lasts. The grid has a spot every 14 units, and the reserve is 6 for each of the offices' rounds to come, plus 4. In 20 journeys that only follow the ring, she has to dodge in at least 9 of 10 rounds at every office, and in at least 18 of them no point ends under more than four marks.
 - That commissions are worth going for. In 20 journeys, a player who does so loses at most 10 of the 100 golds to withdrawal and wins the rest, wins at least 18 obliterators, and has a median offer of at least 2,600. One who only follows the ring wins at most 6 of the 120. Also that orders and places vary, and that a target finds bare paper.
 - That Sulk Time changes neither the marks nor the offer, in three journeys that were recorded before it, and that older envelopes keep their dates.
-- That a mark which gives way finds bare paper, and how the clerk aims ahead of her.
+- That a mark which gives way finds bare paper.
 - That the keys' help is enough. In 20 journeys, letting go 60 or 100 ms late inks her in at most 2 rounds in 100.
-- Turning key presses, the mouse and a finger into steering. Also pausing, saving, keeping the last envelope and the best offer, the other counts that go into an offer, and turning a count of days into a date.
+- Pausing, saving, and keeping the last envelope and the best offer.
+- That an offer is worked out from the journey's own poise, close shaves, offices without the clerk and ink.
+- Turning a count of days into a date.
 - What's drawn. Page tests play whole journeys, and check the envelope's marks, towns and dates against what they saw on the way, the seals, and each of her five final expressions. They also measure the first screen, the desk, the collector's note and the island's slip in windows of many shapes, and the lettering on the island's date circle.
 - That what's drawn can be seen. test/pixels.py, which needs Python 3 and Chromium, reads ten screenshots. It looks for the outline and the ink of every die, the green ring on paper and over her wig, the target and the wreath, the ink under the clerk's stamper, the "+200" in front of a rising stamper, and her mouth under the stains on the envelope.
 
