@@ -166,48 +166,79 @@ test "wherever she strays before she notices it, she can win any gold with a cle
   expect journey.face.mood() == :radiant
 }
 
-// She waits 0.36 seconds, holds the arrows toward the ring, and lets go of each `late` ticks after
-// she's within 3 of it that way. This returns how many rounds inked her, and how many there were.
-fn play_late(seed: Int, late: Int, shows_ring: Bool) -> (Int, Int) {
-  var journey = Game(seed), controls = Steering(), inked = 0, rounds = 0
-  var held = Set<Int>(), releases = Map<Int, Int>(), tick = 0
-  while journey.phase != :delivered {
-    is_falling = journey.phase == :falling
-    (head, ring) = (journey.head, journey.volley.refuge)
-    for way, distance in [head.x - ring.x, ring.x - head.x, head.y - ring.y, ring.y - head.y] {
-      if is_falling and journey.ticks_outlined() == 18 and distance > 3 {
-        controls.press(arrows[way])
-        held.add(way)
-      } else if held.has(way) and (distance <= 3 or not is_falling) {
-        _ = held.swap_remove(way)
-        releases[way] = tick + late
+// `golds` counts the targets and wreaths that were shown, and `seals` every commission won.
+data Tally { rounds: Int = 0, inked: Int = 0, golds: Int = 0, golds_won: Int = 0, seals: Int = 0 }
+
+// Where the player makes for, and how long it has been showing.
+fn goal_of(journey: Game, wants_gold: Bool) -> (Spot, Int)? {
+  match (journey.phase, journey.standing) {
+    (:stalking, :target(gold)) if wants_gold => (gold, journey.ticks_stalked())
+    (:falling, :wreath(gold)) if wants_gold => (gold, journey.ticks_outlined())
+    (:falling, _) => (journey.volley.refuge, journey.ticks_outlined())
+    else => none
+  }
+}
+
+// She waits 0.36 seconds, holds the arrows toward her goal, and lets go of each `late` ticks after
+// she's within 3 of it that way.
+fn play_late(journeys: Int, late: Int, wants_gold: Bool = false, shows_ring: Bool = true) -> Tally {
+  var tally = Tally {}
+  for seed in 0..journeys {
+    var journey = Game(seed), controls = Steering()
+    var held = Set<Int>(), releases = Map<Int, Int>(), tick = 0
+    while journey.phase != :delivered {
+      (head, was_falling) = (journey.head, journey.phase == :falling)
+      had_gold = journey.standing is :target(_) | :wreath(_)
+      (goal, age) = goal_of(journey, wants_gold) else (head, 0)
+      for way, distance in [head.x - goal.x, goal.x - head.x, head.y - goal.y, goal.y - head.y] {
+        if age == 18 and distance > 3 {
+          controls.press(arrows[way])
+          held.add(way)
+        } else if held.has(way) and (distance <= 3 or age == 0) {
+          _ = held.swap_remove(way)
+          releases[way] = tick + late
+        }
+
+        if releases.get(way) == tick { controls.release(arrows[way]) }
       }
 
-      if releases.get(way) == tick { controls.release(arrows[way]) }
+      journey.tick(controls.steer(journey, shows_ring))
+      tick += 1
+      if was_falling and journey.phase == :lifting {
+        tally.rounds += 1
+        if journey.outcome.cost > 0 { tally.inked += 1 }
+        if had_gold { tally.golds += 1 }
+        if had_gold and journey.standing == :won { tally.golds_won += 1 }
+      }
     }
 
-    journey.tick(controls.steer(journey, shows_ring))
-    tick += 1
-    if is_falling and journey.phase == :lifting {
-      rounds += 1
-      if journey.outcome.cost > 0 { inked += 1 }
-    }
+    tally.seals += journey.visits.count(visit => visit.has_seal())
   }
 
-  (inked, rounds)
+  tally
 }
 
 test "letting go of the keys 60 or 100 ms late inks her in at most 2 rounds in 100" {
   set_time_limit(120s)
 
-  late = each(60, 100) / frame.tick_ms
-  counts = List.filled_by(20, seed => play_late(seed, late, true))
-  expect 100 * counts.sum(it => it.0) <= 2 * counts.sum(it => it.1)
+  tally = play_late(20, each(60, 100) / frame.tick_ms)
+  expect 100 * tally.inked <= 2 * tally.rounds
+
+  // She only steered for the ring, so the collector owes her next to nothing.
+  expect tally.seals <= 6
+}
+
+test "letting go of the keys late still wins most of the gold, and on time wins it all" {
+  set_time_limit(120s)
+
+  (late_ms, percent) = each((100, 80), (60, 90), (0, 100))
+  tally = play_late(20, late_ms / frame.tick_ms, wants_gold: true)
+  expect tally.golds >= 90 and 100 * tally.golds_won >= percent * tally.golds
 }
 
 test "without the ring, late keys get no help" {
-  counts = List.filled_by(3, seed => play_late(seed, 5, false))
-  expect 10 * counts.sum(it => it.0) > counts.sum(it => it.1)
+  tally = play_late(3, 5, shows_ring: false)
+  expect 10 * tally.inked > tally.rounds
 }
 
 // Follows the ring by the keys, until a new outline is on her with the ring 30 away.
