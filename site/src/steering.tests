@@ -1,5 +1,6 @@
 import ./rules/frame { sitting }
 import ./rules/game { Game }
+import ./rules/marks { Mark }
 
 fn holding(codes: [Str]) -> Steering {
   var controls = Steering()
@@ -303,4 +304,46 @@ test "a tap toward a distant ring doesn't do the dodging for her" {
   tap_toward(edit journey, edit controls, copy journey.volley.refuge)
   let_marks_land(edit journey, edit controls)
   expect frame.gap(journey.head, sitting) == 3 and journey.outcome == :struck
+}
+
+// The outline and the ring are in whichever corners are far from the wreath.
+fn by_a_lone_wreath(head: Spot, gold: Spot, ticks_left: Int) -> Game {
+  ring = Spot.nearest(if gold.x < 230 { 460 } else { 0 }, if gold.y < 280 { 560 } else { 0 })
+  mark = Mark { die: :date_circle, x: if gold.x < 230 { 460 } else { 0 }, y: 560 - ring.y }
+  game.with_wreath(head, gold, ring, [mark], ticks_left)
+}
+
+type Offset = Int where -60 <= it <= 60
+type Hold = Int where 1 <= it <= 12
+
+test "wherever the keys leave her within 45 of the gold, she ends on it, and farther off she stays" (
+  gold: Spot,
+  across: Offset,
+  down: Offset,
+  is_wreath: Bool,
+  ticks_held: Hold,
+) {
+  start = Spot.nearest(gold.x + across, gold.y + down)
+  var controls = Steering()
+  var journey = if is_wreath {
+    by_a_lone_wreath(start, gold, 50)
+  } else {
+    game.with_target(start, gold)
+  }
+
+  phase = journey.phase
+
+  // The keys aren't let go as she passes it, so they may leave her short of it or beyond it.
+  hold_arrows(edit controls, start, gold)
+  for _ in 0..ticks_held { journey.tick(controls.steer(journey, true)) }
+  for code in arrows { controls.release(code) }
+  left_at = journey.head
+  while journey.phase == phase {
+    before = journey.head
+    journey.tick(controls.steer(journey, true))
+    expect frame.gap(before, journey.head) <= 7
+  }
+
+  was_steered = frame.gap(start, gold) > 3
+  expect journey.head == if was_steered and frame.gap(left_at, gold) <= 45 { gold } else { left_at }
 }

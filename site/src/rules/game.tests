@@ -433,3 +433,28 @@ test "Sulk Time changes neither where the marks fall nor what the collector offe
   expect appraisal.appraise(journey.face, journey.visits).total() == offer
   expect journey.letter.day == days
 }
+
+// The first office's date circle is stalking her, and this target is showing.
+pub fn with_target(head: Spot, gold: Spot) -> Game {
+  Game {
+    ..Game(0),
+    head,
+    phase: :stalking,
+    ticks_left: stalking_ticks,
+    commissions: [:bulls_eye, :obliterator, :pose, :pose, :pose, :bulls_eye],
+    standing: :target(gold),
+  }
+}
+
+// The first office's marks are `ticks_left` from landing, and this wreath is showing.
+pub fn with_wreath(head: Spot, gold: Spot, ring: Spot, falling: [Mark], ticks_left: Int) -> Game {
+  Game {
+    ..Game(0),
+    head,
+    phase: :falling,
+    ticks_left,
+    volley: Volley { marks: falling, refuge: ring, warning: route.longest_warning },
+    commissions: [:pose, :obliterator, :pose, :pose, :bulls_eye, :bulls_eye],
+    standing: :wreath(gold),
+  }
+}
