@@ -16,7 +16,10 @@ It's written in Stet, whose pages are experimental, and has only been tried in C
 Steer with the mouse, the arrow keys or WASD, or drag with a finger. P or Escape pauses, and there you can turn off the sound, or the green ring that points out a safe spot.
 
 - **The mouse** steers over the stamp and the paper around it. When it leaves, she heads for the place in her frame that's nearest to where it's first seen outside. It then doesn't steer until it's back.
-- **The keys** forgive letting go up to 100 ms late. That help comes only after a key has steered her toward the ring under the present outlines, and only while the ring is shown. If the keys are all up, and have left her beside the ring where she'd be inked, she eases toward it until she's clear. So it never fights a held key or exceeds her usual speed. A fresh press that leads away from the ring cancels it, as does a pause. The mouse and a finger get none.
+- **The keys** forgive letting go up to 100 ms late. That help comes only after a key has steered her toward the ring or the gold that's showing, and once the keys are all up with her within 45 units of it on each axis. So it never fights a held key or exceeds her usual speed. A fresh press that leads away cancels it, as does a pause. There's none with the ring turned off, and the mouse and a finger get none.
+  - Beside the ring, if she'd be inked there, she eases toward it until she's clear.
+  - Beside the gold, she eases onto it. A target counts only until its outline appears. She leaves clean paper for a wreath only if there's time to win it.
+  - If both could help, the nearer place gets her, and the ring on a tie. Once either has moved her, the other gives up until a key earns it again.
 
 A round goes like this.
 
@@ -30,7 +33,7 @@ At each office the collector has one commission, which she's free to ignore. Eve
 - **Pose.** With the outlines of the office's first round, a gold wreath appears on clean room, at least 80 units from the green ring. It's won if her face is within 15 units of it at the thump.
 - **Obliterator.** It's won if the clerk returns to that office and she dodges his first try. The office still forfeits its 100 crowns. If he stays away, it's missed when the ink is passed.
 
-There's one chance at each, and missing costs nothing. None is won if her face takes ink at the deciding thump, even a splash. The shadow or the outlines wait until she could have reached the gold, whether or not she tries. If there's no fair place for it, the commission is withdrawn, unpaid. Gold shows even when the ring is off, and nothing steers her to it. A note by the stamp says what to do, and then how it went.
+There's one chance at each, and missing costs nothing. None is won if her face takes ink at the deciding thump, even a splash. The shadow or the outlines wait until she could have reached the gold, whether or not she tries. If there's no fair place for it, the commission is withdrawn, unpaid. Gold shows even when the ring is off. A note by the stamp says what to do, and then how it went.
 
 The letter takes 2 to 11 days from one office to the next, but at least five to the Isle of Sulk. The island keeps Sulk Time, which is always five days behind the mainland's calendar. That's the date on its date circle, its arrival slip, the list of offices and its line of the address. The circle and the address add "S.T.", and the slip explains it. The other offices keep the mainland's calendar, and "Delivered after" counts the days that really passed. An envelope that was kept before Sulk Time has its old dates, and no "S.T.".
 
@@ -52,7 +55,8 @@ Marks and dodging:
   - If a mouse or a finger steers her straight at it in time, her face takes no ink.
   - The keys get her within 3 units of it on each axis in the same time, if they're held toward it and each is let go the moment she's that near.
 - **Marks are aimed at her, but spare her room.** Her room is the clean spots of a grid, and each round tries to leave a reserve of them. A round's first mark is centered on her face if that leaves the reserve, or takes no room at all. It goes off center only to leave more room. It then still touches her face, unless it can't do that and leave her a spot. The clerk's mark is placed in the same way, but where he aims is only tested.
-- **Nothing dodges for her unasked.** The keys' help comes only after a key has taken her nearer the ring, while it's shown, and ends with those outlines. It never overrides a key, the mouse or a finger. It acts only while ink or an outline touches her face and she's within 45 units of the ring on each axis, and it only heads her for the ring.
+- **Nothing moves her unasked.** The keys' help comes only after a key has taken her nearer the ring or the gold, and ends with the ring's outlines, the wreath or the target's shadow. There's none with the ring turned off, and it never overrides a key, the mouse or a finger. It only heads her for that place, from within 45 units on each axis, and for the ring only while ink or an outline touches her face.
+- **Help that's earned at the gold does come,** unless the ring could help too and is at least as near, and then the ring gets her. For a wreath, that holds whenever she has time to wade there. Judging whether a quicker dash would win it is only tested.
 - **Ink stays where it lands.** A journey starts with none, and no mark or stain is ever moved or removed. Her face takes ink only when marks land, and then just if some ink touches it.
 - **The clerk returns only when the measured ink falls short,** and then he always does, unless he's had his three tries at that office. Each time he lands his obliterator, which nobody else uses.
 
@@ -82,7 +86,7 @@ The letter:
 - That commissions are worth going for. In 20 journeys, a player who does so loses at most 10 of the 100 golds to withdrawal and wins the rest, wins at least 18 obliterators, and has a median offer of at least 2,600. One who only follows the ring wins at most 6 of the 120. Also that orders and places vary, and that a target finds bare paper.
 - That Sulk Time changes neither the marks nor the offer, in three journeys that were recorded before it, and that older envelopes keep their dates.
 - That a mark which gives way finds bare paper.
-- That the keys' help is enough. In 20 journeys, letting go 60 or 100 ms late inks her in at most 2 rounds in 100.
+- That the keys' help is enough. In 20 journeys, letting go 60 or 100 ms late inks a player who follows the ring in at most 2 rounds in 100. One who goes for the gold wins at least 80% of it at 100 ms, 90% at 60 ms, and all of it on time. Also that a fresh press cancels the help, and that it never inks a face that the keys left on clean paper.
 - Pausing, saving, and keeping the last envelope and the best offer.
 - That an offer is worked out from the journey's own poise, close shaves, offices without the clerk and ink.
 - Turning a count of days into a date.

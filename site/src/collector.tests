@@ -55,6 +55,24 @@ test "the wreath shows with the ring off, holds still, and can be won by the key
   expect tab.count(css(".gold")) == 0 and commission(tab) == "Pose won!"
 }
 
+test "keys that leave her beside the wreath ease her into it, unless she pauses" {
+  set_time_limit(2m)
+
+  is_pausing = each(false, true)
+  tab = start_with("Pose")
+  wait_for(tab, ".outline")
+  (x, y) = player.position(tab, ".gold")
+  player.walk_to(tab, x + if x < 230.0 { 35.0 } else { -35.0 }, y)
+  if is_pausing {
+    tab.press("p")
+    tab.press("escape")
+  }
+
+  wait_for(tab, ".thump")
+  expect (player.head(tab) == (x, y)) == not is_pausing
+  expect commission(tab) == if is_pausing { "Pose missed." } else { "Pose won!" }
+}
+
 test "the target shows from the shadow to the thump, and a pause uses none of her time" {
   set_time_limit(2m)
 

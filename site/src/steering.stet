@@ -33,8 +33,10 @@ pub type Steering {
   new_keys: List<Text> = [],
   ticks_held: Int = 0,
   pointer: Spot? = none,
-  // The keys have steered her toward the ring that's showing, since the last of them went down.
+  // The keys have steered her toward the ring or the gold that's showing, since the last of them
+  // went down.
   has_made_for_ring: Bool = false,
+  has_made_for_gold: Bool = false,
 }
 
 pub fn Steering.new() -> Steering { Steering {} }
@@ -46,6 +48,7 @@ pub fn Steering.press(edit self, code: Str) {
   @keys.push(code)
   @new_keys.push(code)
   @has_made_for_ring = false
+  @has_made_for_gold = false
 }
 
 pub fn Steering.release(edit self, code: Str) { @keys.retain(key => key != code) }
@@ -62,11 +65,12 @@ pub fn Steering.drag_by(edit self, head: Spot, across: F64, down: F64) {
   @point_at(F64(from.x) + across, F64(from.y) + down)
 }
 
-// A key that's let go 100 ms late leaves her this near the ring, with a tick to spare.
+// A key that's let go 100 ms late leaves her this near her goal, with a tick to spare.
 const longest_overshoot = 45
 
 // This is called once for each tick. If the keys were taking her to the ring, and have left her
-// beside it where she'd be inked, she eases toward it until she's clear.
+// beside it where she'd be inked, she eases toward it until she's clear. If they were taking her to
+// the gold, and have left her beside it, she eases onto it.
 pub fn Steering.steer(edit self, now: Game, shows_ring: Bool) -> Spot {
   // Only a key that takes her nearer the ring earns help, and it lapses when the outlines go.
   claim if @has_made_for_ring {
@@ -77,23 +81,80 @@ pub fn Steering.steer(edit self, now: Game, shows_ring: Bool) -> Spot {
           and is_nearer(frame.slide(now.head, result, true), now.head, now.volley.refuge))
   }
 
+  // It's the same with the gold, for as long as that counts.
+  claim if @has_made_for_gold {
+    shows_ring
+      and gold_to_reach(now) is some(gold)
+      and (old @has_made_for_gold
+        or old @is_keyed() and is_nearer(frame.slide(now.head, result, true), now.head, gold))
+  }
+
   // So if nobody steers her after they appear, she stays put.
-  claim if not old @has_made_for_ring and not old @is_keyed() and old @pointer is none {
-    result == now.head
+  claim if not old @has_made_for_ring and not old @has_made_for_gold {
+    old @is_keyed() or old @pointer is not none or result == now.head
   }
 
-  (head, ring) = (now.head, now.volley.refuge)
   is_keyed = @is_keyed()
-  target = @next_target(head)
-  if now.phase != :falling or not shows_ring {
-    @has_made_for_ring = false
-  } else if is_keyed {
-    if is_nearer(frame.slide(head, target, true), head, ring) { @has_made_for_ring = true }
-  } else if @has_made_for_ring and @pointer is none {
-    if frame.gap(head, ring) <= longest_overshoot and is_in_peril(now) { return ring }
+  target = @next_target(now.head)
+  step = frame.slide(now.head, target, true)
+  @has_made_for_ring = shows_ring
+    and now.phase == :falling
+    and (@has_made_for_ring or is_keyed and is_nearer(step, now.head, now.volley.refuge))
+  @has_made_for_gold = shows_ring
+    and gold_to_reach(now) is some(gold)
+    and (@has_made_for_gold or is_keyed and is_nearer(step, now.head, gold))
+
+  if is_keyed or @pointer is not none { target } else { @finish_move(now) }
+}
+
+// Once one place has her the other gives up, or she could be pulled to and fro at the ink's edge.
+fn Steering.finish_move(edit self, now: Game) -> Spot {
+  (head, ring) = (now.head, now.volley.refuge)
+  needs_ring =
+    @has_made_for_ring and frame.gap(head, ring) <= longest_overshoot and is_in_peril(now, head)
+
+  if @has_made_for_gold and gold_to_reach(now) is some(gold) and may_ease_onto(gold, now) {
+    if not needs_ring or squared_distance(head, gold) < squared_distance(head, ring) {
+      @has_made_for_ring = false
+      return gold
+    }
   }
 
-  target
+  if not needs_ring { return head }
+  @has_made_for_gold = false
+  ring
+}
+
+// A target still shows under its outline, but by then it's the place to get away from.
+fn gold_to_reach(now: Game) -> Spot? {
+  match now.standing {
+    :target(gold) if now.phase == :stalking => gold
+    :wreath(gold) => gold
+    else => none
+  }
+}
+
+fn may_ease_onto(gold: Spot, now: Game) -> Bool {
+  frame.gap(now.head, gold) <= longest_overshoot
+    and (now.standing is :target(_) or is_in_peril(now, now.head) or would_win(gold, now))
+}
+
+// Whether heading for the wreath would have her in it at the thump, with a clean face. This goes by
+// her real strides, since `can_reach` would give up on many a wreath that's across clean paper.
+fn would_win(wreath: Spot, now: Game) -> Bool {
+  claim if now.standing == :wreath(wreath) and can_reach(now.head, wreath, now.ticks_left) {
+    result
+  }
+
+  var head = now.head
+  for ticks in 0..now.ticks_left {
+    invariant frame.gap(head, wreath)
+      <= max(0, frame.gap(now.head, wreath) - frame.slowest_stride * ticks)
+
+    head = frame.slide(head, wreath, envelope.is_in_ink(now.letter.postmarks, head))
+  }
+
+  commission.is_posed(head, wreath) and not is_in_peril(now, head)
 }
 
 fn Steering.is_keyed(self) -> Bool { not @keys.is_empty() or not @new_keys.is_empty() }
@@ -107,9 +168,8 @@ fn squared_distance(from: Spot, to: Spot) -> Int {
   across * across + down * down
 }
 
-fn is_in_peril(now: Game) -> Bool {
-  now.volley.marks.any(mark => mark.touches(now.head))
-    or envelope.is_in_ink(now.letter.postmarks, now.head)
+fn is_in_peril(now: Game, head: Spot) -> Bool {
+  now.volley.marks.any(mark => mark.touches(head)) or envelope.is_in_ink(now.letter.postmarks, head)
 }
 
 // Where the player is sending her, without any help.
@@ -162,21 +222,49 @@ fn aided(take controls: Steering, now: Game, shows_ring: Bool) -> Spot {
   controls.steer(now, shows_ring)
 }
 
-// Help never overrides a key, the mouse or a finger, and never moves her off clean paper.
-pub proof fn help_only_finishes_a_dodge(now: Game, controls: Steering, shows_ring: Bool) {
+spec fn Steering.is_let_go(self) -> Bool {
+  @keys.is_empty() and @new_keys.is_empty() and @pointer is none
+}
+
+spec fn is_on_clean_paper(now: Game) -> Bool {
+  every mark in now.volley.marks { not mark.touches(now.head) }
+    and every postmark in now.letter.postmarks { not postmark.mark.touches(now.head) }
+}
+
+spec fn ring_could_help(now: Game, controls: Steering) -> Bool {
+  controls.has_made_for_ring
+    and now.phase == :falling
+    and frame.gap(now.head, now.volley.refuge) <= 45
+    and not is_on_clean_paper(now)
+}
+
+spec fn gold_could_help(now: Game, controls: Steering, gold: Spot) -> Bool {
+  controls.has_made_for_gold
+    and frame.gap(now.head, gold) <= 45
+    and (now.standing == :target(gold) and now.phase == :stalking
+      or now.standing == :wreath(gold) and (not is_on_clean_paper(now) or would_win(gold, now)))
+}
+
+// Help never overrides a key, the mouse or a finger, and only heads her for the ring or the gold.
+pub proof fn help_only_finishes_a_move(now: Game, controls: Steering, shows_ring: Bool) {
   spec target = aided(controls, now, shows_ring)
   claim if target != unaided(controls, now.head) {
-    controls.keys.is_empty()
-      and controls.new_keys.is_empty()
-      and controls.pointer is none
-      and controls.has_made_for_ring
+    controls.is_let_go()
       and shows_ring
-      and now.phase == :falling
-      and target == now.volley.refuge
-      and frame.gap(now.head, target) <= 45
-      and (any mark in now.volley.marks { mark.touches(now.head) }
-        or any postmark in now.letter.postmarks { postmark.mark.touches(now.head) })
+      and (target == now.volley.refuge and ring_could_help(now, controls)
+        or gold_could_help(now, controls, target))
   }
+}
+
+// Help does come at the gold, unless the ring could help too and is at least as near.
+pub proof fn the_nearer_place_gets_her(now: Game, controls: Steering, gold: Spot) {
+  spec ring = now.volley.refuge
+  spec is_ring_as_near = squared_distance(now.head, ring) <= squared_distance(now.head, gold)
+
+  require controls.is_let_go() and gold_could_help(now, controls, gold)
+
+  claim aided(controls, now, true)
+    == if ring_could_help(now, controls) and is_ring_as_near { ring } else { gold }
 }
 
 fn after_steering(take now: Game, take controls: Steering, shows_ring: Bool) -> Game {
@@ -199,6 +287,11 @@ pub proof fn the_keys_reach_the_refuge(now: Game, controls: Steering, shows_ring
     }
   }
 
+  // The ring is too far from a wreath for the keys' help to draw her off it.
+  if now.standing is :wreath(gold) { ring_is_beyond_help(refuge, gold) }
+  help_only_finishes_a_move(now, controls, shows_ring)
+  prove aided(controls, now, shows_ring) == unaided(controls, now.head)
+    or aided(controls, now, shows_ring) == refuge
   held_keys_gain_ground(now.head, refuge, controls.heading(), frame.slowest_stride)
   held_keys_gain_ground(now.head, refuge, controls.heading(), full_reach)
 }
@@ -218,8 +311,9 @@ pub proof fn the_keys_reach_the_gold(now: Game, controls: Steering, shows_ring: 
 
   // A wreath is too far from the ring for the keys' help to draw her off it.
   if now.phase == :falling { ring_is_beyond_help(now.volley.refuge, gold) }
-  help_only_finishes_a_dodge(now, controls, shows_ring)
+  help_only_finishes_a_move(now, controls, shows_ring)
   prove aided(controls, now, shows_ring) == unaided(controls, now.head)
+    or aided(controls, now, shows_ring) == gold
   held_keys_gain_ground(now.head, gold, controls.heading(), frame.slowest_stride)
   held_keys_gain_ground(now.head, gold, controls.heading(), full_reach)
 }

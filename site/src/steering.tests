@@ -1,3 +1,4 @@
+import ./rules/commission { Standing }
 import ./rules/frame { sitting }
 import ./rules/game { Game }
 import ./rules/marks { Mark }
@@ -346,4 +347,111 @@ test "wherever the keys leave her within 45 of the gold, she ends on it, and far
 
   was_steered = frame.gap(start, gold) > 3
   expect journey.head == if was_steered and frame.gap(left_at, gold) <= 45 { gold } else { left_at }
+}
+
+const wreath = Spot { x: 300, y: 200 }
+
+// The right arrow takes her through the wreath, and is let go with her at `x`.
+fn overshoot_to(x: Int, shows_ring: Bool = true) -> (Game, Steering) {
+  var journey = by_a_lone_wreath(Spot.nearest(x - 4 * 3 - 10 * 7, 200), wreath, 50)
+  var controls = holding(["ArrowRight"])
+  while journey.head.x < x { journey.tick(controls.steer(journey, shows_ring)) }
+  controls.release("ArrowRight")
+  expect journey.head == Spot.nearest(x, 200)
+  (journey, controls)
+}
+
+test "she eases back into a wreath from up to 45 past it, unless the ring is turned off" {
+  (x, shows_ring, wins) =
+    each((335, true, true), (345, true, true), (346, true, false), (335, false, false))
+  var (journey, controls) = overshoot_to(x, shows_ring: shows_ring)
+  while journey.phase == :falling { journey.tick(controls.steer(journey, shows_ring)) }
+  expect (journey.head, journey.standing)
+    == if wins { (wreath, Standing.won) } else { (Spot.nearest(x, 200), Standing.missed) }
+}
+
+test "she stays beside a wreath if no key took her there" {
+  beside = Spot { x: 335, y: 200 }
+  by_mouse = each(false, true)
+  var journey = by_a_lone_wreath(if by_mouse { sitting } else { beside }, wreath, 50)
+  var controls = Steering()
+  if by_mouse { controls.point_at(335.0, 200.0) }
+  let_marks_land(edit journey, edit controls)
+  expect journey.head == beside and journey.standing == :missed
+}
+
+test "a fresh press that leads away from the gold, the mouse or a finger cancels its help" {
+  var (journey, controls) = overshoot_to(335)
+  match each("key", "mouse", "finger") {
+    "key" => tap_toward(edit journey, edit controls, Spot { x: 398, y: 200 })
+    "mouse" => controls.point_at(338.0, 200.0)
+    else => controls.drag_by(journey.head, 3.0, 0.0)
+  }
+
+  let_marks_land(edit journey, edit controls)
+  expect journey.head == Spot { x: 338, y: 200 }
+}
+
+test "once a target's outline appears, she isn't drawn back under it" {
+  var journey = game.with_target(Spot { x: 260, y: 200 }, wreath), controls = Steering()
+  while journey.ticks_left > 2 { journey.tick(journey.head) }
+  tap_toward(edit journey, edit controls, wreath)
+  journey.tick(controls.steer(journey, true))
+  expect journey.phase == :falling and journey.head == Spot { x: 270, y: 200 }
+  let_marks_land(edit journey, edit controls)
+  expect journey.head == Spot { x: 270, y: 200 }
+}
+
+// A cork's outline lies between the ring and the wreath, and touches her face from x = 234 to 286.
+// A tap of the up arrow takes her nearer both, and leaves her at `x`.
+fn between_ring_and_wreath(x: Int, ticks_left: Int) -> Game {
+  cork = Mark { die: :cork, x: 260, y: 134 }
+  ring = Spot { x: 220, y: 200 }
+  var journey = game.with_wreath(Spot.nearest(x, 203), wreath, ring, [cork], ticks_left + 1)
+  var controls = Steering()
+  tap_toward(edit journey, edit controls, Spot.nearest(x, 0))
+  let_marks_land(edit journey, edit controls)
+  journey
+}
+
+test "between the ring and a wreath, the nearer gets her, and the ring on a tie" {
+  (x, ends_at) = each((256, 228), (260, 232), (261, 300))
+  journey = between_ring_and_wreath(x, 40)
+  expect journey.head == Spot.nearest(ends_at, 200) and journey.outcome.cost == 0
+}
+
+test "she leaves clean paper for a wreath only if there's time to win it" {
+  // It's 42 away, which is six strides, and she's in it after four.
+  (ticks_left, ends_at) = each((3, 342), (4, 314), (6, 300))
+  var journey = by_a_lone_wreath(Spot { x: 345, y: 200 }, wreath, ticks_left + 1)
+  var controls = Steering()
+  tap_toward(edit journey, edit controls, wreath)
+  let_marks_land(edit journey, edit controls)
+  expect journey.head == Spot.nearest(ends_at, 200)
+  expect (journey.standing == :won) == (ends_at != 342)
+}
+
+test "help never inks a face that the keys left on clean paper, and never turns back" {
+  set_time_limit(120s)
+
+  // The ring is as near the wreath as it may be, and an outline juts out between them.
+  ring = Spot { x: 243, y: 257 }
+  mark = each(Mark { die: :cork, x: 222, y: 179 }, Mark { die: :cork, x: 321, y: 278 })
+  ticks_left = each(2, 4, 6, 9, 20)
+  for x in 250..=350 by 4 {
+    for y in 150..=250 by 4 {
+      var journey = game.with_wreath(Spot.nearest(x, y), wreath, ring, [mark], ticks_left)
+      var controls = Steering { has_made_for_ring: true, has_made_for_gold: true }
+      was_clean = not mark.touches(journey.head)
+      var goals = Set<Spot>()
+      while journey.ticks_left > 1 {
+        goal = controls.steer(journey, true)
+        if goal != journey.head { goals.add(goal) }
+        journey.tick(goal)
+      }
+
+      landed_at = frame.slide(journey.head, controls.steer(journey, true), false)
+      expect goals.size <= 1 and not (was_clean and mark.touches(landed_at))
+    }
+  }
 }
