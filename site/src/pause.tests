@@ -1,5 +1,5 @@
 import test_tabs { css, role, wait }
-import ./player { head, start_game, wait_for }
+import ./player { Luck, head, start_game, wait_for }
 
 with test_tabs
 
@@ -24,6 +24,28 @@ test "leaving the tab pauses the game, and lets go of a held key" {
   tab.click("Carry on")
   wait(1s)
   expect 230.0 < head(tab).0 < 300.0
+}
+
+test "after a pause she goes on to the ring, where the mouse is resting"
+    with Random = Luck { number: 2 } {
+  set_time_limit(2m)
+
+  (is_tab_changed, key) = each((false, "escape"), (false, "enter"), (true, "escape"))
+  tab = start_game()
+  wait_for(tab, ".outline")
+  player.point_at_refuge(tab)
+  if is_tab_changed {
+    tab.hide()
+    tab.show()
+  } else {
+    tab.press("p")
+  }
+
+  wait(1s)
+  expect head(tab) == (230.0, 290.0)
+  tab.press(key)
+  wait_for(tab, ".thump")
+  expect head(tab) == (300.0, 218.0) and tab.texts(css(".poise b")) == ["100"]
 }
 
 test "Escape ends a pause, and the keys steer again" {
