@@ -114,6 +114,86 @@ test "a mouse that's left on the paper doesn't take over from the keys after a p
   expect head(tab) == (62.0, 290.0)
 }
 
+type Steerer = nobody | mouse | flick | finger | finger_after_mouse | keys_after_mouse
+type Meanwhile = rest | to_paper | off_paper | across_paper | to_paper_then_hidden | resize
+
+// Steers her, with no time to get there, and returns where she'd end up without a pause.
+fn steer_by(tab: BrowserTab, steerer: Steerer) -> (F64, F64) {
+  if steerer is not :nobody | :finger { player.point_at(tab, 300.0, 218.0) }
+  match steerer {
+    :nobody => (230.0, 290.0)
+    :mouse => (300.0, 218.0)
+    :flick => {
+      flick_to(tab, 600.0, 150.0)
+      (398.0, 150.0)
+    }
+    :finger | :finger_after_mouse => {
+      scale = tab.bounding_box(css(".pad")).width / 540.0
+      tab.finger_down(css(".pad"), 100.0, 100.0)
+      tab.finger_move(css(".pad"), 100.0 + 80.0 * scale, 100.0)
+      tab.finger_up()
+      if steerer == :finger { (310.0, 290.0) } else { (380.0, 218.0) }
+    }
+    :keys_after_mouse => {
+      tab.key_down("left")
+      wait(200ms)
+      tab.press("p")
+      wait(100ms)
+      (head(tab).0, 290.0)
+    }
+  }
+}
+
+// The dialog's backdrop covers the whole window.
+fn move_in_pause(tab: BrowserTab, x: F64, y: F64) {
+  (pad, dialog) = (tab.bounding_box(css(".pad")), tab.bounding_box(css("dialog")))
+  scale = pad.width / 540.0
+  tab.point_at(
+    css("dialog"),
+    pad.x - dialog.x + (x + 40.0) * scale,
+    pad.y - dialog.y + (y + 40.0) * scale,
+  )
+}
+
+test "a pause changes where she goes only if the mouse that's steering moves to the paper" {
+  set_time_limit(4m)
+
+  steerer = Steerer.all[each(0..Steerer.all.size)]
+  tab = start_game()
+  tab.set_reduced_motion(true)
+  var astray = List<(Meanwhile, (F64, F64))>()
+  for meanwhile in Meanwhile.all {
+    goal = steer_by(tab, steerer)
+    if steerer != :keys_after_mouse { tab.press("p") }
+    if meanwhile is :to_paper | :across_paper | :to_paper_then_hidden {
+      move_in_pause(tab, 120.0, 400.0)
+    }
+
+    match meanwhile {
+      :off_paper | :across_paper => move_in_pause(tab, -100.0, 400.0)
+      :to_paper_then_hidden => {
+        tab.hide()
+        tab.show()
+      }
+      :resize => tab.resize(1100, 600)
+      else => {}
+    }
+
+    wait(500ms)
+    tab.press("escape")
+    wait(1500ms)
+    is_redirected = steerer is :mouse | :flick and meanwhile is :to_paper | :to_paper_then_hidden
+    (x, y) = if is_redirected { (120.0, 400.0) } else { goal }
+    if not is_near(head(tab), x, y) { astray.push((meanwhile, head(tab))) }
+
+    if steerer == :keys_after_mouse { tab.key_up("left") }
+    tab.click("Pause")
+    tab.click("Start again")
+  }
+
+  expect astray == []
+}
+
 test "the paper can move from under a resting mouse without steering her" {
   set_time_limit(2m)
 
