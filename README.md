@@ -20,6 +20,7 @@ Steer with the mouse, the arrow keys or WASD, or drag with a finger. P or Escape
   - Beside the ring, if she'd be inked there, she eases toward it until she's clear.
   - Beside the gold, she eases onto it. A target counts only until its outline appears. She leaves clean paper for a wreath only if there's time to win it.
   - If both could help, the nearer place gets her, and the ring on a tie. Once either has moved her, the other gives up until a key earns it again.
+- **A pause** lets go of the keys. Afterward she goes on to wherever the mouse or a finger was sending her. If that was the mouse, and it has since moved to somewhere over the paper, she heads there instead. A finger's moves during a pause don't count.
 
 A round goes like this.
 
@@ -57,6 +58,7 @@ Marks and dodging:
 - **Marks are aimed at her, but spare her room.** Her room is the clean spots of a grid, and each round tries to leave a reserve of them. A round's first mark is centered on her face if that leaves the reserve, or takes no room at all. It goes off center only to leave more room. It then still touches her face, unless it can't do that and leave her a spot. The clerk's mark is placed in the same way, but where he aims is only tested.
 - **Nothing moves her unasked.** The keys' help comes only after a key has taken her nearer the ring or the gold, and ends with the ring's outlines, the wreath or the target's shadow. There's none with the ring turned off, and it never overrides a key, the mouse or a finger. It only heads her for that place, from within 45 units on each axis, and for the ring only while ink or an outline touches her face.
 - **Help that's earned at the gold does come,** unless the ring could help too and is at least as near, and then the ring gets her. For a wreath, that holds whenever she has time to wade there. Judging whether a quicker dash would win it is only tested.
+- **A pause keeps the place that the mouse or a finger was sending her to,** and lets go of the keys and their help. What the page makes of the mouse's moves meanwhile is only tested.
 - **Ink stays where it lands.** A journey starts with none, and no mark or stain is ever moved or removed. Her face takes ink only when marks land, and then just if some ink touches it.
 - **The clerk returns only when the measured ink falls short,** and then he always does, unless he's had his three tries at that office. Each time he lands his obliterator, which nobody else uses.
 

@@ -24,7 +24,12 @@ view Page() {
 }
 
 view Desk() {
-  <div class="desk">
+  <div
+    class="desk"
+    on.pointerenter={stage.watch_mouse(event)}
+    on.pointermove={stage.watch_mouse(event)}
+    on.pointerleave={stage.watch_mouse(event)}
+  >
     <Itinerary/>
     <div class="blotter">
       <Stage/>

@@ -27,7 +27,7 @@ test "leaving the tab pauses the game, and lets go of a held key" {
 }
 
 test "after a pause she goes on to the ring, where the mouse is resting"
-    with Random = Luck { number: 2 } {
+    with Random = Luck { number: 5 } {
   set_time_limit(2m)
 
   (is_tab_changed, key) = each((false, "escape"), (false, "enter"), (true, "escape"))

@@ -21,6 +21,11 @@ pub var applause_left = 0
 var controls = Steering()
 var clock = Pace()
 
+pub live follows_mouse = @controls.follows_mouse()
+
+// During the present pause, the mouse that's steering her has moved to this point of the paper.
+var moved_mouse: (F64, F64)? = none
+
 // Frames fall between ticks, so she's drawn this far along from where the tick before left her.
 var last_head = frame.sitting
 live tick_fraction = @clock.tick_fraction()
@@ -35,6 +40,7 @@ fn between(from: Int, to: Int) -> F64 { (F64(from) + F64(to - from) * @tick_frac
 pub fn start() {
   @journey = Game(Random.below(1 << 32))
   @controls = Steering()
+  @moved_mouse = none
   @applause_left = 0
   @last_head = @journey.head
   @screen = :playing
@@ -42,14 +48,14 @@ pub fn start() {
   sound.announce(@journey)
 }
 
-// A key that's let go during a pause may never be reported, so this lets go of them all.
 pub fn pause() {
   @is_paused = @screen == :playing
-  @controls = Steering()
+  @controls.pause()
 }
 
 pub fn resume() {
   @is_paused = false
+  if @moved_mouse.take() is some((x, y)) { point_at(x, y) }
   sound.wake()
 }
 
@@ -62,8 +68,17 @@ task pause_when_left {
 
 pub fn press_key(code: Str) { @controls.press(code) }
 pub fn release_key(code: Str) { @controls.release(code) }
-pub fn point_at(x: F64, y: F64) { @controls.point_at(x, y) }
-pub fn drag_by(across: F64, down: F64) { @controls.drag_by(@journey.head, across, down) }
+
+// A button or a finger that's still down goes on reporting its moves during a pause.
+pub fn point_at(x: F64, y: F64) {
+  if not @is_paused { @controls.point_at(x, y) }
+}
+
+pub fn drag_by(across: F64, down: F64) {
+  if not @is_paused { @controls.drag_by(@journey.head, across, down) }
+}
+
+pub fn move_mouse_in_pause(point: (F64, F64)?) { @moved_mouse = point }
 
 task play {
   run while @screen == :playing and not @is_paused

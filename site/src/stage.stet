@@ -1,4 +1,5 @@
 // The stamp while the game is on.
+import page
 import ./art/duchess { Expression, Figure }
 import ./art/portrait { Portrait }
 import ./art/postmarks { Ink }
@@ -74,7 +75,7 @@ view PointerPad() {
 
   // Its first move off the paper counts too. With a button down, the pad hears later ones as well.
   fn follow_mouse(event: PointerEvent) {
-    is_over = 0.0 <= event.x < event.width and 0.0 <= event.y < event.height
+    is_over = is_on_paper(event)
     (x, y) = on_stamp(event)
     if is_over or @mouse is not none { session.point_at(x, y) }
     @mouse = if is_over { in_window(event) } else { none }
@@ -110,6 +111,31 @@ view PointerPad() {
     on.pointerup={let_go(event)}
     on.pointercancel={let_go(event)}
   ></div>
+}
+
+// This is where in the window the mouse was last seen while it steered, on the paper or off it.
+var last_mouse: (F64, F64)? = none
+
+// A pause's dialog covers the pad, so the desk watches the mouse for it. The browser also reports a
+// resting mouse when something moves under it, and that mustn't count.
+pub fn watch_mouse(event: PointerEvent) {
+  if event.touch or not session.follows_mouse or @last_mouse == in_window(event) { return }
+  @last_mouse = in_window(event)
+  if not session.is_paused { return }
+
+  pad = page.rect(".pad") else panic("the desk has no pad")
+  on_pad = PointerEvent {
+    x: event.client_x - pad.x,
+    y: event.client_y - pad.y,
+    width: pad.width,
+    height: pad.height,
+  }
+
+  session.move_mouse_in_pause(if is_on_paper(on_pad) { on_stamp(on_pad) } else { none })
+}
+
+fn is_on_paper(event: PointerEvent) -> Bool {
+  0.0 <= event.x < event.width and 0.0 <= event.y < event.height
 }
 
 fn in_window(event: PointerEvent) -> (F64, F64) { (event.client_x, event.client_y) }

@@ -137,22 +137,21 @@ fn steer_by(tab: BrowserTab, steerer: Steerer) -> (F64, F64) {
     :keys_after_mouse => {
       tab.key_down("left")
       wait(200ms)
-      tab.press("p")
-      wait(100ms)
-      (head(tab).0, 290.0)
+      (230.0 - 4.0 * 3.0 - 6.0 * 7.0, 290.0)
     }
   }
 }
 
-// The dialog's backdrop covers the whole window.
-fn move_in_pause(tab: BrowserTab, x: F64, y: F64) {
+// Where a point of the stamp is from the dialog's corner. Its backdrop covers the whole window.
+fn under_dialog(tab: BrowserTab, x: F64, y: F64) -> (F64, F64) {
   (pad, dialog) = (tab.bounding_box(css(".pad")), tab.bounding_box(css("dialog")))
   scale = pad.width / 540.0
-  tab.point_at(
-    css("dialog"),
-    pad.x - dialog.x + (x + 40.0) * scale,
-    pad.y - dialog.y + (y + 40.0) * scale,
-  )
+  (pad.x - dialog.x + (x + 40.0) * scale, pad.y - dialog.y + (y + 40.0) * scale)
+}
+
+fn move_in_pause(tab: BrowserTab, x: F64, y: F64) {
+  (across, down) = under_dialog(tab, x, y)
+  tab.point_at(css("dialog"), across, down)
 }
 
 test "a pause changes where she goes only if the mouse that's steering moves to the paper" {
@@ -164,7 +163,7 @@ test "a pause changes where she goes only if the mouse that's steering moves to 
   var astray = List<(Meanwhile, (F64, F64))>()
   for meanwhile in Meanwhile.all {
     goal = steer_by(tab, steerer)
-    if steerer != :keys_after_mouse { tab.press("p") }
+    tab.press("p")
     if meanwhile is :to_paper | :across_paper | :to_paper_then_hidden {
       move_in_pause(tab, 120.0, 400.0)
     }
@@ -189,9 +188,40 @@ test "a pause changes where she goes only if the mouse that's steering moves to 
     if steerer == :keys_after_mouse { tab.key_up("left") }
     tab.click("Pause")
     tab.click("Start again")
+    wait(200ms)
+    expect head(tab) == (230.0, 290.0)
   }
 
   expect astray == []
+}
+
+test "a drag that goes on through a pause counts only for a mouse that ends on the paper" {
+  set_time_limit(2m)
+
+  (is_finger, x, ends_at) =
+    each((true, 120.0, 300.0), (false, 120.0, 120.0), (false, -100.0, 300.0))
+  tab = start_game()
+  pad = css(".pad")
+  scale = tab.bounding_box(pad).width / 540.0
+  if is_finger {
+    tab.finger_down(pad, 270.0 * scale, 330.0 * scale)
+    tab.finger_move(pad, 340.0 * scale, 330.0 * scale)
+  } else {
+    player.point_at(tab, 300.0, 290.0)
+    tab.pointer_down()
+  }
+
+  tab.press("p")
+  if is_finger {
+    (across, down) = under_dialog(tab, x, 290.0)
+    tab.finger_move(css("dialog"), across, down)
+  } else {
+    move_in_pause(tab, x, 290.0)
+  }
+
+  tab.press("escape")
+  wait(1s)
+  expect is_near(head(tab), ends_at, 290.0)
 }
 
 test "the paper can move from under a resting mouse without steering her" {

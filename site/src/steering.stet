@@ -33,6 +33,8 @@ pub type Steering {
   new_keys: List<Text> = [],
   ticks_held: Int = 0,
   pointer: Spot? = none,
+  // A finger put the pointer there, and not the mouse.
+  is_dragged: Bool = false,
   // The keys have steered her toward the ring or the gold that's showing, since the last of them
   // went down.
   has_made_for_ring: Bool = false,
@@ -56,6 +58,7 @@ pub fn Steering.release(edit self, code: Str) { @keys.retain(key => key != code)
 pub fn Steering.point_at(edit self, x: F64, y: F64) {
   if @keys.is_empty() {
     @pointer = Spot.nearest(x.round().to_int_clamped(), y.round().to_int_clamped())
+    @is_dragged = false
   }
 }
 
@@ -63,6 +66,21 @@ pub fn Steering.point_at(edit self, x: F64, y: F64) {
 pub fn Steering.drag_by(edit self, head: Spot, across: F64, down: F64) {
   from = @pointer else head
   @point_at(F64(from.x) + across, F64(from.y) + down)
+  @is_dragged = true
+}
+
+pub fn Steering.follows_mouse(self) -> Bool { @pointer is not none and not @is_dragged }
+
+// A key that's let go during a pause may never be reported, so this lets go of them all.
+pub fn Steering.pause(edit self) {
+  // She'll go on to wherever the mouse or a finger was sending her, and otherwise stay put.
+  claim every now: Game {
+    every shows_ring: Bool { aided(self, now, shows_ring) == (old @pointer else now.head) }
+  }
+
+  claim @follows_mouse() == old @follows_mouse()
+
+  self = Steering { pointer: @pointer, is_dragged: @is_dragged }
 }
 
 // A key that's let go 100 ms late leaves her this near her goal, with a tick to spare.
