@@ -329,3 +329,10 @@ test "the envelope arrives in sight on a phone that's held sideways" {
   cover = tab.bounding_box(css("#cover"))
   expect cover.y >= 0.0 and cover.y + cover.height <= 390.0
 }
+
+test "on a small phone that's held sideways, the envelope isn't a thumbnail" {
+  tab = open_kept(4, 11, 47, seals: [0, 1, 2, 3, 4, 5])
+  tab.set_reduced_motion(true)
+  tab.resize(568, 320)
+  expect tab.bounding_box(css("#cover")).width >= 290.0
+}
