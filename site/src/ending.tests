@@ -1,4 +1,4 @@
-import test_tabs { BrowserTab, css, open_tab, wait }
+import test_tabs { BrowserTab, css, open_blank_tab, open_tab, wait }
 import ./art/duchess { Expression }
 import ./player { start_game, wait_for }
 
@@ -335,4 +335,68 @@ test "on a small phone that's held sideways, the envelope isn't a thumbnail" {
   tab.set_reduced_motion(true)
   tab.resize(568, 320)
   expect tab.bounding_box(css("#cover")).width >= 290.0
+}
+
+// What's wrong with the last screen as it stands, if anything.
+fn envelope_fault(tab: BrowserTab, width: Int, height: Int) -> Str? {
+  cover = tab.bounding_box(css("#cover"))
+  if not player.is_in_window(cover, width, height) { return "out of view" }
+  if cover.width < 290.0 { return "too small" }
+  if tab.overflows_horizontally(css("html, .sheet, dl")) { return "too wide" }
+
+  buttons = tab.bounding_boxes(css(".keepsake button"))
+  kept_clear = tab.bounding_boxes(css("#cover .stamp, #cover text, #cover .seal, .sheet"))
+  expect buttons.size == 3
+  if buttons.any(button => kept_clear.any(box => box.overlaps(button))) { return "covered" }
+  if not buttons.all(button => player.is_in_window(button, width, height)) { return "no buttons" }
+  if cover.overlaps(tab.bounding_box(css(".sheet"))) { return "under the valuation" }
+  none
+}
+
+test "in a window of any shape, the envelope opens in view, large enough and uncovered" {
+  set_time_limit(10m)
+
+  // In a low window the first screen has to be scrolled to its button, and this one mustn't be.
+  tab = open_kept(4, 11, 47, seals: [0, 1, 2, 3, 4, 5])
+  tab.set_reduced_motion(true)
+  var faults = List<Text>()
+  for (width, height) in [(667, 375), (360, 370), (320, 568)] + player.every_window() {
+    tab.resize(width, height)
+    tab.reload()
+    tab.click("See your last envelope")
+    if envelope_fault(tab, width, height) is some(fault) {
+      faults.push("{width} by {height}: {fault}")
+    }
+  }
+
+  expect faults == []
+}
+
+test "in a small window a letter is delivered in view, and the offer and buttons can be reached" {
+  set_time_limit(5m)
+
+  (width, height) = each((320, 360), (568, 320))
+  tab = open_blank_tab()
+  tab.add_touch_screen()
+  tab.resize(width, height)
+  tab.set_reduced_motion(true)
+  tab.set_frame_rate(10)
+  tab.visit("/")
+  tab.store(:local, "dodging-the-postmark", `{"has_sound":false}`)
+  tab.click("Post the letter")
+  wait(3m)
+  expect envelope_fault(tab, width, height) is none
+
+  tab.scroll_by(css(".kicker"), 0.0, 2000.0)
+  for target in [css("dd.total"), "Post another", "Save the envelope"] {
+    expect player.is_in_window(tab.bounding_box(target), width, height)
+  }
+}
+
+test "where there's room, the envelope is as large as ever" {
+  (width, height, least) = each((800, 390, 416.0), (1280, 720, 896.0))
+  tab = open_kept(4, 11, 47)
+  tab.set_reduced_motion(true)
+  tab.resize(width, height)
+  expect tab.bounding_box(css("#cover")).width.round() >= least
 }
