@@ -11,6 +11,9 @@ import ./saved
 import ./session
 
 pub view Ending(kept: Keepsake) {
+  // The heading's focus, or the screen before this one, may have scrolled the envelope away.
+  task show_the_envelope { Window.scroll("html", 0, 0) }
+
   mood = kept.face.mood()
 
   <div class="ending">

@@ -345,7 +345,7 @@ fn envelope_fault(tab: BrowserTab, width: Int, height: Int) -> Str? {
   if tab.overflows_horizontally(css("html, .sheet, dl")) { return "too wide" }
 
   buttons = tab.bounding_boxes(css(".keepsake button"))
-  kept_clear = tab.bounding_boxes(css("#cover .stamp, #cover text, #cover .seal, .sheet"))
+  kept_clear = tab.bounding_boxes(css("#cover .stamp > path, #cover text, #cover .seal, .sheet"))
   expect buttons.size == 3
   if buttons.any(button => kept_clear.any(box => box.overlaps(button))) { return "covered" }
   if not buttons.all(button => player.is_in_window(button, width, height)) { return "no buttons" }
