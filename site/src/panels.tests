@@ -86,3 +86,14 @@ test "in a window of any shape, the panels fit it, and what they hold fits them"
 
   expect misfits == []
 }
+
+test "in a low window the stamp can be played, and in a square one the note stays in its box" {
+  tab = player.start_with("Obliterator")
+  (width, height) = each((360, 370), (500, 480))
+  tab.resize(width, height)
+  expect tab.bounding_box(css(".stage")).width >= 180.0
+  expect player.is_inside(
+    tab.bounding_box(css(".commission p")),
+    tab.bounding_box(css(".commission")),
+  )
+}
