@@ -1,5 +1,5 @@
-import test_tabs { css, wait }
-import ./player { start_game, wait_for }
+import test_tabs { BoundingBox, BrowserTab, css, wait }
+import ./player { is_in_window, is_inside, start_game, wait_for }
 
 with test_tabs
 
@@ -92,8 +92,73 @@ test "in a low window the stamp can be played, and in a square one the note stay
   (width, height) = each((360, 370), (500, 480))
   tab.resize(width, height)
   expect tab.bounding_box(css(".stage")).width >= 180.0
-  expect player.is_inside(
-    tab.bounding_box(css(".commission p")),
-    tab.bounding_box(css(".commission")),
-  )
+  expect is_inside(tab.bounding_box(css(".commission p")), tab.bounding_box(css(".commission")))
+}
+
+// Each panel, with what she has to be able to read on it, and how many things that is.
+const readings: List<(Text, Text, Int)> = [
+  (".itinerary", ".itinerary .kicker, li[aria-current] > :not(.dot)", 3),
+  (".commission", ".commission p", 1),
+  (".mirror", ".poise p, .poise b", 2),
+  (".gauge", ".gauge p, .gauge b, .gauge small", 3),
+  (".pause", ".pause button", 1),
+]
+
+// What's wrong with the desk as it stands, if anything.
+fn desk_fault(tab: BrowserTab, width: Int, height: Int) -> Text? {
+  var placed: List<BoundingBox> = [tab.bounding_box(css(".stage"))]
+  if placed[0].width < 180.0 { return "the stamp is too small" }
+  for (panel, words, count) in readings {
+    (box, boxes) = (tab.bounding_box(css(panel)), tab.bounding_boxes(css(words)))
+    if placed.any(other => other.overlaps(box)) { return "{panel} covers something" }
+    if boxes.count(it => it.height >= 12.0 and is_inside(it, box)) != count {
+      return "{panel} can't be read"
+    }
+
+    placed.push(box)
+  }
+
+  placed.push(tab.bounding_box(css("main")))
+  if not placed.all(box => is_in_window(box, width, height)) { return "it needs scrolling" }
+  if tab.overflows_horizontally(css(".sheet, .sheet p, li, .pause button")) { return "words spill" }
+  none
+}
+
+test "in a window of any shape the desk can be played and read, and the stamp holds still" {
+  set_time_limit(15m)
+
+  tab = player.start_with("Obliterator")
+  tab.set_reduced_motion(true)
+  windows = [(360, 370), (400, 400), (401, 400), (320, 568)] + player.every_window()
+  var faults = List<Text>(), stamps = Map<(Int, Int), BoundingBox>()
+
+  // These have the longest note, a note with a seal, and her longest remark beside five dates.
+  for moment in ["arrival", "win", "island"] {
+    if moment == "win" {
+      wait(15s)
+      wait_for(tab, ".outline:has(.edge[width='140'])")
+      player.point_at_refuge(tab)
+      wait_for(tab, ".commission.won")
+    } else if moment == "island" {
+      while not tab.has_text(css("[aria-current]"), "Isle of Sulk") { wait(2s) }
+      wait_for(tab, ".stalker .arm")
+    }
+
+    for (width, height) in windows {
+      tab.resize(width, height)
+      stamp = tab.bounding_box(css(".stage"))
+      has_shifted = stamps.get_or_insert((width, height), stamp) != stamp
+      fault = if has_shifted { "the stamp has shifted" } else { desk_fault(tab, width, height) }
+      if fault is some(why) { faults.push("{moment}, {width} by {height}: {why}") }
+    }
+  }
+
+  expect faults == []
+}
+
+test "where there's room, the stamp is as large as ever" {
+  (width, height, least) = each((320, 568, 230.0), (800, 390, 309.0), (1280, 720, 587.0))
+  tab = start_game()
+  tab.resize(width, height)
+  expect tab.bounding_box(css(".stage")).width.round() >= least
 }
