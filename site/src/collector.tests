@@ -91,7 +91,8 @@ test "the target shows from the shadow to the thump, and a pause uses none of he
   expect tab.count(css(".gold")) == 0 and commission(tab) == "Bull’s-eye won!"
 }
 
-test "the offices whose notes said that she won have the seals, and keep them after a reload" {
+test "the offices whose notes said that she won have the seals, and keep them after a reload"
+    with Random = player.Luck { number: 1 } {
   set_time_limit(5m)
 
   tab = player.start_game()
