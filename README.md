@@ -2,7 +2,7 @@
 
 A vain duchess lives on a stamp that's being forwarded through six post offices. Keep her face clean while the stamp gets cancelled. A journey takes a minute or two, and ends with an envelope that you can zoom into and save. The browser keeps only the last one, which you can open from the first screen. A reload abandons a journey that's under way.
 
-It fits every window of at least 320 by 360 pixels, or of at least 568 by 320. The last screen opens with the whole envelope in view, at least 290 pixels wide. Until it's zoomed, the zoom buttons cover none of its stamp, address or seals. The valuation may need scrolling.
+It fits every window of at least 320 by 360 pixels, or of at least 568 by 320. In all of them the stamp with its paper is at least 180 pixels wide and holds still, and the office, its date, the commission, her poise, the ink, the quota and Pause can be read without scrolling. The map, the mirror, her remarks and the clerk's picture may go to make room. The last screen opens with the whole envelope in view, at least 290 pixels wide. Until it's zoomed, the zoom buttons cover none of its stamp, address or seals. The valuation may need scrolling.
 
 It's written in Stet, whose pages are experimental, and has only been tried in Chromium.
 
@@ -94,7 +94,7 @@ The letter:
 - Pausing, saving, and keeping the last envelope and the best offer.
 - That an offer is worked out from the journey's own poise, close shaves, offices without the clerk and ink.
 - Turning a count of days into a date.
-- What's drawn. Page tests play whole journeys, and check the envelope's marks, towns and dates against what they saw on the way, the seals, and each of her five final expressions. They also measure the first screen, the desk, the collector's note, the island's slip and the last screen in windows of many shapes, and the lettering on the island's date circle.
+- What's drawn. Page tests play whole journeys, and check the envelope's marks, towns and dates against what they saw on the way, the seals, and each of her five final expressions. They also measure the first screen, the desk, the collector's note, the island's slip and the last screen in windows of many shapes, and the lettering on the island's date circle. They do that in the one serif font that the test's machine picks.
 - That what's drawn can be seen. test/pixels.py, which needs Python 3 and Chromium, reads ten screenshots. It looks for the outline and the ink of every die, the green ring on paper and over her wig, the target and the wreath, the ink under the clerk's stamper, the "+200" in front of a rising stamper, and her mouth under the stains on the envelope.
 
 The sounds are only checked to run without an error. Nobody has listened to them.

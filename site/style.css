@@ -73,6 +73,10 @@ h1, h2, p { margin: 0; }
   .desk { grid-template-rows: 1fr auto 1fr; }
 }
 
+@media (orientation: landscape) and (max-width: 700px) {
+  .desk { gap: 6px; }
+}
+
 /* In the lowest windows, the commission takes the map's place. */
 @media (orientation: landscape) and (max-height: 380px) {
   .desk {
@@ -92,6 +96,23 @@ h1, h2, p { margin: 0; }
   }
 
   .blotter { justify-self: center; width: var(--stage-width); }
+}
+
+/* A window that's both narrow and low has the commission on top, and one column of panels. */
+@media (max-width: 567px) and ((max-height: 520px) or (orientation: landscape)) {
+  .desk {
+    --panel-width: max(112px, 28vw);
+    --stage-width: min(100vw - 18px - var(--panel-width), (100dvh - 60px) * 540 / 640);
+    grid-template:
+      "commission commission" auto
+      "stamp itinerary" auto
+      "stamp mirror" auto
+      "stamp gauge" auto
+      "stamp buttons" auto / var(--stage-width) var(--panel-width);
+    gap: 6px;
+    width: auto;
+    margin: -6px;
+  }
 }
 
 @media (prefers-reduced-motion: reduce) {

@@ -110,7 +110,7 @@ pub fn sealed_towns(tab: BrowserTab) -> List<Text> {
 
 // Windows of every shape that README.md allows, with sizes on each side of the styles' breaks.
 pub fn every_window() -> List<(Int, Int)> {
-  widths = [320, 360, 412, 500, 567, 568, 664, 801, 901, 1001, 1920]
+  widths = [320, 360, 412, 500, 567, 568, 701, 801, 901, 1001, 1920]
   heights = [320, 360, 381, 430, 480, 520, 521, 541, 620, 700, 1100]
   widths
     .flat_map(width => heights.map(height => (width, height)))
