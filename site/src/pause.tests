@@ -15,6 +15,16 @@ test "a pause holds a falling mark in the air" {
   expect tab.count(css(".outline")) == 0 and tab.count(css(".ink .print")) == 1
 }
 
+test "P pauses with Shift held, but not with Ctrl" {
+  (keys, pauses) = each(("shift+p", true), ("ctrl+p", false))
+  tab = start_game()
+  wait_for(tab, ".outline")
+  tab.press(keys)
+  wait(2s)
+  expect tab.is_visible(role(:dialog)) == pauses
+  expect tab.texts(css(".poise b")) == [if pauses { "100" } else { "80" }]
+}
+
 test "leaving the tab pauses the game, and lets go of a held key" {
   tab = start_game()
   tab.key_down("right")
