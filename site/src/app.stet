@@ -1,4 +1,3 @@
-import widgets/shortcuts
 import ./collector { Commission }
 import ./ending { Ending }
 import ./notices { Notices }
@@ -42,17 +41,14 @@ view Desk() {
   </div>
 }
 
-const pause_keys = [
-  shortcuts.Command { id: 0, label: "Pause", keys: "p" },
-  shortcuts.Command { id: 1, label: "Pause", keys: "escape" },
-]
-
-var listener = shortcuts.Listener()
-
 fn press(event: KeyEvent) {
   if session.screen != :playing or event.ctrl or event.meta or event.alt { return }
   if pause.swallow_repeat(event) { return }
-  if @listener.press(event, pause_keys) is not none { session.pause() }
+  if pause.is_pause_key(event) {
+    event.prevent_default()
+    session.pause()
+  }
+
   if steering.direction_of(event.code) is not none {
     event.prevent_default()
     session.press_key(event.code)

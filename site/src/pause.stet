@@ -1,6 +1,7 @@
 // The pause button, and the options behind it.
 import icons { Icon }
 import widgets/dialog
+import widgets/shortcuts
 import ./saved
 import ./session
 
@@ -13,6 +14,8 @@ pub view Pause() {
   </div>
   if session.is_paused { <Options/> }
 }
+
+pub fn is_pause_key(event: KeyEvent) -> Bool { shortcuts.keys_of(event) is some("p" | "escape") }
 
 // Escape and Enter can each both begin a pause and end one, so their repeats would flick it on and
 // off. This returns true if the event was one of those.
