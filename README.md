@@ -15,7 +15,7 @@ It's written in Stet, whose pages are experimental, and has only been tried in C
 
 ## How to play
 
-Steer with the mouse, the arrow keys or WASD, or drag with a finger. P or Escape pauses, and there you can turn off the sound, or the green ring that points out a safe spot.
+Steer with the mouse, the arrow keys or WASD, or drag with a finger. P or Escape pauses, and there you can turn off the sound, or the green ring that points out a safe spot. P is any key that types p or P, or the key in its usual place if that types a letter of another alphabet. It doesn't pause with Ctrl, Alt or Command.
 
 - **The mouse** steers over the stamp and the paper around it. When it leaves, she heads for the place in her frame that's nearest to where it's first seen outside. It then doesn't steer until it's back.
 - **The keys** forgive letting go up to 100 ms late. That help comes only after a key has steered her toward the ring or the gold that's showing, and once the keys are all up with her within 45 units of it on each axis. So it never fights a held key or exceeds her usual speed. A fresh press that leads away cancels it, as does a pause. There's none with the ring turned off, and the mouse and a finger get none.

@@ -47,9 +47,7 @@ fn press(event: KeyEvent) {
   if pause.is_pause_key(event) {
     event.prevent_default()
     session.pause()
-  }
-
-  if steering.direction_of(event.code) is not none {
+  } else if steering.direction_of(event.code) is not none {
     event.prevent_default()
     session.press_key(event.code)
   }

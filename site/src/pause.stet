@@ -1,5 +1,6 @@
 // The pause button, and the options behind it.
 import icons { Icon }
+import unicode
 import widgets/dialog
 import widgets/shortcuts
 import ./saved
@@ -15,7 +16,20 @@ pub view Pause() {
   if session.is_paused { <Options/> }
 }
 
-pub fn is_pause_key(event: KeyEvent) -> Bool { shortcuts.keys_of(event) is some("p" | "escape") }
+// A layout in another alphabet has no p, so the key in P's usual place stands in for it.
+pub fn is_pause_key(event: KeyEvent) -> Bool {
+  if event.ctrl or event.alt or event.meta { return false }
+  shortcuts.keys_of(event) is some("p" | "shift+p" | "escape")
+    or event.code == "KeyP" and has_other_alphabet(event.key)
+}
+
+fn has_other_alphabet(typed: Str) -> Bool {
+  for c in typed.chars {
+    if unicode.is_letter(c) and unicode.script(c) is not :latin | :common { return true }
+  }
+
+  false
+}
 
 // Escape and Enter can each both begin a pause and end one, so their repeats would flick it on and
 // off. This returns true if the event was one of those.
