@@ -9,10 +9,6 @@ It's written in Stet, whose pages are experimental, and has only been tried in C
     stet run --watch    # serves it at http://127.0.0.1:8080, and needs Node 22.15 or later
     stet prove --thorough && stet test --thorough --scripts
 
-## A question for the owner
-
-**May the crossing to the Isle of Sulk always take at least five days?** Its date has to be five days behind, and SPEC.md says that postmark dates never go backward. After a crossing of two to four days, the island would date the letter before Mirage Wells did. So those crossings, three in ten, now take five days, and the two offices then give the same date. The alternative is to keep them, and have the island be less than five days behind on those letters.
-
 ## How to play
 
 Steer with the mouse, the arrow keys or WASD, or drag with a finger. P or Escape pauses, and there you can turn off the sound, or the green ring that points out a safe spot. P is any key that types p or P, or the key in its usual place if that types a letter of another alphabet. It doesn't pause with Ctrl, Alt or Command.
@@ -36,9 +32,9 @@ At each office the collector has one commission, which she's free to ignore. Eve
 - **Pose.** With the outlines of the office's first round, a gold wreath appears on clean room, at least 80 units from the green ring. It's won if her face is within 15 units of it at the thump.
 - **Obliterator.** It's won if the clerk returns to that office and she dodges his first try. The office still forfeits its 100 crowns. If he stays away, it's missed when the ink is passed.
 
-There's one chance at each, and missing costs nothing. None is won if her face takes ink at the deciding thump, even a splash. The shadow or the outlines wait until she could have reached the gold, whether or not she tries. If there's no fair place for it, the commission is withdrawn, unpaid. Gold shows even when the ring is off. A note by the stamp says what to do, and then how it went.
+There's one chance at each, and missing costs nothing. None is won if her face takes ink at the deciding thump, even a splash. The shadow or the outlines wait until she could have reached the gold, whether or not she tries. If there's no fair place for it, the commission is withdrawn, unpaid. Gold shows even when the ring is off. Gold that's only nearly hit may be lost. A note by the stamp says what to do, and then how it went. The clerk's verdict may cover a win's "+200".
 
-The letter takes 2 to 11 days from one office to the next, but at least five to the Isle of Sulk. The island keeps Sulk Time, which is always five days behind the mainland's calendar. That's the date on its date circle, its arrival slip, the list of offices and its line of the address. The circle and the address add "S.T.", and the slip explains it. The other offices keep the mainland's calendar, and "Delivered after" counts the days that really passed. An envelope that was kept before Sulk Time has its old dates, and no "S.T.".
+The letter takes 2 to 11 days from one office to the next, but at least five to the Isle of Sulk. The island keeps Sulk Time, which is always five days behind the mainland's calendar. That's the date on its date circle, its arrival slip, the list of offices and its line of the address. The circle and the address add "S.T.", and the slip explains it. Other marks may cover the circle's date. The other offices keep the mainland's calendar, and "Delivered after" counts the days that really passed. An envelope that was kept before Sulk Time has its old dates, and no "S.T.".
 
 At the end the collector offers 10 crowns for each point of poise, 100 for each office that didn't need the clerk, 20 for each close shave, and 200 for each commission won. Each office where she won has a gold seal on the envelope. Every letter is delivered, but if the stamp arrives under 50% inked, that sum is multiplied by the percentage, divided by 50 and rounded down. The last screen then shows what was taken off, and the best offer counts the reduced sum. A kept envelope is valued in the same way whenever it's opened, which never changes the best offer. One that was kept before there were commissions has no seals, and no line for them.
 
@@ -91,7 +87,7 @@ The letter:
 - That Sulk Time changes neither the marks nor the offer, in three journeys that were recorded before it, and that older envelopes keep their dates.
 - That a mark which gives way finds bare paper.
 - That the keys' help is enough. In 20 journeys, letting go 60 or 100 ms late inks a player who follows the ring in at most 2 rounds in 100. One who goes for the gold wins at least 80% of it at 100 ms, 90% at 60 ms, and all of it on time. Also that a fresh press cancels the help, and that it never inks a face that the keys left on clean paper.
-- Pausing, saving, and keeping the last envelope and the best offer.
+- Which keys pause, the rest of pausing, saving, and keeping the last envelope and the best offer.
 - That an offer is worked out from the journey's own poise, close shaves, offices without the clerk and ink.
 - Turning a count of days into a date.
 - What's drawn. Page tests play whole journeys, and check the envelope's marks, towns and dates against what they saw on the way, the seals, and each of her five final expressions. They also measure the first screen, the desk, the collector's note, the island's slip and the last screen in windows of many shapes, and the lettering on the island's date circle. They do that in the one serif font that the test's machine picks.
