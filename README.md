@@ -2,7 +2,7 @@
 
 A vain duchess lives on a stamp that's being forwarded through six post offices. Keep her face clean while the stamp gets cancelled. A journey takes a minute or two, and ends with an envelope that you can zoom into and save. The browser keeps only the last one, which you can open from the first screen. A reload abandons a journey that's under way.
 
-It fits every window of at least 320 by 360 pixels, or of at least 568 by 320. In all of them the stamp with its paper is at least 180 pixels wide and holds still, and the office, its date, the commission, her poise, the ink, the quota and Pause can be read without scrolling. The map, the mirror, her remarks and the clerk's picture may go to make room. The last screen opens with the whole envelope in view, at least 290 pixels wide. Until it's zoomed, the zoom buttons cover none of its stamp, address or seals. The valuation may need scrolling.
+It fits every window of at least 320 by 360 pixels, or of at least 568 by 320. In all of them the stamp with its paper is at least 180 pixels wide and doesn't shift during a visit, and the office, its date, the commission, her poise, the ink, the quota and Pause can be read without scrolling. The map, the mirror, her remarks and the clerk's picture may go to make room. The last screen opens with the whole envelope in view, at least 290 pixels wide. Until it's zoomed, the zoom buttons cover none of its stamp, address or seals. The valuation may need scrolling.
 
 It's written in Stet, whose pages are experimental, and has only been tried in Chromium.
 
@@ -55,7 +55,7 @@ Marks and dodging:
   - The keys get her within 3 units of it on each axis in the same time, if they're held toward it and each is let go the moment she's that near.
 - **Marks are aimed at her, but spare her room.** Her room is the clean spots of a grid, and each round tries to leave a reserve of them. A round's first mark is centered on her face if that leaves the reserve, or takes no room at all. It goes off center only to leave more room. It then still touches her face, unless it can't do that and leave her a spot. The clerk's mark is placed in the same way, but where he aims is only tested.
 - **Nothing moves her unasked.** The keys' help comes only after a key has taken her nearer the ring or the gold, and ends with the ring's outlines, the wreath or the target's shadow. There's none with the ring turned off, and it never overrides a key, the mouse or a finger. It only heads her for that place, from within 45 units on each axis, and for the ring only while ink or an outline touches her face.
-- **Help that's earned at the gold does come,** unless the ring could help too and is at least as near, and then the ring gets her. For a wreath, that holds whenever she has time to wade there. Judging whether a quicker dash would win it is only tested.
+- **Help that's been earned at the gold does come,** once the keys are up with her within 45 units of it, unless the ring could help too and is at least as near, and then the ring gets her. From clean paper to a wreath, that holds whenever she has time to wade there. That a key does earn the help, and judging whether a quicker dash would win the wreath, are only tested.
 - **A pause keeps the place that the mouse or a finger was sending her to,** and lets go of the keys and their help. What the page makes of the mouse's moves meanwhile is only tested.
 - **Ink stays where it lands.** A journey starts with none, and no mark or stain is ever moved or removed. Her face takes ink only when marks land, and then just if some ink touches it.
 - **The clerk returns only when the measured ink falls short,** and then he always does, unless he's had his three tries at that office. Each time he lands his obliterator, which nobody else uses.
