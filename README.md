@@ -2,7 +2,7 @@
 
 A vain duchess lives on a stamp that's being forwarded through six post offices. Keep her face clean while the stamp gets cancelled. A journey takes a minute or two, and ends with an envelope that you can zoom into and save. The browser keeps only the last one, which you can open from the first screen. A reload abandons a journey that's under way.
 
-It fits every window of at least 320 by 360 pixels, or of at least 568 by 320. In all of them the stamp with its paper is at least 180 pixels wide and doesn't shift during a visit, and the office, its date, the commission, her poise, the ink, the quota and Pause can be read without scrolling. The map, the mirror, her remarks and the clerk's picture may go to make room. The last screen opens with the whole envelope in view, at least 290 pixels wide. Until it's zoomed, the zoom buttons cover none of its stamp, address or seals. The valuation may need scrolling.
+It fits every window of at least 320 by 360 pixels, or of at least 568 by 320, when its font is Liberation Serif, as it is in the tests. A wider font may need scrolling. In all of those windows the stamp with its paper is at least 180 pixels wide and doesn't shift during a visit, and the office, its date, the commission, her poise, the ink, the quota and Pause can be read without scrolling. The map, the mirror, her remarks and the clerk's picture may go to make room. The last screen opens with the whole envelope in view, at least 290 pixels wide. Until it's zoomed, the zoom buttons cover none of its stamp, address or seals. The valuation may need scrolling.
 
 It's written in Stet, whose pages are experimental, and has only been tried in Chromium.
 
