@@ -400,3 +400,42 @@ test "where there's room, the envelope is as large as ever" {
   tab.resize(width, height)
   expect tab.bounding_box(css("#cover")).width.round() >= least
 }
+
+test "zooming doubles the envelope and can be undone, and doesn't change the saved picture" {
+  tab = open_kept(4, 11, 47)
+  tab.set_reduced_motion(true)
+  tab.resize(1280, 720)
+  expect tab.bounding_box(css("#cover")).width.round() == 896.0
+  unzoomed = look_and_save(tab).1
+
+  tab.click("Zoom in")
+  expect tab.bounding_box(css("#cover")).width.round() == 1792.0
+  expect look_and_save(tab).1 == unzoomed
+
+  tab.click("Show all")
+  expect tab.bounding_box(css("#cover")).width.round() == 896.0
+}
+
+test "one office, one close shave and one commission are each in the singular" {
+  tab = open_kept(1, 1, 60, seals: [2])
+  expect tab.texts(css("dt"))[..4]
+    == ["Poise of 100", "1 office without the clerk", "1 close shave", "1 commission"]
+  expect tab.texts(css("dd")) == ["1,000", "100", "20", "200", "1,320 crowns"]
+}
+
+test "an envelope that's cut short isn't offered, and spoils neither the best offer nor the next" {
+  set_time_limit(4m)
+
+  tab = open_tab("/")
+  tab.store(:local, "dodging-the-postmark", `{"has_sound":false,"best_offer":1234}`)
+  tab.store(:local, "dodging-the-postmark-envelope", `{"letter":`)
+  tab.reload()
+  expect not tab.is_visible("See your last envelope")
+
+  tab.set_frame_rate(10)
+  tab.click("Post the letter")
+  wait(3m)
+  expect tab.texts(css(".best")) == ["Your best offer is 1,234 crowns."]
+  tab.reload()
+  expect tab.is_visible("See your last envelope")
+}

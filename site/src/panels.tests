@@ -25,6 +25,24 @@ test "a direct hit shows in her mirror, and costs her 20" {
   expect tab.count(css(".mirror .stains .die-date_circle")) == 1
 }
 
+fn clerk_picture(tab: BrowserTab) -> Text? { tab.attribute(css(".clerk"), "data-temper") }
+
+test "if she never moves she's queasy, and the clerk is irate just while he's there" {
+  tab = start_game()
+  wait_for(tab, ".thump")
+  wait_for(tab, ".stalker")
+  expect player.expression(tab, ".head") == "queasy" and clerk_picture(tab) == "suspicious"
+  expect player.expression(tab, ".mirror") == "queasy"
+
+  wait_for(tab, ".stalker .arm")
+  expect clerk_picture(tab) == "irate"
+  expect tab.texts(css(".mirror q")) == ["Unhand that stamp, you horrid little man!"]
+
+  wait_for(tab, ".arrival")
+  expect tab.texts(css(".arrival b")) == ["Port Drizzle"] and clerk_picture(tab) == "suspicious"
+  expect tab.texts(css(".mirror q")) == ["This damp will be the death of my wig."]
+}
+
 test "the map and the itinerary follow the letter, and agree with its postmarks" {
   tab = start_game()
   expect tab.count(css(".traveled")) == 0 and tab.texts(css("time")) == ["28 Mar"]
@@ -161,4 +179,25 @@ test "where there's room, the stamp is as large as ever" {
   tab = start_game()
   tab.resize(width, height)
   expect tab.bounding_box(css(".stage")).width.round() >= least
+}
+
+test "the stamp has its size on each side of a change of layout" {
+  tab = start_game()
+  for (width, height, stamp_width) in [
+    (500, 520, 342), (500, 521, 190), (567, 520, 388), (568, 520, 295), (390, 800, 366),
+    (1920, 1080, 891),
+  ] {
+    tab.resize(width, height)
+    expect tab.bounding_box(css(".stage")).width.round() == F64(stamp_width)
+  }
+}
+
+test "the map and her picture in the mirror go just when there's no room for them" {
+  (selector, without, within) =
+    each((".chart", (700, 380), (700, 381)), (".reflection", (800, 480), (801, 480)))
+  tab = start_game()
+  for ((width, height), is_shown) in [(without, false), (within, true)] {
+    tab.resize(width, height)
+    expect tab.is_visible(css(selector)) == is_shown
+  }
 }

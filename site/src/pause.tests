@@ -1,4 +1,4 @@
-import test_tabs { css, role, wait }
+import test_tabs { css, open_tab, role, wait }
 import ./player { Luck, head, start_game, wait_for }
 
 with test_tabs
@@ -76,6 +76,41 @@ test "after a pause she goes on to the ring, where the mouse is resting"
   tab.press(key)
   wait_for(tab, ".thump")
   expect head(tab) == (300.0, 218.0) and tab.texts(css(".poise b")) == ["100"]
+}
+
+test "on the first screen, neither the keys nor a change of tab pauses or steers the journey" {
+  tab = open_tab("/")
+  tab.store(:local, "dodging-the-postmark", `{"has_sound":false}`)
+  tab.press("p")
+  tab.press("left")
+  tab.hide()
+  tab.show()
+  expect not tab.is_visible(role(:dialog))
+
+  tab.click("Post the letter")
+  expect not tab.is_visible(role(:dialog))
+  wait(4s)
+  expect tab.count(css(".outline")) == 1 and head(tab) == (230.0, 290.0)
+}
+
+test "a key that's tapped during a pause doesn't take over from the mouse" {
+  tab = start_game()
+  player.point_at(tab, 300.0, 218.0)
+  tab.press("p")
+  expect head(tab) == (230.0, 290.0)
+  tab.press("left")
+  tab.press("escape")
+  wait(1s)
+  expect head(tab) == (300.0, 218.0)
+}
+
+test "a key that goes down during a pause doesn't steer afterward" {
+  tab = start_game()
+  tab.press("p")
+  tab.key_down("left")
+  tab.press("escape")
+  wait(1s)
+  expect not tab.is_visible(role(:dialog)) and head(tab) == (230.0, 290.0)
 }
 
 test "Escape ends a pause, and the keys steer again" {

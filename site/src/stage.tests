@@ -33,6 +33,19 @@ test "a tap that falls between two frames still nudges her" {
   expect head(tab) == (227.0, 290.0)
 }
 
+test "a key doesn't steer with Ctrl, Alt or Command, but does with Shift" {
+  tab = start_game()
+  for chord in ["ctrl+left", "alt+a", "meta+d"] {
+    tab.press(chord)
+    wait(300ms)
+    expect head(tab) == (230.0, 290.0)
+  }
+
+  tab.press("shift+left")
+  wait(300ms)
+  expect head(tab) == (227.0, 290.0)
+}
+
 test "she goes to the mouse, until a key takes over" {
   tab = start_game()
   player.point_at(tab, 100.0, 400.0)
