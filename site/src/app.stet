@@ -3,6 +3,7 @@ import ./ending { Ending }
 import ./notices { Notices }
 import ./panels { InkGauge, Itinerary, Mirror }
 import ./pause { Pause }
+import ./pointers { MouseWatcher }
 import ./rules/game { Game }
 import ./session
 import ./stage { Stage }
@@ -23,12 +24,7 @@ view Page() {
 }
 
 view Desk() {
-  <div
-    class="desk"
-    on.pointerenter={stage.watch_mouse(event)}
-    on.pointermove={stage.watch_mouse(event)}
-    on.pointerleave={stage.watch_mouse(event)}
-  >
+  <MouseWatcher class="desk">
     <Itinerary/>
     <div class="blotter">
       <Stage/>
@@ -38,7 +34,7 @@ view Desk() {
     <Mirror/>
     <InkGauge/>
     <Pause/>
-  </div>
+  </MouseWatcher>
 }
 
 fn press(event: KeyEvent) {

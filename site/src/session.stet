@@ -1,4 +1,5 @@
 // The game that's being played, and the clock that drives it.
+import ./pointers
 import ./rules/appraisal
 import ./rules/frame
 import ./rules/game { Game }
@@ -23,9 +24,6 @@ var clock = Pace()
 
 pub live follows_mouse = @controls.follows_mouse()
 
-// During the present pause, the mouse that's steering her has moved to this point of the paper.
-var moved_mouse: (F64, F64)? = none
-
 // Frames fall between ticks, so she's drawn this far along from where the tick before left her.
 var last_head = frame.sitting
 live tick_fraction = @clock.tick_fraction()
@@ -40,7 +38,6 @@ fn between(from: Int, to: Int) -> F64 { (F64(from) + F64(to - from) * @tick_frac
 pub fn start() {
   @journey = Game(Random.below(1 << 32))
   @controls = Steering()
-  @moved_mouse = none
   @applause_left = 0
   @last_head = @journey.head
   @screen = :playing
@@ -55,7 +52,7 @@ pub fn pause() {
 
 pub fn resume() {
   @is_paused = false
-  if @moved_mouse.take() is some((x, y)) { point_at(x, y) }
+  pointers.resume()
   sound.wake()
 }
 
@@ -77,8 +74,6 @@ pub fn point_at(x: F64, y: F64) {
 pub fn drag_by(across: F64, down: F64) {
   if not @is_paused { @controls.drag_by(@journey.head, across, down) }
 }
-
-pub fn move_mouse_in_pause(point: (F64, F64)?) { @moved_mouse = point }
 
 task play {
   run while @screen == :playing and not @is_paused

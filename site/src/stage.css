@@ -1,6 +1,5 @@
 .stage { overflow: hidden; border-radius: 3px; background: var(--manila); box-shadow: var(--lifted); }
 svg { will-change: transform; }
-.pad { cursor: crosshair; touch-action: none; }
 
 .peril { fill: none; stroke: var(--alarm); stroke-width: 4; }
 

@@ -1,0 +1,1 @@
+.pad { cursor: crosshair; touch-action: none; }
