@@ -1,4 +1,5 @@
 @import "stet/look";
+@import "./layouts.css";
 
 @palette { color: #ab3550; gray: warm }
 
@@ -55,65 +56,6 @@ h1, h2, p { margin: 0; }
 
 .chart { width: 100%; max-height: 28dvh; background: #c4dcd8; }
 .letter-token { transition: translate 1.4s ease-in-out; }
-
-.desk {
-  --stage-width: min(52vw, (100dvh - 24px) * 540 / 640);
-  display: grid;
-  grid-template:
-    "itinerary stamp commission" auto
-    "itinerary stamp mirror" auto
-    "buttons stamp gauge" auto / minmax(0, 17.5rem) var(--stage-width) minmax(0, 17.5rem);
-  gap: 1rem;
-}
-
-.blotter { grid-area: stamp; position: relative; align-self: center; container-type: inline-size; }
-
-/* Where there's height to spare, it goes above and below the panels. */
-@media (orientation: landscape) and ((min-height: 700px) or ((min-height: 481px) and (max-width: 1000px))) {
-  .desk { grid-template-rows: 1fr auto 1fr; }
-}
-
-@media (orientation: landscape) and (max-width: 700px) {
-  .desk { gap: 6px; }
-}
-
-/* In the lowest windows, the commission takes the map's place. */
-@media (orientation: landscape) and (max-height: 380px) {
-  .desk {
-    grid-template-areas: "commission stamp mirror" "itinerary stamp mirror" "buttons stamp gauge";
-    row-gap: 6px;
-  }
-
-  .chart { display: none; }
-}
-
-@media (orientation: portrait) {
-  .desk {
-    --stage-width: min(100vw - 24px, (100dvh - 296px) * 540 / 640);
-    grid-template: "itinerary buttons" "gauge gauge" "commission commission" "stamp stamp" "mirror mirror" / 1fr auto;
-    gap: 6px;
-    width: min(100%, max(22rem, var(--stage-width)));
-  }
-
-  .blotter { justify-self: center; width: var(--stage-width); }
-}
-
-/* A window that's both narrow and low has the commission on top, and one column of panels. */
-@media (max-width: 567px) and ((max-height: 520px) or (orientation: landscape)) {
-  .desk {
-    --panel-width: max(112px, 28vw);
-    --stage-width: min(100vw - 18px - var(--panel-width), (100dvh - 60px) * 540 / 640);
-    grid-template:
-      "commission commission" auto
-      "stamp itinerary" auto
-      "stamp mirror" auto
-      "stamp gauge" auto
-      "stamp buttons" auto / var(--stage-width) var(--panel-width);
-    gap: 6px;
-    width: auto;
-    margin: -6px;
-  }
-}
 
 @media (prefers-reduced-motion: reduce) {
   * { animation: none !important; transition: none !important; }

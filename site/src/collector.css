@@ -35,25 +35,3 @@ b { display: block; font-size: 1.1em; }
 @keyframes press {
   from { opacity: 0; scale: 3; }
 }
-
-@media (orientation: portrait) {
-  .commission { height: 42px; padding: 0 0.4rem; gap: 0.4rem; border-width: 2px; font-size: 14px; }
-  .won svg { width: 32px; }
-  b { display: inline; font-size: 1em; }
-}
-
-@media (orientation: landscape) and ((max-height: 540px) or (max-width: 1000px)) {
-  .commission { height: 88px; padding: 0 0.35rem; gap: 0.4rem; border-width: 2px; font-size: 14px; }
-  .won svg { width: 18%; }
-}
-
-@media (orientation: landscape) and (max-width: 700px) {
-  .commission { height: 104px; }
-  b { font-size: 1em; }
-}
-
-@media (max-width: 567px) and ((max-height: 520px) or (orientation: landscape)) {
-  .commission { height: 42px; padding: 0 0.4rem; }
-  .won svg { width: 32px; }
-  b { display: inline; font-size: 1em; }
-}

@@ -13,7 +13,7 @@ import ./world { Place }
 pub view Itinerary() {
   live letter = session.journey.letter
 
-  <section class="sheet itinerary" aria-label="The route">
+  <section class="sheet panel itinerary" aria-label="The route">
     <p class="kicker">"Office {@letter.office + 1} of {Place.all.size}"</p>
     <Chart office={@letter.office}/>
     <ol>
@@ -38,7 +38,7 @@ fn day_at(office: Int) -> Int? {
 pub view Mirror() {
   live poise = session.journey.face.poise
 
-  <section class="sheet mirror" aria-label="Her mirror">
+  <section class="sheet panel mirror" aria-label="Her mirror">
     <div class="likeness">
       <Reflection
         face={session.journey.face}
@@ -69,7 +69,11 @@ pub view InkGauge() {
   live inked = session.journey.inked
   live quota = session.journey.quota()
 
-  <section class="sheet gauge" class.enough={not session.journey.is_short()} aria-label="The ink">
+  <section
+    class="sheet panel gauge"
+    class.enough={not session.journey.is_short()}
+    aria-label="The ink"
+  >
     <svg viewBox="-60 -62 120 120" aria-hidden="true"><Clerk temper={temper()}/></svg>
     <div class="reading">
       <p>"Stamp inked " <b>"{@inked}%"</b></p>

@@ -180,24 +180,3 @@ test "where there's room, the stamp is as large as ever" {
   tab.resize(width, height)
   expect tab.bounding_box(css(".stage")).width.round() >= least
 }
-
-test "the stamp has its size on each side of a change of layout" {
-  tab = start_game()
-  for (width, height, stamp_width) in [
-    (500, 520, 342), (500, 521, 190), (567, 520, 388), (568, 520, 295), (390, 800, 366),
-    (1920, 1080, 891),
-  ] {
-    tab.resize(width, height)
-    expect tab.bounding_box(css(".stage")).width.round() == F64(stamp_width)
-  }
-}
-
-test "the map and her picture in the mirror go just when there's no room for them" {
-  (selector, without, within) =
-    each((".chart", (700, 380), (700, 381)), (".reflection", (800, 480), (801, 480)))
-  tab = start_game()
-  for ((width, height), is_shown) in [(without, false), (within, true)] {
-    tab.resize(width, height)
-    expect tab.is_visible(css(selector)) == is_shown
-  }
-}

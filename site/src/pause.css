@@ -2,8 +2,3 @@
 .pause button { background: var(--manila); color: var(--soot); }
 .pause p { color: var(--manila); font-size: 0.95rem; font-style: italic; text-align: center; }
 h2 { font-size: 1.4rem; font-style: italic; }
-
-@media (orientation: portrait), (max-height: 540px), (max-width: 1000px) {
-  .pause button { height: 3.2rem; }
-  .pause p { display: none; }
-}
