@@ -1,5 +1,6 @@
 import test_tabs { BrowserTab, css, wait }
 import ./player { commission, start_with, wait_for }
+import ./windows { few_windows, is_in_window, is_inside }
 
 with test_tabs
 
@@ -147,26 +148,19 @@ test "a win brings sparks, a seal and a fanfare, and its note still fits" {
   expect tab.count(css(".applause")) == 0
 
   tab.set_reduced_motion(true)
-  for (width, height) in windows { expect can_be_read(tab, width, height) }
+  for (width, height) in few_windows { expect can_be_read(tab, width, height) }
 }
 
-const windows = [(320, 568), (800, 390), (1280, 720), (568, 320)]
-
-// Whether all of its words are on the note, in the window and off the stamp's paper.
+// Whether all of its words are on the note, which is in the window, and beside or above the stamp.
 fn can_be_read(tab: BrowserTab, width: Int, height: Int) -> Bool {
   tab.resize(width, height)
-  (note, words) = (tab.bounding_box(css(".commission")), tab.bounding_box(css(".commission p")))
-  stage = tab.bounding_box(css(".stage"))
+  (note, stage) = (tab.bounding_box(css(".commission")), tab.bounding_box(css(".stage")))
 
-  min(note.x, note.y) >= 0.0
-    and note.x + note.width <= F64(width)
-    and note.y + note.height <= F64(height)
-    and note.y <= words.y
-    and words.y + words.height <= note.y + note.height
+  is_in_window(note, width, height)
+    and is_inside(tab.bounding_box(css(".commission p")), note)
     and not tab.overflows_horizontally(css(".commission"))
-    and (note.x >= stage.x + stage.width
-      or note.x + note.width <= stage.x
-      or note.y + note.height <= stage.y)
+    and not note.overlaps(stage)
+    and note.y < stage.y + stage.height
 }
 
 test "the commission can be read in every round, and doesn't cover the stamp" {
@@ -175,7 +169,7 @@ test "the commission can be read in every round, and doesn't cover the stamp" {
   tab = start_with(each("Bull’s-eye", "Pose", "Obliterator"))
   for _ in 0..4 {
     wait_for(tab, ".outline")
-    for (width, height) in windows { expect can_be_read(tab, width, height) }
+    for (width, height) in few_windows { expect can_be_read(tab, width, height) }
     wait_for(tab, ".thump")
   }
 }

@@ -1,6 +1,7 @@
 import test_tabs { BrowserTab, css, open_blank_tab, open_tab, wait }
 import ./art/duchess { Expression }
 import ./player { start_game, wait_for }
+import ./windows { is_in_window, windows_of_every_shape }
 
 with test_tabs
 
@@ -330,17 +331,10 @@ test "the envelope arrives in sight on a phone that's held sideways" {
   expect cover.y >= 0.0 and cover.y + cover.height <= 390.0
 }
 
-test "on a small phone that's held sideways, the envelope isn't a thumbnail" {
-  tab = open_kept(4, 11, 47, seals: [0, 1, 2, 3, 4, 5])
-  tab.set_reduced_motion(true)
-  tab.resize(568, 320)
-  expect tab.bounding_box(css("#cover")).width >= 290.0
-}
-
 // What's wrong with the last screen as it stands, if anything.
 fn envelope_fault(tab: BrowserTab, width: Int, height: Int) -> Str? {
   cover = tab.bounding_box(css("#cover"))
-  if not player.is_in_window(cover, width, height) { return "out of view" }
+  if not is_in_window(cover, width, height) { return "out of view" }
   if cover.width < 290.0 { return "too small" }
   if tab.overflows_horizontally(css("html, .sheet, dl")) { return "too wide" }
 
@@ -348,7 +342,7 @@ fn envelope_fault(tab: BrowserTab, width: Int, height: Int) -> Str? {
   kept_clear = tab.bounding_boxes(css("#cover .stamp > path, #cover text, #cover .seal, .sheet"))
   expect buttons.size == 3
   if buttons.any(button => kept_clear.any(box => box.overlaps(button))) { return "covered" }
-  if not buttons.all(button => player.is_in_window(button, width, height)) { return "no buttons" }
+  if not buttons.all(button => is_in_window(button, width, height)) { return "no buttons" }
   if cover.overlaps(tab.bounding_box(css(".sheet"))) { return "under the valuation" }
   none
 }
@@ -360,8 +354,12 @@ test "in a window of any shape, the envelope opens in view, large enough and unc
   tab = open_kept(4, 11, 47, seals: [0, 1, 2, 3, 4, 5])
   tab.set_reduced_motion(true)
   var faults = List<Text>()
-  for (width, height) in [(667, 375), (360, 370), (320, 568)] + player.every_window() {
+  for (width, height) in windows_of_every_shape() {
     tab.resize(width, height)
+    if tab.bounding_box(css("#cover")).width < 290.0 {
+      faults.push("{width} by {height}: too small once the window is resized")
+    }
+
     tab.reload()
     tab.click("See your last envelope")
     if envelope_fault(tab, width, height) is some(fault) {
@@ -389,7 +387,7 @@ test "in a small window a letter is delivered in view, and the offer and buttons
 
   tab.scroll_by(css(".kicker"), 0.0, 2000.0)
   for target in [css("dd.total"), "Post another", "Save the envelope"] {
-    expect player.is_in_window(tab.bounding_box(target), width, height)
+    expect is_in_window(tab.bounding_box(target), width, height)
   }
 }
 

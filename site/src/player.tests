@@ -1,5 +1,5 @@
 // Helpers that play the game by what's on the screen.
-import test_tabs { BoundingBox, BrowserTab, css, open_tab, wait }
+import test_tabs { BrowserTab, css, open_tab, wait }
 
 // Sound needs Chromium, which is much slower than the simulated browser.
 pub fn start_game(has_sound: Bool = false) -> BrowserTab {
@@ -106,24 +106,4 @@ pub fn walk_to(tab: BrowserTab, to_x: F64, to_y: F64, during: Str = ".outline") 
 
 pub fn sealed_towns(tab: BrowserTab) -> List<Text> {
   tab.texts(css(".forwarding:has(.seal) text:first-child"))
-}
-
-// Windows of every shape that README.md allows, with sizes on each side of the styles' breaks.
-pub fn every_window() -> List<(Int, Int)> {
-  widths = [320, 360, 412, 500, 567, 568, 701, 801, 901, 1001, 1920]
-  heights = [320, 360, 381, 430, 480, 520, 521, 541, 620, 700, 1100]
-  widths
-    .flat_map(width => heights.map(height => (width, height)))
-    .filter(((width, height)) => width >= 568 or height >= 360)
-}
-
-pub fn is_inside(box: BoundingBox, outer: BoundingBox) -> Bool {
-  outer.x <= box.x
-    and outer.y <= box.y
-    and box.x + box.width <= outer.x + outer.width
-    and box.y + box.height <= outer.y + outer.height
-}
-
-pub fn is_in_window(box: BoundingBox, width: Int, height: Int) -> Bool {
-  is_inside(box, BoundingBox { x: 0.0, y: 0.0, width: F64(width), height: F64(height) })
 }

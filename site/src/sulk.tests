@@ -1,7 +1,8 @@
 // The Isle of Sulk's calendar, wherever the page shows it. She never moves in these journeys, and
 // each one's luck was picked for its days on the way.
-import test_tabs { BrowserTab, css, open_tab, wait }
+import test_tabs { BoundingBox, BrowserTab, css, open_tab, wait }
 import ./player { Luck, start_game, wait_for }
+import ./windows { few_windows, is_inside }
 
 with test_tabs
 
@@ -144,12 +145,10 @@ test "an envelope from before Sulk Time opens with its old dates, however short 
   expect not saved_picture(tab).contains("S.T.")
 }
 
-const windows = [(320, 568), (800, 390), (1280, 720)]
-
 test "the island's year touches no other lettering, and stays within the inner ring" {
   tab = open_kept([0, 9, 18, 27, 38, 40], `,"calendar":"sulk_time"`)
   expect circled(tab)[1] == "30 APR / 1887 S.T."
-  for (width, height) in windows {
+  for (width, height) in few_windows {
     tab.resize(width, height)
     year = tab.bounding_box(css(".print:nth-child(5) .year"))
     others = tab.bounding_boxes(css(".print:nth-child(5) text:not(.year)"))
@@ -163,15 +162,14 @@ test "the island's year touches no other lettering, and stays within the inner r
 
 // How far down the stage the slip reaches in each window, in pixels. All of its words are on it.
 fn measure_slip(tab: BrowserTab) -> List<F64> {
-  windows.map(((width, height)) => {
+  few_windows.map(((width, height)) => {
     tab.resize(width, height)
     (slip, stage) = (tab.bounding_box(css(".arrival")), tab.bounding_box(css(".stage")))
-    expect slip.y >= 0.0 and stage.x <= slip.x and slip.x + slip.width <= stage.x + stage.width
+
+    // A tilted corner of it may rise above the paper.
+    expect is_inside(slip, BoundingBox { ..stage, y: 0.0, height: F64(height) })
     expect not tab.overflows_horizontally(css(".arrival, .arrival > *"))
-    for words in tab.bounding_boxes(css(".arrival *")) {
-      expect slip.x <= words.x and words.x + words.width <= slip.x + slip.width
-      expect slip.y <= words.y and words.y + words.height <= slip.y + slip.height
-    }
+    for words in tab.bounding_boxes(css(".arrival *")) { expect is_inside(words, slip) }
 
     slip.y + slip.height - stage.y
   })
