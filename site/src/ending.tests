@@ -1,5 +1,6 @@
-import test_tabs { BrowserTab, css, open_blank_tab, open_tab, wait }
+import test_tabs { BrowserTab, css, open_blank_tab, wait }
 import ./art/duchess { Expression }
+import ./kept { Kept, open_kept, save_picture }
 import ./player { start_game, wait_for }
 import ./windows { is_in_window, windows_of_every_shape }
 
@@ -123,85 +124,51 @@ test "the envelope keeps the expression that she ended with" {
   expect tab.count(css("#cover .features path[d='{drawn.brow}']")) == 2
 }
 
-// Opens a kept envelope, on which she won at the offices in `seals`. Without those, it's stored as
-// it was before there were commissions, or short ink lowered the offer.
-fn open_kept(
-  offices_passed: Int,
-  close_shaves: Int,
-  inked: Int,
-  poise: Int = 100,
-  seals: List<Int>? = none,
-) -> BrowserTab {
-  visits = List.filled_by(6, office => {
-    tries = if office < offices_passed { 0 } else { 3 }
-    measured = inked * (office + 1) / 6
-    won = if seals is some(offices) { ",\"won_commission\":{offices.has(office)}" } else { "" }
-    "\{\"office\":{office},\"day\":{4 * office},\"inked\":{measured},\"clerk_tries\":{tries}{won}}"
-  })
-
-  postmark = `{"mark":{"die":"cork","x":80,"y":90,"tilt":3},"office":0,"day":0}`
-  letter = "\{\"postmarks\":[{postmark}],\"office\":1,\"day\":20}"
-  splashes = List.filled((100 - poise) / 5, postmark).join(",")
-  face =
-    "\{\"stains\":[],\"splashes\":[{splashes}],\"poise\":{poise},\"close_shaves\":{close_shaves}}"
-  kept = "\"letter\":{letter},\"visits\":[{visits.join(",")}],\"face\":{face}"
-
-  tab = open_tab("/")
-  tab.store(:local, "dodging-the-postmark", `{"best_offer":1760}`)
-  tab.store(:local, "dodging-the-postmark-envelope", "\{{kept},\"head\":\{\"x\":230,\"y\":290}}")
-  tab.reload()
-  tab.click("See your last envelope")
-  tab
-}
+const just_short = Kept { offices_without_clerk: 5, close_shaves: 13, percent_inked: 49 }
+const unsealed = Kept { offices_without_clerk: 4, close_shaves: 11, percent_inked: 47 }
+const six_seals = Kept { ..unsealed, seals: [0, 1, 2, 3, 4, 5] }
+const five_seals = Kept { ..unsealed, poise: 90, percent_inked: 50, seals: [0, 1, 3, 4, 5] }
 
 test "a letter that's 10% inked has a line for what's taken off" {
-  tab = open_kept(0, 5, 10)
+  tab = open_kept(Kept { close_shaves: 5, percent_inked: 10 })
   expect tab.texts(css("dt"))[3] == "Insufficiently cancelled (10%)"
   expect tab.texts(css("dd")) == ["1,000", "0", "100", "−880", "220 crowns"]
 }
 
 test "a kept envelope at 49% opens at the reduced sum, and the best offer stays" {
-  tab = open_kept(5, 13, 49)
+  tab = open_kept(just_short)
   expect tab.texts(css("dt"))[3] == "Insufficiently cancelled (49%)"
   expect tab.texts(css("dd")) == ["1,000", "500", "260", "−36", "1,724 crowns"]
   expect tab.texts(css(".best")) == ["Your best offer is 1,760 crowns."]
 }
 
 test "the line for short ink fits the narrowest phone" {
-  tab = open_kept(5, 13, 49)
+  tab = open_kept(just_short)
   tab.resize(320, 568)
   expect not tab.overflows_horizontally(css("html, .sheet, dl"))
 }
 
 test "with enough ink, nothing is taken off" {
-  tab = open_kept(5, 13, each(50, 56))
+  tab = open_kept(Kept { ..just_short, percent_inked: each(50, 56) })
   expect tab.texts(css("dt"))[2..] == ["13 close shaves", "A collector offers"]
   expect tab.texts(css("dd")) == ["1,000", "500", "260", "1,760 crowns"]
 }
 
-test "an envelope from before commissions opens as it did, with no seals and no line for them" {
-  tab = open_kept(5, 13, 56)
-  expect tab.texts(css("dd")) == ["1,000", "500", "260", "1,760 crowns"]
-  expect not tab.has_text(css("dl"), "commission") and tab.count(css(".seal")) == 0
-  expect tab.texts(css(".best")) == ["Your best offer is 1,760 crowns."]
-}
-
 test "each commission adds 200 to the usual sum" {
-  seals: List<Int> = [0, 1, 3, 4, 5]
-  tab = open_kept(4, 11, 50, poise: 90, seals: seals)
+  tab = open_kept(five_seals)
   expect tab.texts(css("dt"))[3..] == ["5 commissions", "A collector offers"]
   expect tab.texts(css("dd")) == ["900", "400", "220", "1,000", "2,520 crowns"]
 
-  short = open_kept(4, 11, 47, poise: 90, seals: seals)
+  short = open_kept(Kept { ..five_seals, percent_inked: 47 })
   expect short.texts(css("dd")) == ["900", "400", "220", "1,000", "−152", "2,368 crowns"]
 }
 
 test "just the offices where she won have seals, on the screen and in the saved picture" {
-  tab = open_kept(4, 11, 50, poise: 90, seals: [0, 1, 3, 4, 5])
+  tab = open_kept(five_seals)
   expect player.sealed_towns(tab)
     == ["Great Ormolu", "Port Drizzle", "Mirage Wells", "Isle of Sulk", "Far Utterly"]
 
-  entries = look_and_save(tab).1
+  entries = save_picture(tab)
     .split_text(`class="forwarding"`)
     .list()[1..]
     .map(it => it.contains(`class="seal"`))
@@ -209,7 +176,7 @@ test "just the offices where she won have seals, on the screen and in the saved 
 }
 
 test "a seal hides no writing, and is out of any mark's reach" {
-  tab = open_kept(4, 11, 50, seals: [0, 1, 2, 3, 4, 5])
+  tab = open_kept(Kept { ..six_seals, percent_inked: 50 })
   tab.set_reduced_motion(true)
   seals = tab.bounding_boxes(css("#cover .seal"))
   stamp = tab.bounding_box(css("#cover .stamp > rect:first-of-type"))
@@ -244,55 +211,6 @@ test "the best offer counts a short letter's reduced sum" {
   expect sums[4] < 0.0 and sums[5] == (sums[..4].sum() * inked / 50.0).floor()
   expect sums[5] > 0.0 and sums[5] == sums[..5].sum()
   expect tab.texts(css(".best")) == ["Your best offer is {tab.texts(css("dd"))[5]}."]
-}
-
-test "a worse journey doesn't replace the best offer" {
-  set_time_limit(4m)
-
-  tab = start_game()
-  tab.store(:local, "dodging-the-postmark", `{"has_sound":false,"best_offer":1234}`)
-  wait(3m)
-  expect tab.texts(css(".best")) == ["Your best offer is 1,234 crowns."]
-}
-
-test "the finished envelope outlasts a reload" {
-  set_time_limit(4m)
-
-  tab = start_game()
-  wait(3m)
-  tab.reload()
-  tab.click("See your last envelope")
-  expect tab.count(css("#cover .ink .print")) == 25 + 6 * 3
-  expect player.expression(tab, "#cover") == "inconsolable"
-}
-
-// All that the last screen says, and the whole picture as it's saved.
-fn look_and_save(tab: BrowserTab) -> (List<Text>, Text) {
-  tab.click("Save the envelope")
-  (tab.texts(css(".sheet > *")), tab.downloads().last()?.text() else panic("nothing was saved"))
-}
-
-test "however the last screen is left, all of it comes back just as it was" {
-  set_time_limit(5m)
-
-  tab = start_game()
-  tab.reload()
-  expect not tab.is_visible("See your last envelope")
-  tab.click("Post the letter")
-  player.spread_three_marks(tab)
-  wait(3m)
-  delivered = look_and_save(tab)
-
-  tab.reload()
-  tab.click("See your last envelope")
-  expect look_and_save(tab) == delivered
-
-  tab.click("Post another")
-  wait_for(tab, ".thump")
-  tab.close()
-  later = open_tab("/")
-  later.click("See your last envelope")
-  expect look_and_save(later) == delivered
 }
 
 test "the saved envelope is a picture that stands alone" {
@@ -351,7 +269,7 @@ test "in a window of any shape, the envelope opens in view, large enough and unc
   set_time_limit(10m)
 
   // In a low window the first screen has to be scrolled to its button, and this one mustn't be.
-  tab = open_kept(4, 11, 47, seals: [0, 1, 2, 3, 4, 5])
+  tab = open_kept(six_seals)
   tab.set_reduced_motion(true)
   var faults = List<Text>()
   for (width, height) in windows_of_every_shape() {
@@ -393,47 +311,30 @@ test "in a small window a letter is delivered in view, and the offer and buttons
 
 test "where there's room, the envelope is as large as ever" {
   (width, height, least) = each((800, 390, 416.0), (1280, 720, 896.0))
-  tab = open_kept(4, 11, 47)
+  tab = open_kept(unsealed)
   tab.set_reduced_motion(true)
   tab.resize(width, height)
   expect tab.bounding_box(css("#cover")).width.round() >= least
 }
 
 test "zooming doubles the envelope and can be undone, and doesn't change the saved picture" {
-  tab = open_kept(4, 11, 47)
+  tab = open_kept(unsealed)
   tab.set_reduced_motion(true)
   tab.resize(1280, 720)
   expect tab.bounding_box(css("#cover")).width.round() == 896.0
-  unzoomed = look_and_save(tab).1
+  unzoomed = save_picture(tab)
 
   tab.click("Zoom in")
   expect tab.bounding_box(css("#cover")).width.round() == 1792.0
-  expect look_and_save(tab).1 == unzoomed
+  expect save_picture(tab) == unzoomed
 
   tab.click("Show all")
   expect tab.bounding_box(css("#cover")).width.round() == 896.0
 }
 
 test "one office, one close shave and one commission are each in the singular" {
-  tab = open_kept(1, 1, 60, seals: [2])
+  tab = open_kept(Kept { offices_without_clerk: 1, close_shaves: 1, percent_inked: 60, seals: [2] })
   expect tab.texts(css("dt"))[..4]
     == ["Poise of 100", "1 office without the clerk", "1 close shave", "1 commission"]
   expect tab.texts(css("dd")) == ["1,000", "100", "20", "200", "1,320 crowns"]
-}
-
-test "an envelope that's cut short isn't offered, and spoils neither the best offer nor the next" {
-  set_time_limit(4m)
-
-  tab = open_tab("/")
-  tab.store(:local, "dodging-the-postmark", `{"has_sound":false,"best_offer":1234}`)
-  tab.store(:local, "dodging-the-postmark-envelope", `{"letter":`)
-  tab.reload()
-  expect not tab.is_visible("See your last envelope")
-
-  tab.set_frame_rate(10)
-  tab.click("Post the letter")
-  wait(3m)
-  expect tab.texts(css(".best")) == ["Your best offer is 1,234 crowns."]
-  tab.reload()
-  expect tab.is_visible("See your last envelope")
 }

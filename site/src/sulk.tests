@@ -1,6 +1,7 @@
 // The Isle of Sulk's calendar, wherever the page shows it. She never moves in these journeys, and
 // each one's luck was picked for its days on the way.
-import test_tabs { BoundingBox, BrowserTab, css, open_tab, wait }
+import test_tabs { BoundingBox, BrowserTab, css, wait }
+import ./kept { Kept, open_kept, save_picture }
 import ./player { Luck, start_game, wait_for }
 import ./windows { few_windows, is_inside }
 
@@ -26,11 +27,6 @@ fn circled(tab: BrowserTab, within: Str = ".ink") -> List<Text> {
 
 fn addressed(tab: BrowserTab) -> List<Text> { tab.texts(css(".forwarding text:nth-child(2)"))[3..] }
 
-fn saved_picture(tab: BrowserTab) -> Text {
-  tab.click("Save the envelope")
-  tab.downloads().last()?.text() else panic("nothing was saved")
-}
-
 test "after 8 days from 12 April, the island says 15 April, and 3 days later it's 23 April"
     with Random = Luck { number: 325 } {
   set_time_limit(4m)
@@ -50,7 +46,7 @@ test "after 8 days from 12 April, the island says 15 April, and 3 days later it'
   expect circled(tab, within: ".mirror") == ["12 APR / 1887", "15 APR / 1887 S.T."]
 
   wait(1m)
-  picture = saved_picture(tab)
+  picture = save_picture(tab)
   for lettering in [">15 APR<", ">1887 S.T.<", " 12 Apr<", " 15 Apr S.T.<", " 23 Apr<"] {
     expect picture.contains(lettering)
   }
@@ -68,7 +64,7 @@ test "after 8 days from 12 April, the island says 15 April, and 3 days later it'
 
     tab.reload()
     tab.click("See your last envelope")
-    expect saved_picture(tab) == picture
+    expect save_picture(tab) == picture
   }
 }
 
@@ -109,31 +105,9 @@ test "a crossing that's drawn as two days takes five, so the island doesn't say 
   expect tab.texts(css(".kicker")) == ["Delivered after 22 days"]
 }
 
-// Opens a kept envelope with an upright date circle from each office. `island_fields` is added to
-// what's stored for the island, and is empty on an envelope from before Sulk Time.
-fn open_kept(days: [Int], island_fields: Str) -> BrowserTab {
-  var postmarks = List<Text>(), visits = List<Text>()
-  for office, day in days {
-    dated = "\"office\":{office},\"day\":{day}{if office == 4 { island_fields } else { "" }}"
-    place = "\"x\":{90 + 140 * (office % 3)},\"y\":{110 + 340 * (office / 3)},\"tilt\":0"
-    postmarks.push("\{\"mark\":\{\"die\":\"date_circle\",{place}},{dated}}")
-    visits.push("\{{dated},\"inked\":21,\"clerk_tries\":3,\"won_commission\":false}")
-  }
-
-  letter = "\{\"postmarks\":[{postmarks.join(",")}],\"office\":5,\"day\":{days[5]}}"
-  her = `"face":{"stains":[],"splashes":[],"poise":100,"close_shaves":0},"head":{"x":230,"y":290}`
-  kept = "\{\"letter\":{letter},\"visits\":[{visits.join(",")}],{her}}"
-
-  tab = open_tab("/")
-  tab.store(:local, "dodging-the-postmark-envelope", kept)
-  tab.reload()
-  tab.click("See your last envelope")
-  tab
-}
-
 test "an envelope from before Sulk Time opens with its old dates, however short its crossing was" {
   (day, date) = each((17, "14 Apr"), (10, "7 Apr"))
-  tab = open_kept([0, 3, 6, 8, day, 19], "")
+  tab = open_kept(Kept { days: [0, 3, 6, 8, day, 19], seals: [] })
   expect circled(tab) == ["5 APR / 1887", "{date.upper_ascii()} / 1887", "16 APR / 1887"]
   expect addressed(tab) == [
     "Only appeared to be here. 5 Apr",
@@ -142,11 +116,11 @@ test "an envelope from before Sulk Time opens with its old dates, however short 
   ]
 
   expect tab.texts(css(".kicker")) == ["Delivered after 19 days"]
-  expect not saved_picture(tab).contains("S.T.")
+  expect not save_picture(tab).contains("S.T.")
 }
 
 test "the island's year touches no other lettering, and stays within the inner ring" {
-  tab = open_kept([0, 9, 18, 27, 38, 40], `,"calendar":"sulk_time"`)
+  tab = open_kept(Kept { days: [0, 9, 18, 27, 38, 40], seals: [], has_sulk_time: true })
   expect circled(tab)[1] == "30 APR / 1887 S.T."
   for (width, height) in few_windows {
     tab.resize(width, height)
