@@ -1,6 +1,7 @@
 import ./rules/commission { Standing }
 import ./rules/frame { sitting }
 import ./rules/game { Game }
+import ./rules/goals { goal_of, noticed_goal, ticks_to_notice }
 import ./rules/marks { Mark }
 
 fn holding(codes: [Str]) -> Steering {
@@ -111,11 +112,9 @@ test "by the keys alone, she can set off 0.36 seconds late and stay clean" (
 
   var journey = Game(seed), controls = Steering()
   while journey.phase != :delivered {
-    has_noticed = (journey.volley.warning - journey.ticks_left) * frame.tick_ms >= 360
     goal = match journey.phase {
       :stalking if not lures.is_empty() => lures[journey.letter.postmarks.size % lures.size]
-      :falling if has_noticed => journey.volley.refuge
-      else => journey.head
+      else => noticed_goal(journey) else journey.head
     }
 
     hold_arrows(edit controls, journey.head, goal)
@@ -123,16 +122,6 @@ test "by the keys alone, she can set off 0.36 seconds late and stay clean" (
   }
 
   expect journey.face.mood() == :radiant
-}
-
-// She runs off toward `astray` until she notices what has appeared, and then makes for it.
-fn gold_or_ring(journey: Game, astray: Spot) -> Spot {
-  match (journey.phase, journey.standing) {
-    (:stalking, :target(gold)) if journey.ticks_stalked() >= 18 => gold
-    (:falling, :wreath(gold)) if journey.ticks_outlined() >= 18 => gold
-    (:falling, _) if journey.ticks_outlined() >= 18 => journey.volley.refuge
-    else => astray
-  }
 }
 
 type Device = keys | mouse | finger
@@ -153,7 +142,7 @@ test "wherever she strays before she notices it, she can win any gold with a cle
       strays[journey.letter.postmarks.size % strays.size]
     }
 
-    goal = gold_or_ring(journey, astray)
+    goal = noticed_goal(journey, wants_gold: true) else astray
     match device {
       :keys => hold_arrows(edit controls, journey.head, goal)
       :mouse => controls.point_at(F64(goal.x), F64(goal.y))
@@ -171,16 +160,6 @@ test "wherever she strays before she notices it, she can win any gold with a cle
 // `golds` counts the targets and wreaths that were shown, and `seals` every commission won.
 data Tally { rounds: Int = 0, inked: Int = 0, golds: Int = 0, golds_won: Int = 0, seals: Int = 0 }
 
-// Where the player makes for, and how long it has been showing.
-fn goal_of(journey: Game, wants_gold: Bool) -> (Spot, Int)? {
-  match (journey.phase, journey.standing) {
-    (:stalking, :target(gold)) if wants_gold => (gold, journey.ticks_stalked())
-    (:falling, :wreath(gold)) if wants_gold => (gold, journey.ticks_outlined())
-    (:falling, _) => (journey.volley.refuge, journey.ticks_outlined())
-    else => none
-  }
-}
-
 // She waits 0.36 seconds, holds the arrows toward her goal, and lets go of each `late` ticks after
 // she's within 3 of it that way.
 fn play_late(journeys: Int, late: Int, wants_gold: Bool = false, shows_ring: Bool = true) -> Tally {
@@ -193,7 +172,7 @@ fn play_late(journeys: Int, late: Int, wants_gold: Bool = false, shows_ring: Boo
       had_gold = journey.standing is :target(_) | :wreath(_)
       (goal, age) = goal_of(journey, wants_gold) else (head, 0)
       for way, distance in [head.x - goal.x, goal.x - head.x, head.y - goal.y, goal.y - head.y] {
-        if age == 18 and distance > 3 {
+        if age == ticks_to_notice and distance > 3 {
           controls.press(arrows[way])
           held.add(way)
         } else if held.has(way) and (distance <= 3 or age == 0) {

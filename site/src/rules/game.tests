@@ -1,4 +1,5 @@
 import ./appraisal
+import ./goals { noticed_goal }
 import ./marks { Mark }
 
 // Plays a whole journey, in which `lure` picks where she waits while the dies stalk her. She sets
@@ -11,13 +12,8 @@ fn play_rounds(seed: Int, lure: fn(Game) -> Spot) -> (Game, List<Game>) {
   var journey = Game(seed), bait = frame.sitting
   while journey.phase != :delivered {
     if journey.phase == :stalking and journey.ticks_stalked() == 0 { bait = lure(journey) }
-    has_noticed = journey.volley.warning - journey.ticks_left >= aim.reaction_ticks
-    journey.tick(match journey.phase {
-      :stalking => bait
-      :falling if has_noticed => journey.volley.refuge
-      else => journey.head
-    })
-
+    idle = if journey.phase == :stalking { bait } else { journey.head }
+    journey.tick(noticed_goal(journey) else idle)
     if journey.phase == :falling and journey.ticks_outlined() == 0 { rounds.push(journey) }
   }
 
@@ -352,16 +348,15 @@ test "a graze spoils a bull's-eye, even if she has no poise left to lose" {
 // She makes for any gold once she's noticed it, and otherwise dodges to the ring. For the
 // obliterator, she lures the office's own marks to where the journey's first mark fell.
 fn collect(journey: Game) -> Spot {
-  match (journey.phase, journey.standing) {
-    (:stalking, :target(target)) if journey.ticks_stalked() >= 18 => target
-    (:falling, :wreath(wreath)) if journey.ticks_outlined() >= 18 => wreath
-    (:falling, _) if journey.ticks_outlined() >= 18 => ring(journey)
-    (:stalking, :open) if journey.wanted() == :obliterator and not journey.is_clerk_here() => {
-      first = journey.letter.postmarks.first() else return journey.head
-      Spot.nearest(first.mark.x, first.mark.y)
-    }
-    else => journey.head
+  if noticed_goal(journey, wants_gold: true) is some(goal) { return goal }
+  is_wasting_ink = journey.wanted() == :obliterator
+    and (journey.phase, journey.standing) is (:stalking, :open)
+    and not journey.is_clerk_here()
+  if is_wasting_ink and journey.letter.postmarks.first() is some(first) {
+    return Spot.nearest(first.mark.x, first.mark.y)
   }
+
+  journey.head
 }
 
 // Plays a journey, and returns how each office's commission stood when the letter left it.
