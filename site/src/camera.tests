@@ -42,7 +42,7 @@ pub fn take_pictures() -> Text {
   tab.click("Post another")
   player.start_again_for(tab, "Pose")
   wait_for(tab, ".outline")
-  (ring_x, ring_y) = ring_place(tab)
+  (ring_x, ring_y) = player.ring(tab)
   player.point_at(tab, ring_x + 14.0, ring_y + 42.0)
   wait(800ms)
   notes += photograph_stage(tab, "ring-over-wig")
@@ -78,13 +78,8 @@ fn photograph_win() -> Text {
   notes
 }
 
-fn ring_place(tab: BrowserTab) -> (F64, F64) {
-  ring = css(".refuge")
-  (number(tab.attribute(ring, "cx")), number(tab.attribute(ring, "cy")))
-}
-
 fn photograph_stage(tab: BrowserTab, name: Str) -> Text {
-  (x, y) = ring_place(tab)
+  (x, y) = player.ring(tab)
   photograph(tab, name, ".stage")
     + note_marks(tab, "outline", ".outline")
     + "<ring {x} {y}>"

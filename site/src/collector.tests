@@ -182,5 +182,5 @@ test "the arrival slip stays above the picture" {
   (slip, stage) = (tab.bounding_box(css(".arrival")), tab.bounding_box(css(".stage")))
 
   // The picture begins 94 units down, and a tilted corner of the slip may dip a little into it.
-  expect (slip.y + slip.height - stage.y) * 540.0 / stage.width < 98.0
+  expect (slip.y + slip.height - stage.y) / player.pad_scale(tab) < 98.0
 }

@@ -62,15 +62,30 @@ pub fn expression(tab: BrowserTab, within: Str) -> Text {
   tab.attribute(css("{within} .features"), "data-expression") else panic("she has no expression")
 }
 
-// Moves the mouse to a point of the stamp.
-pub fn point_at(tab: BrowserTab, x: F64, y: F64) {
-  scale = tab.bounding_box(css(".pad")).width / 540.0
-  tab.point_at(css(".pad"), (x + 40.0) * scale, (y + 40.0) * scale)
+pub fn ring(tab: BrowserTab) -> (F64, F64) {
+  circle = css(".refuge")
+  (number(tab.attribute(circle, "cx")), number(tab.attribute(circle, "cy")))
+}
+
+// How many pixels there are to a unit. The pad is 540 units wide, with 40 on each side of the
+// stamp.
+pub fn pad_scale(tab: BrowserTab) -> F64 { tab.bounding_box(css(".pad")).width / 540.0 }
+
+// Where a point of the stamp is, in pixels from the corner of the element that's `over` it.
+pub fn in_pixels(tab: BrowserTab, x: F64, y: F64, over: Str) -> (F64, F64) {
+  (pad, other, scale) = (tab.bounding_box(css(".pad")), tab.bounding_box(css(over)), pad_scale(tab))
+  (pad.x - other.x + (x + 40.0) * scale, pad.y - other.y + (y + 40.0) * scale)
+}
+
+// Moves the mouse to a point of the stamp, in one step.
+pub fn point_at(tab: BrowserTab, x: F64, y: F64, over: Str = ".pad") {
+  (across, down) = in_pixels(tab, x, y, over)
+  tab.point_at(css(over), across, down)
 }
 
 pub fn point_at_refuge(tab: BrowserTab) {
-  ring = css(".refuge")
-  point_at(tab, number(tab.attribute(ring, "cx")), number(tab.attribute(ring, "cy")))
+  (x, y) = ring(tab)
+  point_at(tab, x, y)
 }
 
 // Dodges the first office's marks, and lures them to the middle, the left edge and the bottom left.
@@ -84,8 +99,8 @@ pub fn spread_three_marks(tab: BrowserTab) {
 }
 
 pub fn walk_to_refuge(tab: BrowserTab) {
-  ring = css(".refuge")
-  walk_to(tab, number(tab.attribute(ring, "cx")), number(tab.attribute(ring, "cy")))
+  (x, y) = ring(tab)
+  walk_to(tab, x, y)
 }
 
 // Taps the arrow keys, a tick at a time, until she's there or what's shown `during` it has gone.

@@ -1,6 +1,6 @@
 import random
 import test_tabs { BrowserTab, css, open_blank_tab, wait }
-import ./player { head, start_game }
+import ./player { head, pad_scale, start_game }
 
 with test_tabs
 
@@ -18,16 +18,8 @@ test "she goes to the mouse, until a key takes over" {
   expect is_near(head(tab), 62.0, 400.0)
 }
 
-// Moves the mouse in one step to where a point of the stamp would be, though it's off the paper.
-fn flick_to(tab: BrowserTab, x: F64, y: F64) {
-  (pad, page) = (tab.bounding_box(css(".pad")), tab.bounding_box(css("main")))
-  scale = pad.width / 540.0
-  tab.point_at(
-    css("main"),
-    pad.x - page.x + (x + 40.0) * scale,
-    pad.y - page.y + (y + 40.0) * scale,
-  )
-}
+// This point is off the paper.
+fn flick_to(tab: BrowserTab, x: F64, y: F64) { player.point_at(tab, x, y, over: "main") }
 
 fn go_left(tab: BrowserTab) {
   tab.key_down("left")
@@ -101,7 +93,7 @@ fn steer_by(tab: BrowserTab, steerer: Steerer) -> (F64, F64) {
       (398.0, 150.0)
     }
     :finger | :finger_after_mouse => {
-      scale = tab.bounding_box(css(".pad")).width / 540.0
+      scale = pad_scale(tab)
       tab.finger_down(css(".pad"), 100.0, 100.0)
       tab.finger_move(css(".pad"), 100.0 + 80.0 * scale, 100.0)
       tab.finger_up()
@@ -115,17 +107,8 @@ fn steer_by(tab: BrowserTab, steerer: Steerer) -> (F64, F64) {
   }
 }
 
-// Where a point of the stamp is from the dialog's corner. Its backdrop covers the whole window.
-fn under_dialog(tab: BrowserTab, x: F64, y: F64) -> (F64, F64) {
-  (pad, dialog) = (tab.bounding_box(css(".pad")), tab.bounding_box(css("dialog")))
-  scale = pad.width / 540.0
-  (pad.x - dialog.x + (x + 40.0) * scale, pad.y - dialog.y + (y + 40.0) * scale)
-}
-
-fn move_in_pause(tab: BrowserTab, x: F64, y: F64) {
-  (across, down) = under_dialog(tab, x, y)
-  tab.point_at(css("dialog"), across, down)
-}
+// The dialog's backdrop covers the whole window.
+fn move_in_pause(tab: BrowserTab, x: F64, y: F64) { player.point_at(tab, x, y, over: "dialog") }
 
 test "a pause changes where she goes only if the mouse that's steering moves to the paper" {
   set_time_limit(4m)
@@ -175,7 +158,7 @@ test "a drag that goes on through a pause counts only for a mouse that ends on t
     each((true, 120.0, 300.0), (false, 120.0, 120.0), (false, -100.0, 300.0))
   tab = start_game()
   pad = css(".pad")
-  scale = tab.bounding_box(pad).width / 540.0
+  scale = pad_scale(tab)
   if is_finger {
     tab.finger_down(pad, 270.0 * scale, 330.0 * scale)
     tab.finger_move(pad, 340.0 * scale, 330.0 * scale)
@@ -186,7 +169,7 @@ test "a drag that goes on through a pause counts only for a mouse that ends on t
 
   tab.press("p")
   if is_finger {
-    (across, down) = under_dialog(tab, x, 290.0)
+    (across, down) = player.in_pixels(tab, x, 290.0, "dialog")
     tab.finger_move(css("dialog"), across, down)
   } else {
     move_in_pause(tab, x, 290.0)
@@ -214,7 +197,7 @@ test "a finger drags her from wherever it lands" {
   tab.add_touch_screen()
   tab.visit("/")
   tab.click("Post the letter")
-  scale = tab.bounding_box(css(".pad")).width / 540.0
+  scale = pad_scale(tab)
   tab.finger_down(css(".pad"), 50.0, 300.0)
   wait(500ms)
   expect is_near(head(tab), 230.0, 290.0)
@@ -232,7 +215,7 @@ test "a finger drags her from wherever it lands" {
 test "a finger still drags her after another has brushed the stamp" {
   tab = start_game()
   pad = css(".pad")
-  scale = tab.bounding_box(pad).width / 540.0
+  scale = pad_scale(tab)
   tab.finger_down(pad, 100.0, 300.0)
   tab.finger_down(pad, 400.0, 500.0, finger: 2)
   tab.finger_up(finger: 2)
@@ -246,7 +229,7 @@ test "she moves by as much as the fingers slide, however they come and go" {
 
   tab = start_game()
   pad = css(".pad")
-  scale = tab.bounding_box(pad).width / 540.0
+  scale = pad_scale(tab)
   var rng = random.new(1), fingers = Map<Int, (F64, F64)>(), goal = (230.0, 290.0)
 
   // In each stroke a finger lands, if it isn't down already, then slides, and then may lift.

@@ -78,8 +78,7 @@ test "keys that leave her just short of the ring are helped, but only if it's sh
 
   tab = start_game()
   wait_for(tab, ".outline")
-  ring = css(".refuge")
-  (x, y) = (player.number(tab.attribute(ring, "cx")), player.number(tab.attribute(ring, "cy")))
+  (x, y) = player.ring(tab)
   is_shown = each(true, false)
   tab.store(:local, "dodging-the-postmark", "\{\"has_sound\":false,\"shows_refuge\":{is_shown}}")
   player.walk_to(tab, x + (230.0 - x) / 3.0, y + (290.0 - y) / 3.0)
