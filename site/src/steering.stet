@@ -1,7 +1,7 @@
 // Turns the keys, the mouse and a finger into one spot for her to head for.
 import ./rules/commission
 import ./rules/envelope
-import ./rules/frame { Spot, can_reach }
+import ./rules/frame { Spot, can_reach, squared_distance }
 import ./rules/game { Game }
 import ./rules/marks { leeway }
 
@@ -132,7 +132,8 @@ fn Steering.finish_move(edit self, now: Game) -> Spot {
     @has_made_for_ring and frame.gap(head, ring) <= longest_overshoot and is_in_peril(now, head)
 
   if @has_made_for_gold and gold_to_reach(now) is some(gold) and may_ease_onto(gold, now) {
-    if not needs_ring or squared_distance(head, gold) < squared_distance(head, ring) {
+    if not needs_ring
+        or squared_distance(head, gold.x, gold.y) < squared_distance(head, ring.x, ring.y) {
       @has_made_for_ring = false
       return gold
     }
@@ -178,12 +179,7 @@ fn would_win(wreath: Spot, now: Game) -> Bool {
 fn Steering.is_keyed(self) -> Bool { not @keys.is_empty() or not @new_keys.is_empty() }
 
 fn is_nearer(spot: Spot, other: Spot, goal: Spot) -> Bool {
-  squared_distance(spot, goal) < squared_distance(other, goal)
-}
-
-fn squared_distance(from: Spot, to: Spot) -> Int {
-  (across, down) = (to.x - from.x, to.y - from.y)
-  across * across + down * down
+  squared_distance(spot, goal.x, goal.y) < squared_distance(other, goal.x, goal.y)
 }
 
 fn is_in_peril(now: Game, head: Spot) -> Bool {
@@ -277,7 +273,8 @@ pub proof fn help_only_finishes_a_move(now: Game, controls: Steering, shows_ring
 // Help does come at the gold, unless the ring could help too and is at least as near.
 pub proof fn the_nearer_place_gets_her(now: Game, controls: Steering, gold: Spot) {
   spec ring = now.volley.refuge
-  spec is_ring_as_near = squared_distance(now.head, ring) <= squared_distance(now.head, gold)
+  spec is_ring_as_near =
+    squared_distance(now.head, ring.x, ring.y) <= squared_distance(now.head, gold.x, gold.y)
 
   require controls.is_let_go() and gold_could_help(now, controls, gold)
 

@@ -2,7 +2,7 @@
 import random { Rng }
 import ./aim { Volley }
 import ./envelope { Postmark }
-import ./frame { Spot }
+import ./frame { Spot, squared_distance }
 import ./marks { Coordinate, Mark, leeway }
 import ./sparing { Reserve }
 
@@ -24,11 +24,6 @@ pub fn draw_order(edit rng: Rng) -> Order {
 
 // How the present office's commission stands. While its gold is showing, this says where.
 pub type Standing = open | target(Spot) | wreath(Spot) | won | missed | withdrawn
-
-fn squared_distance(from: Spot, x: Coordinate, y: Coordinate) -> Int {
-  (across, down) = (x - from.x, y - from.y)
-  across * across + down * down
-}
 
 const target_from_face = 100
 const target_tolerance = 20

@@ -1,6 +1,7 @@
 // The stamp's measurements, and how the duchess moves inside its frame. Positions are measured from
 // the stamp's top left corner, and time is counted in ticks.
 import json { Json }
+import ./marks { Coordinate }
 
 pub const stamp_width = 460
 pub const stamp_height = 560
@@ -28,6 +29,12 @@ pub fn Spot.nearest(x: Int, y: Int) -> Spot {
 
 // How far apart two spots are, along the axis on which they differ most.
 pub fn gap(from: Spot, to: Spot) -> Int { max((to.x - from.x).abs(), (to.y - from.y).abs()) }
+
+// This is in a straight line, to any point.
+pub fn squared_distance(from: Spot, x: Coordinate, y: Coordinate) -> Int {
+  (across, down) = (x - from.x, y - from.y)
+  across * across + down * down
+}
 
 // Ink is sticky. A diagonal stride is shorter on each axis, so that it covers about as much ground.
 table stride(is_in_ink: Bool, is_diagonal: Bool) -> Int {
