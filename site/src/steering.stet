@@ -1,6 +1,6 @@
 // Turns the keys, the mouse and a finger into one spot for her to head for.
+import ./help { Help, longest_overshoot, would_win }
 import ./rules/commission
-import ./rules/envelope
 import ./rules/frame { Spot, can_reach, squared_distance }
 import ./rules/game { Game }
 import ./rules/marks { leeway }
@@ -35,10 +35,7 @@ pub type Steering {
   pointer: Spot? = none,
   // A finger put the pointer there, and not the mouse.
   is_dragged: Bool = false,
-  // The keys have steered her toward the ring or the gold that's showing, since the last of them
-  // went down.
-  has_made_for_ring: Bool = false,
-  has_made_for_gold: Bool = false,
+  help: Help = Help {},
 }
 
 pub fn Steering.new() -> Steering { Steering {} }
@@ -49,8 +46,7 @@ pub fn Steering.press(edit self, code: Str) {
   if @keys.has(code) { return }
   @keys.push(code)
   @new_keys.push(code)
-  @has_made_for_ring = false
-  @has_made_for_gold = false
+  @help = Help {}
 }
 
 pub fn Steering.release(edit self, code: Str) { @keys.retain(key => key != code) }
@@ -83,108 +79,42 @@ pub fn Steering.pause(edit self) {
   self = Steering { pointer: @pointer, is_dragged: @is_dragged }
 }
 
-// A key that's let go 100 ms late leaves her this near her goal, with a tick to spare.
-const longest_overshoot = 45
-
-// This is called once for each tick. If the keys were taking her to the ring, and have left her
-// beside it where she'd be inked, she eases toward it until she's clear. If they were taking her to
-// the gold, and have left her beside it, she eases onto it.
+// Where she heads in this tick, with any help that the keys have earned.
 pub fn Steering.steer(edit self, now: Game, shows_ring: Bool) -> Spot {
   // Only a key that takes her nearer the ring earns help, and it lapses when the outlines go.
-  claim if @has_made_for_ring {
+  claim if @help.has_made_for_ring {
     now.phase == :falling
       and shows_ring
-      and (old @has_made_for_ring
+      and (old @help.has_made_for_ring
         or old @is_keyed()
           and is_nearer(frame.slide(now.head, result, true), now.head, now.volley.refuge))
   }
 
   // It's the same with the gold, for as long as that counts.
-  claim if @has_made_for_gold {
+  claim if @help.has_made_for_gold {
     shows_ring
-      and gold_to_reach(now) is some(gold)
-      and (old @has_made_for_gold
+      and gold_that_counts(now) is some(gold)
+      and (old @help.has_made_for_gold
         or old @is_keyed() and is_nearer(frame.slide(now.head, result, true), now.head, gold))
   }
 
   // So if nobody steers her after they appear, she stays put.
-  claim if not old @has_made_for_ring and not old @has_made_for_gold {
+  claim if not old @help.has_made_for_ring and not old @help.has_made_for_gold {
     old @is_keyed() or old @pointer is not none or result == now.head
   }
 
   is_keyed = @is_keyed()
   target = @next_target(now.head)
-  step = frame.slide(now.head, target, true)
-  @has_made_for_ring = shows_ring
-    and now.phase == :falling
-    and (@has_made_for_ring or is_keyed and is_nearer(step, now.head, now.volley.refuge))
-  @has_made_for_gold = shows_ring
-    and gold_to_reach(now) is some(gold)
-    and (@has_made_for_gold or is_keyed and is_nearer(step, now.head, gold))
-
-  if is_keyed or @pointer is not none { target } else { @finish_move(now) }
-}
-
-// Once one place has her the other gives up, or she could be pulled to and fro at the ink's edge.
-fn Steering.finish_move(edit self, now: Game) -> Spot {
-  (head, ring) = (now.head, now.volley.refuge)
-  needs_ring =
-    @has_made_for_ring and frame.gap(head, ring) <= longest_overshoot and is_in_peril(now, head)
-
-  if @has_made_for_gold and gold_to_reach(now) is some(gold) and may_ease_onto(gold, now) {
-    if not needs_ring
-        or squared_distance(head, gold.x, gold.y) < squared_distance(head, ring.x, ring.y) {
-      @has_made_for_ring = false
-      return gold
-    }
+  if shows_ring {
+    @help.earn(now, if is_keyed { frame.slide(now.head, target, true) } else { now.head })
+  } else {
+    @help = Help {}
   }
 
-  if not needs_ring { return head }
-  @has_made_for_gold = false
-  ring
-}
-
-// A target still shows under its outline, but by then it's the place to get away from.
-fn gold_to_reach(now: Game) -> Spot? {
-  match now.standing {
-    :target(gold) if now.phase == :stalking => gold
-    :wreath(gold) => gold
-    else => none
-  }
-}
-
-fn may_ease_onto(gold: Spot, now: Game) -> Bool {
-  frame.gap(now.head, gold) <= longest_overshoot
-    and (now.standing is :target(_) or is_in_peril(now, now.head) or would_win(gold, now))
-}
-
-// Whether heading for the wreath would have her in it at the thump, with a clean face. This goes by
-// her real strides, since `can_reach` would give up on many a wreath that's across clean paper.
-fn would_win(wreath: Spot, now: Game) -> Bool {
-  claim if now.standing == :wreath(wreath) and can_reach(now.head, wreath, now.ticks_left) {
-    result
-  }
-
-  var head = now.head
-  for ticks in 0..now.ticks_left {
-    invariant frame.gap(head, wreath)
-      <= max(0, frame.gap(now.head, wreath) - frame.slowest_stride * ticks)
-
-    head = frame.slide(head, wreath, envelope.is_in_ink(now.letter.postmarks, head))
-  }
-
-  commission.is_posed(head, wreath) and not is_in_peril(now, head)
+  if is_keyed or @pointer is not none { target } else { @help.finish_move(now) }
 }
 
 fn Steering.is_keyed(self) -> Bool { not @keys.is_empty() or not @new_keys.is_empty() }
-
-fn is_nearer(spot: Spot, other: Spot, goal: Spot) -> Bool {
-  squared_distance(spot, goal.x, goal.y) < squared_distance(other, goal.x, goal.y)
-}
-
-fn is_in_peril(now: Game, head: Spot) -> Bool {
-  now.volley.marks.any(mark => mark.touches(head)) or envelope.is_in_ink(now.letter.postmarks, head)
-}
 
 // Where the player is sending her, without any help.
 fn Steering.next_target(edit self, head: Spot) -> Spot {
@@ -236,6 +166,18 @@ fn aided(take controls: Steering, now: Game, shows_ring: Bool) -> Spot {
   controls.steer(now, shows_ring)
 }
 
+spec fn gold_that_counts(now: Game) -> Spot? {
+  match now.standing {
+    :target(target) if now.phase == :stalking => target
+    :wreath(wreath) => wreath
+    else => none
+  }
+}
+
+spec fn is_nearer(spot: Spot, other: Spot, goal: Spot) -> Bool {
+  squared_distance(spot, goal.x, goal.y) < squared_distance(other, goal.x, goal.y)
+}
+
 spec fn Steering.is_let_go(self) -> Bool {
   @keys.is_empty() and @new_keys.is_empty() and @pointer is none
 }
@@ -246,14 +188,14 @@ spec fn is_on_clean_paper(now: Game) -> Bool {
 }
 
 spec fn ring_could_help(now: Game, controls: Steering) -> Bool {
-  controls.has_made_for_ring
+  controls.help.has_made_for_ring
     and now.phase == :falling
     and frame.gap(now.head, now.volley.refuge) <= 45
     and not is_on_clean_paper(now)
 }
 
 spec fn gold_could_help(now: Game, controls: Steering, gold: Spot) -> Bool {
-  controls.has_made_for_gold
+  controls.help.has_made_for_gold
     and frame.gap(now.head, gold) <= 45
     and (now.standing == :target(gold) and now.phase == :stalking
       or now.standing == :wreath(gold) and (not is_on_clean_paper(now) or would_win(gold, now)))
