@@ -64,7 +64,7 @@ view Outlines() {
   volley = session.journey.volley
   progress = 1.0 - F64(session.journey.ticks_left) / F64(volley.warning)
 
-  if saved.shows_refuge { <Ring at={volley.refuge}/> }
+  if saved.shows_ring { <Ring at={volley.ring}/> }
   <g>
     for i, mark in volley.marks key i {
       <g class="outline" transform={placement(mark)}>
@@ -80,5 +80,5 @@ view Outlines() {
 // dark edge.
 view Ring(at: Spot) {
   <circle class="ring-edge" cx={at.x} cy={at.y} r={frame.head_radius + 5}/>
-  <circle class="refuge" cx={at.x} cy={at.y} r={frame.head_radius + 5}/>
+  <circle class="ring" cx={at.x} cy={at.y} r={frame.head_radius + 5}/>
 }

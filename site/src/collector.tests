@@ -28,7 +28,7 @@ test "dodging the clerk wins the obliterator, and starting again forgets it" {
   tab = start_with("Obliterator")
   wait_for(tab, ".stalker .arm")
   wait_for(tab, ".outline")
-  player.walk_to_refuge(tab)
+  player.walk_to_ring(tab)
   wait_for(tab, ".thump")
   expect tab.texts(css(".commission")) == ["Obliterator won! The collector adds 200 crowns."]
 
@@ -48,7 +48,7 @@ test "the wreath shows with the ring off, holds still, and can be won by the key
   wait_for(tab, ".stalker")
   expect tab.count(css(".gold")) == 0
   wait_for(tab, ".outline")
-  expect tab.count(css(".gold .wreath")) == 1 and tab.count(css(".refuge")) == 0
+  expect tab.count(css(".gold .wreath")) == 1 and tab.count(css(".ring")) == 0
   (x, y) = player.position(tab, ".gold")
   player.walk_to(tab, x, y)
   expect player.position(tab, ".gold") == (x, y)
@@ -87,7 +87,7 @@ test "the target shows from the shadow to the thump, and a pause uses none of he
   player.walk_to(tab, x, y, during: ".stalker")
   wait_for(tab, ".outline")
   expect player.position(tab, ".gold") == (x, y) and commission(tab) == "Bull’s-eye:"
-  player.walk_to_refuge(tab)
+  player.walk_to_ring(tab)
   wait_for(tab, ".thump")
   expect tab.count(css(".gold")) == 0 and commission(tab) == "Bull’s-eye won!"
 }
@@ -111,7 +111,7 @@ test "the offices whose notes said that she won have the seals, and keep them af
       (x, y) = player.position(tab, ".gold")
       player.walk_to(tab, x, y)
     } else {
-      player.walk_to_refuge(tab)
+      player.walk_to_ring(tab)
     }
 
     wait_for(tab, ".thump")
@@ -139,7 +139,7 @@ test "a win brings sparks, a seal and a fanfare, and its note still fits" {
   wait(15s)
   wait_for(tab, ".outline:has(.edge[width='140'])")
   expect tab.count(css(".applause, .seal")) == 0
-  player.point_at_refuge(tab)
+  player.point_at_ring(tab)
   wait_for(tab, ".thump")
   expect tab.texts(css(".applause")) == ["+200"] and tab.count(css(".commission .seal")) == 1
   expect tab.texts(css(".mirror q")) == ["One is a collector’s item."]

@@ -37,7 +37,7 @@ fn dodge_everything(tab: BrowserTab) -> (List<Text>, F64) {
     wait_for(tab, ".outline, #cover")
     if tab.count(css("#cover")) > 0 { return (outlines, inked) }
     outlines.append(placements(tab, ".outline"))
-    player.walk_to_refuge(tab)
+    player.walk_to_ring(tab)
     wait_for(tab, ".thump")
     inked = player.number(tab.texts(css(".gauge b"))[0].strip_suffix("%"))
   }

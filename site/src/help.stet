@@ -45,7 +45,7 @@ pub fn Help.finish_move(edit self, now: Game) -> Spot {
 // A target still shows under its outline, but by then it's the place to get away from.
 fn place_of(goal: Goal, now: Game) -> Spot? {
   match (goal, now.standing) {
-    (:ring, _) if now.phase == :falling => now.volley.refuge
+    (:ring, _) if now.phase == :falling => now.volley.ring
     (:gold, :target(target)) if now.phase == :stalking => target
     (:gold, :wreath(wreath)) => wreath
     else => none

@@ -74,7 +74,7 @@ fn beside_the_ring() -> (Game, Steering) {
   for seed in 0..20 {
     var journey = Game(seed), controls = Steering()
     while journey.phase != :delivered {
-      (head, ring) = (journey.head, journey.volley.refuge)
+      (head, ring) = (journey.head, journey.volley.ring)
       is_new = journey.phase == :falling and journey.ticks_outlined() == 0
       if is_new and frame.gap(head, ring) == 30 { return (journey, controls) }
       hold_arrows(edit controls, head, ring)
@@ -105,7 +105,7 @@ test "if nothing is pressed under a new outline, she stays where she is and is i
 
 test "once a key has made for the ring, she's eased clear, unless the player then steers otherwise" {
   var (journey, controls) = beside_the_ring()
-  (start, ring) = (journey.head, journey.volley.refuge)
+  (start, ring) = (journey.head, journey.volley.ring)
   next_move = each("none", "key", "mouse", "finger")
   tap_toward(edit journey, edit controls, ring)
   match next_move {
@@ -128,7 +128,7 @@ test "once a key has made for the ring, she's eased clear, unless the player the
 test "a tap toward a distant ring doesn't do the dodging for her" {
   var journey = Game(1), controls = Steering()
   while journey.phase != :falling { journey.tick(sitting) }
-  tap_toward(edit journey, edit controls, copy journey.volley.refuge)
+  tap_toward(edit journey, edit controls, copy journey.volley.ring)
   let_marks_land(edit journey, edit controls)
   expect frame.gap(journey.head, sitting) == 3 and journey.outcome == :struck
 }

@@ -120,7 +120,7 @@ test "in a window of any shape the desk can be played and read, and the stamp ho
   // A note that's won has a seal too.
   wait(15s)
   wait_for(tab, ".outline:has(.edge[width='140'])")
-  player.point_at_refuge(tab)
+  player.point_at_ring(tab)
   wait_for(tab, ".commission.won")
   expect tour.find_faults(tab) == []
 

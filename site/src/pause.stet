@@ -36,8 +36,8 @@ view Options() {
         <input
           type="checkbox"
           role="switch"
-          checked={saved.shows_refuge}
-          on.change={saved.set_shows_refuge(checked)}
+          checked={saved.shows_ring}
+          on.change={saved.set_shows_ring(checked)}
         />
         "Ring a safe spot in green"
       </label>

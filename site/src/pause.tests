@@ -43,7 +43,7 @@ test "after a pause she goes on to the ring, where the mouse is resting"
   (is_tab_changed, key) = each((false, "escape"), (false, "enter"), (true, "escape"))
   tab = start_game()
   wait_for(tab, ".outline")
-  player.point_at_refuge(tab)
+  player.point_at_ring(tab)
   if is_tab_changed {
     tab.hide()
     tab.show()
@@ -148,7 +148,7 @@ test "the options are remembered, and the green ring can be turned off" {
   tab.reload()
   tab.click("Post the letter")
   wait_for(tab, ".outline")
-  expect tab.count(css(".refuge")) == 0
+  expect tab.count(css(".ring")) == 0
   tab.click("Pause")
   expect not tab.is_checked("Sound")
 }

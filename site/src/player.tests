@@ -63,7 +63,7 @@ pub fn expression(tab: BrowserTab, within: Str) -> Text {
 }
 
 pub fn ring(tab: BrowserTab) -> (F64, F64) {
-  circle = css(".refuge")
+  circle = css(".ring")
   (number(tab.attribute(circle, "cx")), number(tab.attribute(circle, "cy")))
 }
 
@@ -83,7 +83,7 @@ pub fn point_at(tab: BrowserTab, x: F64, y: F64, over: Str = ".pad") {
   tab.point_at(css(over), across, down)
 }
 
-pub fn point_at_refuge(tab: BrowserTab) {
+pub fn point_at_ring(tab: BrowserTab) {
   (x, y) = ring(tab)
   point_at(tab, x, y)
 }
@@ -98,7 +98,7 @@ pub fn spread_three_marks(tab: BrowserTab) {
   }
 }
 
-pub fn walk_to_refuge(tab: BrowserTab) {
+pub fn walk_to_ring(tab: BrowserTab) {
   (x, y) = ring(tab)
   walk_to(tab, x, y)
 }

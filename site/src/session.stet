@@ -104,7 +104,7 @@ fn tick() {
   @last_head = @journey.head
   phase_before = @journey.phase
   had_won = @journey.standing == :won
-  @journey.tick(@controls.steer(@journey, saved.shows_refuge))
+  @journey.tick(@controls.steer(@journey, saved.shows_ring))
   if @journey.phase != phase_before { sound.announce(@journey) }
   if @applause_left > 0 { @applause_left -= 1 }
   if @journey.standing == :won and not had_won {

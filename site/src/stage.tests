@@ -68,7 +68,7 @@ test "the green ring is a safe place" {
   tab = start_game()
   wait_for(tab, ".outline")
   expect tab.count(css(".peril")) == 1
-  player.point_at_refuge(tab)
+  player.point_at_ring(tab)
   wait_for(tab, ".ink .print")
   expect tab.count(css(".peril")) == 0 and tab.count(css(".stains > g")) == 0
 }

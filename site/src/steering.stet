@@ -109,7 +109,7 @@ pub fn Steering.heading(self) -> Heading {
 }
 
 // A diagonal stops where it meets the frame. If just one axis were cut short there, she'd veer
-// along the frame before she got to it, and be late for a refuge at its edge.
+// along the frame before she got to it, and be late for a ring at its edge.
 pub fn ahead_of(head: Spot, heading: Heading, reach: u8) -> Spot {
   edge = Spot.nearest(head.x + Int(reach) * heading.x, head.y + Int(reach) * heading.y)
   room = min((edge.x - head.x).abs(), (edge.y - head.y).abs())

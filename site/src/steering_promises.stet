@@ -58,7 +58,7 @@ spec fn is_on_clean_paper(now: Game) -> Bool {
 spec fn ring_could_help(now: Game, controls: Steering) -> Bool {
   controls.help.has_made_for_ring
     and now.phase == :falling
-    and frame.gap(now.head, now.volley.refuge) <= 45
+    and frame.gap(now.head, now.volley.ring) <= 45
     and not is_on_clean_paper(now)
 }
 
@@ -84,7 +84,7 @@ pub proof fn only_a_key_earns_help(now: Game, controls: Steering, shows_ring: Bo
   claim if after.has_made_for_ring {
     now.phase == :falling
       and shows_ring
-      and (before.has_made_for_ring or is_keyed and is_nearer(step, now.head, now.volley.refuge))
+      and (before.has_made_for_ring or is_keyed and is_nearer(step, now.head, now.volley.ring))
   }
 
   // It's the same with the gold, for as long as that counts.
@@ -106,14 +106,14 @@ pub proof fn help_only_finishes_a_move(now: Game, controls: Steering, shows_ring
   claim if target != unaided(controls, now.head) {
     is_let_go(controls)
       and shows_ring
-      and (target == now.volley.refuge and ring_could_help(now, controls)
+      and (target == now.volley.ring and ring_could_help(now, controls)
         or gold_could_help(now, controls, target))
   }
 }
 
 // Help does come at the gold, unless the ring could help too and is at least as near.
 pub proof fn the_nearer_place_gets_her(now: Game, controls: Steering, gold: Spot) {
-  spec ring = now.volley.refuge
+  spec ring = now.volley.ring
   spec is_ring_as_near =
     squared_distance(now.head, ring.x, ring.y) <= squared_distance(now.head, gold.x, gold.y)
 
@@ -128,28 +128,28 @@ fn after_steering(take now: Game, take controls: Steering, shows_ring: Bool) -> 
   now
 }
 
-// The keys' eight directions keep the refuge in reach, and have her beside it when the marks land.
-pub proof fn the_keys_reach_the_refuge(now: Game, controls: Steering, shows_ring: Bool) {
-  spec refuge = now.volley.refuge
+// The keys' eight directions keep the ring in reach, and have her beside it when the marks land.
+pub proof fn the_keys_reach_the_ring(now: Game, controls: Steering, shows_ring: Bool) {
+  spec ring = now.volley.ring
 
-  require now.phase == :falling and can_reach(now.head, refuge, now.ticks_left)
-  require is_held_toward(controls, now.head, refuge)
+  require now.phase == :falling and can_reach(now.head, ring, now.ticks_left)
+  require is_held_toward(controls, now.head, ring)
 
   claim if after_steering(now, controls, shows_ring) returns next {
     if next.phase == :falling {
-      can_reach(next.head, refuge, next.ticks_left)
+      can_reach(next.head, ring, next.ticks_left)
     } else {
-      frame.gap(next.head, refuge) <= leeway
+      frame.gap(next.head, ring) <= leeway
     }
   }
 
   // The ring is too far from a wreath for the keys' help to draw her off it.
-  if now.standing is :wreath(gold) { ring_is_beyond_help(refuge, gold) }
+  if now.standing is :wreath(gold) { ring_is_beyond_help(ring, gold) }
   help_only_finishes_a_move(now, controls, shows_ring)
   prove aided(controls, now, shows_ring) == unaided(controls, now.head)
-    or aided(controls, now, shows_ring) == refuge
-  held_keys_gain_ground(now.head, refuge, controls.heading(), frame.slowest_stride)
-  held_keys_gain_ground(now.head, refuge, controls.heading(), full_reach)
+    or aided(controls, now, shows_ring) == ring
+  held_keys_gain_ground(now.head, ring, controls.heading(), frame.slowest_stride)
+  held_keys_gain_ground(now.head, ring, controls.heading(), full_reach)
 }
 
 // They do the same for the gold, whose shadow or outlines are showing.
@@ -166,7 +166,7 @@ pub proof fn the_keys_reach_the_gold(now: Game, controls: Steering, shows_ring: 
   }
 
   // A wreath is too far from the ring for the keys' help to draw her off it.
-  if now.phase == :falling { ring_is_beyond_help(now.volley.refuge, gold) }
+  if now.phase == :falling { ring_is_beyond_help(now.volley.ring, gold) }
   help_only_finishes_a_move(now, controls, shows_ring)
   prove aided(controls, now, shows_ring) == unaided(controls, now.head)
     or aided(controls, now, shows_ring) == gold

@@ -119,7 +119,7 @@ test "an envelope from before Sulk Time opens with its old dates, however short 
   expect not save_picture(tab).contains("S.T.")
 }
 
-test "the island's year touches no other lettering, and stays within the inner ring" {
+test "the island's year touches no other lettering, and stays within the inner circle" {
   tab = open_kept(Kept { days: [0, 9, 18, 27, 38, 40], seals: [], has_sulk_time: true })
   expect circled(tab)[1] == "30 APR / 1887 S.T."
   for (width, height) in few_windows {
@@ -128,9 +128,9 @@ test "the island's year touches no other lettering, and stays within the inner r
     others = tab.bounding_boxes(css(".print:nth-child(5) text:not(.year)"))
     expect others.size == "ISLE OF SULK".size + 1 and not others.any(box => box.overlaps(year))
 
-    // The ring is 64 across, and has 52 clear at the foot of the year.
-    ring = tab.bounding_box(css(".print:nth-child(5) circle[r='32']"))
-    expect year.width < ring.width * 52.0 / 65.5
+    // That circle is 64 across, and has 52 clear at the foot of the year.
+    inner = tab.bounding_box(css(".print:nth-child(5) circle[r='32']"))
+    expect year.width < inner.width * 52.0 / 65.5
   }
 }
 

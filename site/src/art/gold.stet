@@ -4,7 +4,7 @@ import ./colors
 const bright = "#ffc82e"
 const dark = "#4d3000"
 
-// A dark edge shows the gold on paper, and its brightness shows it over ink. Its outer ring is as
+// A dark edge shows the gold on paper, and its brightness shows it over ink. Its outer circle is as
 // far as the date circle's middle may stray.
 pub view Target() {
   <g class="target" fill="none" stroke-linecap="round" stroke-linejoin="round">

@@ -66,7 +66,7 @@ view DateCircle(place: Place, day: Int, calendar: Calendar) {
     {world.date(day, calendar, pattern: "%-d %b").upper_ascii()}
   </text>
 
-  // The island's year is squeezed, so that it fits inside the inner ring.
+  // The island's year is squeezed, so that it fits inside the inner circle.
   <text
     class="year"
     y="17"

@@ -9,8 +9,9 @@ import ./sparing { Reserve }
 // She gets this many ticks to notice an outline, on top of the time that her escape takes.
 pub const reaction_ticks = 18
 
-// These marks come down together, after their outlines have shown for `warning` ticks.
-pub data Volley { marks: List<Mark>, refuge: Spot, warning: Int }
+// These marks come down together, after their outlines have shown for `warning` ticks. `ring` is
+// the middle of the green ring, a spot that they and the old ink leave clean.
+pub data Volley { marks: List<Mark>, ring: Spot, warning: Int }
 
 // She may run the wrong way before she notices `goal`. If that leaves her short of time to get
 // there, the wait that began when it appeared lasts that much longer.
@@ -21,13 +22,13 @@ pub fn wait_for(goal: Spot, head: Spot, edit whole_wait: Int, edit ticks_left: I
   ticks_left += added
 }
 
-fn ticks_to_escape(head: Spot, refuge: Spot) -> Int {
-  reaction_ticks + frame.ticks_to_reach(head, refuge)
+fn ticks_to_escape(head: Spot, goal: Spot) -> Int {
+  reaction_ticks + frame.ticks_to_reach(head, goal)
 }
 
 pub spec fn Volley.is_aimed_at(self, target: Spot, ink: [Postmark], reserve: Int) -> Bool {
   first = @marks.first() else return false
-  is_on_target(first, target, clean_spots(ink, @refuge), reserve)
+  is_on_target(first, target, clean_spots(ink, @ring), reserve)
 }
 
 // The first mark is right on the target if that leaves the reserve, or takes no room at all.
@@ -46,49 +47,39 @@ spec fn is_on_target(first: Mark, target: Spot, room: [Spot], reserve: Int) -> B
 // spots it should leave for later.
 pub data Intent { dies: List<Die>, target: Spot, warning: u8, reserve: Reserve }
 
-pub fn plan(
-  intent: Intent,
-  head: Spot,
-  ink: [Postmark],
-  last_refuge: Spot,
-  edit rng: Rng,
-) -> Volley {
-  proved require has_room_at(ink, last_refuge)
-  claim has_room_at(ink, result.refuge)
-  claim every mark in result.marks { mark.leaves_room_at(result.refuge) }
+pub fn plan(intent: Intent, head: Spot, ink: [Postmark], last_ring: Spot, edit rng: Rng) -> Volley {
+  proved require has_room_at(ink, last_ring)
+  claim has_room_at(ink, result.ring)
+  claim every mark in result.marks { mark.leaves_room_at(result.ring) }
   claim every mark in result.marks { mark.is_centered_on_stamp() and mark.has_usual_tilt() }
-  claim result.warning >= reaction_ticks + frame.ticks_to_reach(head, result.refuge)
+  claim result.warning >= reaction_ticks + frame.ticks_to_reach(head, result.ring)
   claim intent.warning <= result.warning <= max(intent.warning, route.longest_warning)
   claim result.marks.size == intent.dies.size
   claim every i in 0..intent.dies.size { result.marks[i].die == intent.dies[i] }
   claim intent.dies.is_empty() or result.is_aimed_at(intent.target, ink, intent.reserve)
   claim if intent.dies.first() is some(die) {
     centered = Mark { die, x: intent.target.x, y: intent.target.y, tilt: next_tilt(old rng) }
-    sparing.shortfall(centered, clean_spots(ink, last_refuge), intent.reserve) != 0
+    sparing.shortfall(centered, clean_spots(ink, last_ring), intent.reserve) != 0
       or result.marks[0] == centered
   }
 
-  clean = clean_spots(ink, last_refuge)
+  clean = clean_spots(ink, last_ring)
   (falling, room) = scatter(intent, ink.map(it => it.mark), clean, edit rng)
 
   // The search starts a little to one side of her, or ties would always go the same way.
   beside_her = Spot.nearest(head.x + rng.between(-20, 20), head.y + rng.between(-20, 20))
-  refuge = room.min_by(spot => frame.gap(beside_her, spot)) else panic("the marks left no room")
+  ring = room.min_by(spot => frame.gap(beside_her, spot)) else panic("the marks left no room")
 
-  Volley {
-    marks: falling,
-    refuge,
-    warning: max(Int(intent.warning), ticks_to_escape(head, refuge)),
-  }
+  Volley { marks: falling, ring, warning: max(Int(intent.warning), ticks_to_escape(head, ring)) }
 }
 
-pub fn clean_spots(ink: [Postmark], last_refuge: Spot) -> List<Spot> {
+pub fn clean_spots(ink: [Postmark], last_ring: Spot) -> List<Spot> {
   claim every spot in candidates {
     if has_room_at(ink, spot) { result.has(spot) }
   }
 
   clean = candidates.filter(spot => has_room_at(ink, spot))
-  if clean.is_empty() { [last_refuge] } else { clean }
+  if clean.is_empty() { [last_ring] } else { clean }
 }
 
 // The first die goes for the target, and the others go around it. This returns the marks, and the

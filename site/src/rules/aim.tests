@@ -28,7 +28,7 @@ test "when the only room is far away, the outline waits for her" {
   var rng = random.new(1)
   intent = Intent { dies: [:cork], target: sitting, warning: 40, reserve: 4 }
   volley = plan(intent, sitting, flood(), corner, edit rng)
-  expect volley.refuge == corner
+  expect volley.ring == corner
 
   // She has 198 to go at 3 a tick, after 18 ticks to react.
   expect volley.warning == 84
@@ -38,7 +38,7 @@ test "a mark gives way when she's in the last clean spot" {
   var rng = random.new(1)
   intent = Intent { dies: [each(Die.all)], target: corner, warning: 40, reserve: 4 }
   volley = plan(intent, corner, flood(), corner, edit rng)
-  expect volley.refuge == corner and not volley.marks[0].touches(corner)
+  expect volley.ring == corner and not volley.marks[0].touches(corner)
 }
 
 test "a mark that's aimed at old ink falls there, since that takes none of her room" {
@@ -59,8 +59,8 @@ test "with two spots left, the first mark drives her from one to the other, and 
   head = Spot { x: corner.x + 14, y: corner.y }
   intent = Intent { dies: [each(Die.all), :cork, :cork], target: head, warning: 40, reserve: 4 }
   volley = plan(intent, head, flood_but_for_two(), head, edit rng)
-  expect volley.marks[0].touches(head) and volley.refuge != head
-  expect volley.marks.all(mark => mark.leaves_room_at(volley.refuge))
+  expect volley.marks[0].touches(head) and volley.ring != head
+  expect volley.marks.all(mark => mark.leaves_room_at(volley.ring))
 }
 
 test "the first mark is centered just if that leaves the reserve" {
@@ -102,7 +102,7 @@ test "when her room runs out, the clerk misses only if he must, and then inks ba
       expect envelope.percent_inked(ink) - before >= 1
     }
 
-    head = volley.refuge
+    head = volley.ring
   }
 }
 

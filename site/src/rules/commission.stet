@@ -103,11 +103,11 @@ const wreath_tolerance = 15
 
 pub fn is_fair_wreath(wreath: Spot, volley: Volley, ink: [Postmark]) -> Bool {
   claim result
-    == (are_apart(80, volley.refuge, wreath)
+    == (are_apart(80, volley.ring, wreath)
       and every mark in volley.marks { mark.leaves_room_at(wreath) }
       and every postmark in ink { postmark.mark.leaves_room_at(wreath) })
 
-  squared_distance(volley.refuge, wreath.x, wreath.y) >= wreath_from_ring * wreath_from_ring
+  squared_distance(volley.ring, wreath.x, wreath.y) >= wreath_from_ring * wreath_from_ring
     and volley.marks.all(mark => mark.leaves_room_at(wreath))
     and envelope.has_room_at(ink, wreath)
 }

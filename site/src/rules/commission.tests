@@ -14,7 +14,7 @@ test "every order that the rule allows is drawn, and no other" {
 test "a wreath goes only on room that the outlines leave, at least 80 from the ring" {
   volley = Volley {
     marks: [Mark { die: :cork, x: 300, y: 400 }],
-    refuge: Spot { x: 100, y: 100 },
+    ring: Spot { x: 100, y: 100 },
     warning: 50,
   }
 
@@ -27,7 +27,7 @@ test "a wreath goes only on room that the outlines leave, at least 80 from the r
 test "a pose is withdrawn only if there's no fair place, even between the grid's spots" {
   var rng = random.new(1)
   (ring, sliver) = (Spot { x: 62, y: 92 }, Spot { x: 237, y: 295 })
-  volley = Volley { marks: [], refuge: ring, warning: 50 }
+  volley = Volley { marks: [], ring, warning: 50 }
   circles = aim.candidates.map(spot => Mark { die: :date_circle, x: spot.x, y: spot.y })
   flood = circles
     .filter(mark => mark.leaves_room_at(ring))

@@ -50,7 +50,7 @@ pub type Game {
   // This is how long the latest shadow stalks her in all, which is longer if it waits for a target.
   pub readonly shadow_ticks: Int = stalking_ticks,
   // This is the volley that's falling, or else the one that landed last.
-  pub readonly volley: Volley = Volley { marks: [], refuge: frame.sitting, warning: 0 },
+  pub readonly volley: Volley = Volley { marks: [], ring: frame.sitting, warning: 0 },
   pub readonly outcome: Outcome = :dodged,
   // These two start again from zero at each office.
   pub readonly rounds_done: Size = 0,
@@ -63,12 +63,12 @@ pub type Game {
 }
   claim @inked == percent_inked(@letter.postmarks)
   // There's always clean room for her head, and no mark that's on its way will take it.
-  claim has_room_at(@letter.postmarks, @volley.refuge)
-  claim every mark in @volley.marks { mark.leaves_room_at(@volley.refuge) }
+  claim has_room_at(@letter.postmarks, @volley.ring)
+  claim every mark in @volley.marks { mark.leaves_room_at(@volley.ring) }
   claim every mark in @volley.marks { mark.is_centered_on_stamp() and mark.has_usual_tilt() }
   // Wherever she goes before she can notice the outlines, there will be time to reach that room.
   claim if @phase == :falling and @ticks_outlined() * frame.tick_ms <= 360 {
-    frame.can_reach(@head, @volley.refuge, @volley.warning - 360 / frame.tick_ms)
+    frame.can_reach(@head, @volley.ring, @volley.warning - 360 / frame.tick_ms)
   }
   claim if @phase == :falling {
     max(@ticks_left, route.shortest_warning) <= @volley.warning <= route.longest_warning
@@ -248,7 +248,7 @@ pub fn Game.tick(edit self, target: Spot) {
 // Whether two games differ only in their commissions, and in how long they have left to wait.
 pub spec fn Game.is_like(self, other: Game) -> Bool {
   identical((@head, @face, @letter, @rng), (other.head, other.face, other.letter, other.rng))
-    and identical((@volley.marks, @volley.refuge), (other.volley.marks, other.volley.refuge))
+    and identical((@volley.marks, @volley.ring), (other.volley.marks, other.volley.ring))
     and (@phase, @rounds_done, @clerk_tries) == (other.phase, other.rounds_done, other.clerk_tries)
 }
 
@@ -268,7 +268,7 @@ fn Game.stalk(edit self) {
 }
 
 fn Game.prospect(self) -> Prospect {
-  room = aim.clean_spots(@letter.postmarks, @volley.refuge)
+  room = aim.clean_spots(@letter.postmarks, @volley.ring)
   Prospect { room, reserve: @reserve(), tilt: aim.next_tilt(@rng) }
 }
 
@@ -283,7 +283,7 @@ fn Game.show_outlines(edit self, target: Spot) {
   }
 
   is_pose_due = @standing == :open and @wanted() == :pose
-  @volley = aim.plan(@intent(target), @head, @letter.postmarks, @volley.refuge, edit @rng)
+  @volley = aim.plan(@intent(target), @head, @letter.postmarks, @volley.ring, edit @rng)
   @phase = :falling
   @ticks_left = @volley.warning
   if is_pose_due {
@@ -294,7 +294,7 @@ fn Game.show_outlines(edit self, target: Spot) {
 
 // The outlines wait until she could reach the ring, and any wreath.
 fn hold_outlines(edit volley: Volley, standing: Standing, head: Spot, edit ticks_left: Int) {
-  aim.wait_for(volley.refuge, head, edit volley.warning, edit ticks_left)
+  aim.wait_for(volley.ring, head, edit volley.warning, edit ticks_left)
   if standing is :wreath(gold) {
     aim.wait_for(gold, head, edit volley.warning, edit ticks_left)
   }
@@ -396,7 +396,7 @@ fn Game.send_on(edit self) {
   @rounds_done = 0
   @clerk_tries = 0
   if @letter.office == route.last_office {
-    if envelope.is_in_ink(@letter.postmarks, @head) { @head = @volley.refuge }
+    if envelope.is_in_ink(@letter.postmarks, @head) { @head = @volley.ring }
     @phase = :delivered
     return
   }

@@ -3,7 +3,7 @@ import ./goals { noticed_goal }
 import ./marks { Mark }
 
 // Plays a whole journey, in which `lure` picks where she waits while the dies stalk her. She sets
-// off for the refuge as late as the rules allow.
+// off for the ring as late as the rules allow.
 fn play(seed: Int, lure: fn(Game) -> Spot) -> Game { play_rounds(seed, lure).0 }
 
 // This also returns the game as it was when each round's outlines appeared.
@@ -30,7 +30,7 @@ fn fresh_paper(journey: Game) -> Spot {
     }
   }
 
-  journey.volley.refuge
+  journey.volley.ring
 }
 
 test "wherever she lures the marks, she can finish with a clean face" (
@@ -50,13 +50,13 @@ test "wherever she lures the marks, she can finish with a clean face" (
 test "if she's running when an outline appears, she can notice it and still turn back" {
   var journey = Game(1)
   while journey.letter.office < 4 or journey.phase != :stalking or journey.ticks_left > 5 {
-    journey.tick(journey.volley.refuge)
+    journey.tick(journey.volley.ring)
   }
 
   // She runs for five ticks before the outline appears, and for 0.36 seconds after.
   far_corner = Spot { x: each(62, 398), y: each(92, 470) }
   for _ in 0..5 + 18 { journey.tick(far_corner) }
-  while journey.phase == :falling { journey.tick(journey.volley.refuge) }
+  while journey.phase == :falling { journey.tick(journey.volley.ring) }
   expect journey.face.poise == 100
 }
 
@@ -126,7 +126,7 @@ fn deepest_pile(journey: Game) -> Int {
 // The points of ink that the gauge gains when this round's marks land.
 fn ink_added(take round: Game) -> Int {
   before = round.inked
-  while round.phase == :falling { round.tick(round.volley.refuge) }
+  while round.phase == :falling { round.tick(round.volley.ring) }
   round.inked - before
 }
 
@@ -232,7 +232,7 @@ fn take_thump(edit journey: Game, bait: Spot, goal: fn(Game) -> Spot) {
   while journey.phase == :falling { journey.tick(goal(journey)) }
 }
 
-fn ring(journey: Game) -> Spot { journey.volley.refuge }
+fn ring(journey: Game) -> Spot { journey.volley.ring }
 
 // Port Drizzle has the obliterator, and is inspecting what its own rounds have left. She has had
 // the first office's clerk stamp the middle, so that there's little for him to add there.
@@ -448,7 +448,7 @@ pub fn with_wreath(head: Spot, gold: Spot, ring: Spot, falling: [Mark], ticks_le
     head,
     phase: :falling,
     ticks_left,
-    volley: Volley { marks: falling, refuge: ring, warning: route.longest_warning },
+    volley: Volley { marks: falling, ring, warning: route.longest_warning },
     commissions: [:pose, :obliterator, :pose, :pose, :bulls_eye, :bulls_eye],
     standing: :wreath(gold),
   }

@@ -11,7 +11,7 @@ pub fn goal_of(journey: Game, wants_gold: Bool) -> (Spot, Int)? {
   match (journey.phase, journey.standing) {
     (:stalking, :target(target)) if wants_gold => (target, journey.ticks_stalked())
     (:falling, :wreath(wreath)) if wants_gold => (wreath, journey.ticks_outlined())
-    (:falling, _) => (journey.volley.refuge, journey.ticks_outlined())
+    (:falling, _) => (journey.volley.ring, journey.ticks_outlined())
     else => none
   }
 }

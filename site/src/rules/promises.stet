@@ -28,7 +28,7 @@ pub proof fn outlines_appear_in_good_time(now: Game, target: Spot) {
     if now.phase != :falling and next.phase == :falling {
       next.ticks_outlined() == 0
         and next.ticks_left * frame.tick_ms >= 700
-        and can_reach(next.head, next.volley.refuge, next.ticks_left - 360 / frame.tick_ms)
+        and can_reach(next.head, next.volley.ring, next.ticks_left - 360 / frame.tick_ms)
     }
   }
 }
@@ -45,7 +45,7 @@ pub proof fn outlines_hold_still(now: Game, target: Spot) {
   claim if after_tick(now, target) returns next {
     if now.phase == :falling and now.ticks_left > 1 {
       next.phase == :falling
-        and (next.volley.marks, next.volley.refuge) == (now.volley.marks, now.volley.refuge)
+        and (next.volley.marks, next.volley.ring) == (now.volley.marks, now.volley.ring)
         and next.ticks_outlined() == now.ticks_outlined() + 1
     }
   }
@@ -59,25 +59,25 @@ pub proof fn outlines_wait_only_while_she_notices_them(now: Game, target: Spot) 
     if now.phase == :falling and next.volley.warning != now.volley.warning {
       next.ticks_outlined() <= noticing
         and next.volley.warning > now.volley.warning
-        and (not can_reach(next.head, next.volley.refuge, next.volley.warning - noticing - 1)
+        and (not can_reach(next.head, next.volley.ring, next.volley.warning - noticing - 1)
           or next.standing is :wreath(wreath)
             and not can_reach(next.head, wreath, next.volley.warning - noticing - 1))
     }
   }
 }
 
-// If she makes for the refuge while it's in reach, it stays in reach, and no ink gets on her face.
-pub proof fn the_refuge_saves_her(now: Game) {
-  spec refuge = now.volley.refuge
-  claim if after_tick(now, refuge) returns next {
-    if now.phase == :falling and can_reach(now.head, refuge, now.ticks_left) {
+// If she makes for the ring while it's in reach, it stays in reach, and no ink gets on her face.
+pub proof fn the_ring_saves_her(now: Game) {
+  spec ring = now.volley.ring
+  claim if after_tick(now, ring) returns next {
+    if now.phase == :falling and can_reach(now.head, ring, now.ticks_left) {
       next.face.is_as_clean_as(now.face)
-        and (next.phase != :falling or can_reach(next.head, refuge, next.ticks_left))
+        and (next.phase != :falling or can_reach(next.head, ring, next.ticks_left))
     }
   }
 
-  // She's on the refuge by the time that the marks land, and no ink touches her there.
-  a_thump_spares_her_just_when_no_ink_touches_her(now, refuge)
+  // She's on the ring by the time that the marks land, and no ink touches her there.
+  a_thump_spares_her_just_when_no_ink_touches_her(now, ring)
 }
 
 pub proof fn a_thump_spares_her_just_when_no_ink_touches_her(now: Game, target: Spot) {
