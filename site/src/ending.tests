@@ -304,8 +304,8 @@ test "in a small window a letter is delivered in view, and the offer and buttons
   expect envelope_fault(tab, width, height) is none
 
   tab.scroll_by(css(".kicker"), 0.0, 2000.0)
-  for target in [css("dd.total"), "Post another", "Save the envelope"] {
-    expect is_in_window(tab.bounding_box(target), width, height)
+  for part in [css("dd.total"), "Post another", "Save the envelope"] {
+    expect is_in_window(tab.bounding_box(part), width, height)
   }
 }
 

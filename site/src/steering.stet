@@ -74,20 +74,20 @@ pub fn Steering.pause(edit self) {
 // Where she heads in this tick, with any help that the keys have earned.
 pub fn Steering.steer(edit self, now: Game, shows_ring: Bool) -> Spot {
   is_keyed = @is_keyed()
-  target = @next_target(now.head)
+  destination = @next_destination(now.head)
   if shows_ring {
-    @help.earn(now, if is_keyed { frame.slide(now.head, target, true) } else { now.head })
+    @help.earn(now, if is_keyed { frame.slide(now.head, destination, true) } else { now.head })
   } else {
     @help = Help {}
   }
 
-  if is_keyed or @pointer is not none { target } else { @help.finish_move(now) }
+  if is_keyed or @pointer is not none { destination } else { @help.finish_move(now) }
 }
 
 fn Steering.is_keyed(self) -> Bool { not @keys.is_empty() or not @new_keys.is_empty() }
 
 // Where the player is sending her, without any help.
-pub fn Steering.next_target(edit self, head: Spot) -> Spot {
+pub fn Steering.next_destination(edit self, head: Spot) -> Spot {
   if not @is_keyed() { return @pointer else head }
 
   @ticks_held += 1

@@ -13,13 +13,13 @@ pub fn with_help(take earned: Help) -> Steering { Steering { help: earned } }
 test "a key is gentle at first, and its repeats don't start that again" {
   var controls = holding(["ArrowUp"])
   for _ in 0..4 {
-    expect controls.next_target(sitting) == Spot { x: 230, y: 287 }
+    expect controls.next_destination(sitting) == Spot { x: 230, y: 287 }
   }
 
   controls.press("ArrowUp")
-  expect controls.next_target(sitting) == Spot { x: 230, y: 190 }
+  expect controls.next_destination(sitting) == Spot { x: 230, y: 190 }
   controls.release("ArrowUp")
-  expect controls.next_target(sitting) == sitting
+  expect controls.next_destination(sitting) == sitting
 }
 
 pub const arrows: List<Text> = ["ArrowLeft", "ArrowRight", "ArrowUp", "ArrowDown"]
@@ -34,7 +34,7 @@ test "a tap moves her 3 for each tick that it lasts, and counts as one at least"
     controls.press(arrows[Int(tap.way)])
     for tick in 0..tap.ticks_down + tap.ticks_up {
       if tick == tap.ticks_down { controls.release(arrows[Int(tap.way)]) }
-      head = frame.slide(head, controls.next_target(head), false)
+      head = frame.slide(head, controls.next_destination(head), false)
     }
 
     expect head == expected
@@ -43,15 +43,15 @@ test "a tap moves her 3 for each tick that it lasts, and counts as one at least"
 
 test "opposite keys cancel, and two for the same way are no faster than one" {
   var controls = holding(["ArrowUp", "KeyS", "ArrowLeft", "KeyA"])
-  expect controls.next_target(sitting) == Spot { x: 227, y: 290 }
+  expect controls.next_destination(sitting) == Spot { x: 227, y: 290 }
 }
 
 test "a mouse that's jogged while a key is held doesn't pull her away afterward" {
   var controls = holding(["KeyD"])
   controls.point_at(0.0, 0.0)
-  expect controls.next_target(sitting) == Spot { x: 233, y: 290 }
+  expect controls.next_destination(sitting) == Spot { x: 233, y: 290 }
   controls.release("KeyD")
-  expect controls.next_target(sitting) == sitting
+  expect controls.next_destination(sitting) == sitting
 }
 
 // Holds the arrows that point at `goal`, and lets go of each once she's within 3 of it that way.
@@ -68,28 +68,31 @@ pub fn hold_arrows(edit controls: Steering, head: Spot, goal: Spot) {
 }
 
 // How far from `goal` the keys leave her, after wading for as long as the rules allow.
-fn shortfall(from: Spot, goal: Spot) -> Int {
+fn gap_left(from: Spot, goal: Spot) -> Int {
   var controls = Steering(), head = from
   for _ in 0..frame.ticks_to_reach(from, goal) {
     hold_arrows(edit controls, head, goal)
-    head = frame.slide(head, controls.next_target(head), true)
+    head = frame.slide(head, controls.next_destination(head), true)
   }
 
   frame.gap(head, goal)
 }
 
 test "the keys get her through ink in the time that's allowed" (from: Spot, goal: Spot) {
-  expect shortfall(from, goal) <= 3
+  expect gap_left(from, goal) <= 3
 }
 
 test "a diagonal toward the frame doesn't veer along it early" {
-  expect shortfall(Spot { x: 82, y: 92 }, Spot { x: 62, y: 116 }) <= 3
-  expect shortfall(Spot { x: 130, y: 370 }, Spot { x: 230, y: 470 }) <= 3
+  expect gap_left(Spot { x: 82, y: 92 }, Spot { x: 62, y: 116 }) <= 3
+  expect gap_left(Spot { x: 130, y: 370 }, Spot { x: 230, y: 470 }) <= 3
 }
 
 test "once she's at the frame, a diagonal slides her along it at full speed" {
   var controls = holding(["ArrowDown", "ArrowRight"]), head = Spot { x: 100, y: 458 }
-  for _ in 0..10 { head = frame.slide(head, controls.next_target(head), false) }
+  for _ in 0..10 {
+    head = frame.slide(head, controls.next_destination(head), false)
+  }
+
   expect head == Spot { x: 100 + 4 * 3 + 6 * 7, y: 470 }
 }
 

@@ -18,7 +18,7 @@ spec fn way_to_go(distance: Int) -> Int {
   if distance.abs() <= leeway { 0 } else { distance.sign() }
 }
 
-fn unaided(take controls: Steering, head: Spot) -> Spot { controls.next_target(head) }
+fn unaided(take controls: Steering, head: Spot) -> Spot { controls.next_destination(head) }
 
 fn aided(take controls: Steering, now: Game, shows_ring: Bool) -> Spot {
   controls.steer(now, shows_ring)
@@ -102,12 +102,12 @@ pub proof fn only_a_key_earns_help(now: Game, controls: Steering, shows_ring: Bo
 
 // Help never overrides a key, the mouse or a finger, and only heads her for the ring or the gold.
 pub proof fn help_only_finishes_a_move(now: Game, controls: Steering, shows_ring: Bool) {
-  spec target = aided(controls, now, shows_ring)
-  claim if target != unaided(controls, now.head) {
+  spec destination = aided(controls, now, shows_ring)
+  claim if destination != unaided(controls, now.head) {
     is_let_go(controls)
       and shows_ring
-      and (target == now.volley.ring and ring_could_help(now, controls)
-        or gold_could_help(now, controls, target))
+      and (destination == now.volley.ring and ring_could_help(now, controls)
+        or gold_could_help(now, controls, destination))
   }
 }
 
@@ -144,7 +144,7 @@ pub proof fn the_keys_reach_the_ring(now: Game, controls: Steering, shows_ring: 
   }
 
   // The ring is too far from a wreath for the keys' help to draw her off it.
-  if now.standing is :wreath(gold) { ring_is_beyond_help(ring, gold) }
+  if now.standing is :wreath(wreath) { ring_is_beyond_help(ring, wreath) }
   help_only_finishes_a_move(now, controls, shows_ring)
   prove aided(controls, now, shows_ring) == unaided(controls, now.head)
     or aided(controls, now, shows_ring) == ring

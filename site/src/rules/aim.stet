@@ -26,26 +26,26 @@ fn ticks_to_escape(head: Spot, goal: Spot) -> Int {
   reaction_ticks + frame.ticks_to_reach(head, goal)
 }
 
-pub spec fn Volley.is_aimed_at(self, target: Spot, ink: [Postmark], reserve: Int) -> Bool {
+pub spec fn Volley.is_aimed_at(self, aim_point: Spot, ink: [Postmark], reserve: Int) -> Bool {
   first = @marks.first() else return false
-  is_on_target(first, target, clean_spots(ink, @ring), reserve)
+  is_fairly_aimed(first, aim_point, clean_spots(ink, @ring), reserve)
 }
 
-// The first mark is right on the target if that leaves the reserve, or takes no room at all.
+// The first mark is right on the aim point if that leaves the reserve, or takes no room at all.
 // Otherwise it may move to leave more. It still touches a face that's there, unless it can't do
 // that and leave her any room.
-spec fn is_on_target(first: Mark, target: Spot, room: [Spot], reserve: Int) -> Bool {
-  centered = Mark { ..first, x: target.x, y: target.y }
+spec fn is_fairly_aimed(first: Mark, aim_point: Spot, room: [Spot], reserve: Int) -> Bool {
+  centered = Mark { ..first, x: aim_point.x, y: aim_point.y }
   left = room.count(spot => centered.leaves_room_at(spot))
   first == centered
     or left < min(reserve, room.size)
       and room.count(spot => first.leaves_room_at(spot)) > left
-      and (first.touches(target) or sparing.cannot_threaten(centered, target, room))
+      and (first.touches(aim_point) or sparing.cannot_threaten(centered, aim_point, room))
 }
 
 // What an office or its clerk would like to do, if it didn't have to be fair, and how many clean
 // spots it should leave for later.
-pub data Intent { dies: List<Die>, target: Spot, warning: u8, reserve: Reserve }
+pub data Intent { dies: List<Die>, aim_point: Spot, warning: u8, reserve: Reserve }
 
 pub fn plan(intent: Intent, head: Spot, ink: [Postmark], last_ring: Spot, edit rng: Rng) -> Volley {
   proved require has_room_at(ink, last_ring)
@@ -56,9 +56,9 @@ pub fn plan(intent: Intent, head: Spot, ink: [Postmark], last_ring: Spot, edit r
   claim intent.warning <= result.warning <= max(intent.warning, route.longest_warning)
   claim result.marks.size == intent.dies.size
   claim every i in 0..intent.dies.size { result.marks[i].die == intent.dies[i] }
-  claim intent.dies.is_empty() or result.is_aimed_at(intent.target, ink, intent.reserve)
+  claim intent.dies.is_empty() or result.is_aimed_at(intent.aim_point, ink, intent.reserve)
   claim if intent.dies.first() is some(die) {
-    centered = Mark { die, x: intent.target.x, y: intent.target.y, tilt: next_tilt(old rng) }
+    centered = Mark { die, x: intent.aim_point.x, y: intent.aim_point.y, tilt: next_tilt(old rng) }
     sparing.shortfall(centered, clean_spots(ink, last_ring), intent.reserve) != 0
       or result.marks[0] == centered
   }
@@ -82,8 +82,8 @@ pub fn clean_spots(ink: [Postmark], last_ring: Spot) -> List<Spot> {
   if clean.is_empty() { [last_ring] } else { clean }
 }
 
-// The first die goes for the target, and the others go around it. This returns the marks, and the
-// room that they leave.
+// The first die goes for the aim point, and the others go around it. This returns the marks, and
+// the room that they leave.
 fn scatter(intent: Intent, ink: [Mark], clean: [Spot], edit rng: Rng) -> (List<Mark>, List<Spot>) {
   proved require not clean.is_empty()
   claim not result.1.is_empty() and every spot in result.1 { clean.has(spot) }
@@ -95,7 +95,8 @@ fn scatter(intent: Intent, ink: [Mark], clean: [Spot], edit rng: Rng) -> (List<M
   claim result.0.size == intent.dies.size
   claim every i in 0..result.0.size { result.0[i].die == intent.dies[i] }
   claim if result.0.first() is some(first) {
-    is_on_target(first, intent.target, clean, intent.reserve) and first.tilt == next_tilt(old rng)
+    is_fairly_aimed(first, intent.aim_point, clean, intent.reserve)
+      and first.tilt == next_tilt(old rng)
   }
 
   var falling = List<Mark>(), room: List<Spot> = clean
@@ -103,12 +104,12 @@ fn scatter(intent: Intent, ink: [Mark], clean: [Spot], edit rng: Rng) -> (List<M
     invariant if i == 0 {
       room == clean and identical(rng, old rng)
     } else {
-      is_on_target(falling[0], intent.target, clean, intent.reserve)
+      is_fairly_aimed(falling[0], intent.aim_point, clean, intent.reserve)
         and falling[0].tilt == next_tilt(old rng)
     }
 
     tilt = draw_tilt(edit rng)
-    centered = Mark { die, x: intent.target.x, y: intent.target.y, tilt }
+    centered = Mark { die, x: intent.aim_point.x, y: intent.aim_point.y, tilt }
     others = ink + copy falling
     mark = if i == 0 {
       place_first(centered, intent, others, room)
@@ -133,12 +134,12 @@ pub fn next_tilt(rng: Rng) -> i8 {
 
 fn place_first(centered: Mark, intent: Intent, others: [Mark], room: [Spot]) -> Mark {
   proved require not room.is_empty() and centered.is_centered_on_stamp()
-  proved require (centered.x, centered.y) == (intent.target.x, intent.target.y)
+  proved require (centered.x, centered.y) == (intent.aim_point.x, intent.aim_point.y)
   claim result.is_move_of(centered) and any spot in room { result.leaves_room_at(spot) }
-  claim is_on_target(result, intent.target, room, intent.reserve)
+  claim is_fairly_aimed(result, intent.aim_point, room, intent.reserve)
 
   if sparing.shortfall(centered, room, intent.reserve) == 0 { return centered }
-  sparing.threaten(centered, intent.target, others, room, intent.reserve)
+  sparing.threaten(centered, intent.aim_point, others, room, intent.reserve)
     else sparing.seek_bare_paper(centered, others, room, intent.reserve)
 }
 

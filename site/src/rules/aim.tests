@@ -13,7 +13,7 @@ fn flood() -> List<Postmark> {
 test "on a clean stamp, the first mark is aimed right at her" (head: Spot, die: Die, seed: u16) {
   var rng = random.new(seed)
   volley = plan(
-    Intent { dies: [die, :cork], target: head, warning: 90, reserve: 112 },
+    Intent { dies: [die, :cork], aim_point: head, warning: 90, reserve: 112 },
     head,
     [],
     head,
@@ -26,7 +26,7 @@ test "on a clean stamp, the first mark is aimed right at her" (head: Spot, die: 
 
 test "when the only room is far away, the outline waits for her" {
   var rng = random.new(1)
-  intent = Intent { dies: [:cork], target: sitting, warning: 40, reserve: 4 }
+  intent = Intent { dies: [:cork], aim_point: sitting, warning: 40, reserve: 4 }
   volley = plan(intent, sitting, flood(), corner, edit rng)
   expect volley.ring == corner
 
@@ -36,14 +36,14 @@ test "when the only room is far away, the outline waits for her" {
 
 test "a mark gives way when she's in the last clean spot" {
   var rng = random.new(1)
-  intent = Intent { dies: [each(Die.all)], target: corner, warning: 40, reserve: 4 }
+  intent = Intent { dies: [each(Die.all)], aim_point: corner, warning: 40, reserve: 4 }
   volley = plan(intent, corner, flood(), corner, edit rng)
   expect volley.ring == corner and not volley.marks[0].touches(corner)
 }
 
 test "a mark that's aimed at old ink falls there, since that takes none of her room" {
   var rng = random.new(1)
-  intent = Intent { dies: [each(Die.all), :cork], target: sitting, warning: 40, reserve: 4 }
+  intent = Intent { dies: [each(Die.all), :cork], aim_point: sitting, warning: 40, reserve: 4 }
   volley = plan(intent, sitting, flood(), corner, edit rng)
   expect (volley.marks[0].x, volley.marks[0].y) == (230, 290)
 }
@@ -57,7 +57,7 @@ fn flood_but_for_two() -> List<Postmark> {
 test "with two spots left, the first mark drives her from one to the other, and the rest give way" {
   var rng = random.new(each(1, 2, 3))
   head = Spot { x: corner.x + 14, y: corner.y }
-  intent = Intent { dies: [each(Die.all), :cork, :cork], target: head, warning: 40, reserve: 4 }
+  intent = Intent { dies: [each(Die.all), :cork, :cork], aim_point: head, warning: 40, reserve: 4 }
   volley = plan(intent, head, flood_but_for_two(), head, edit rng)
   expect volley.marks[0].touches(head) and volley.ring != head
   expect volley.marks.all(mark => mark.leaves_room_at(volley.ring))
@@ -68,7 +68,7 @@ test "the first mark is centered just if that leaves the reserve" {
   head = Spot { x: 62, y: 288 }
   (reserve, is_centered) = each((646, true), (647, false))
   var rng = random.new(1)
-  intent = Intent { dies: [:cork], target: head, warning: 40, reserve }
+  intent = Intent { dies: [:cork], aim_point: head, warning: 40, reserve }
   first = plan(intent, head, [], head, edit rng).marks[0]
   expect ((first.x, first.y) == (62, 288)) == is_centered and first.touches(head)
 }
@@ -91,7 +91,7 @@ test "when her room runs out, the clerk misses only if he must, and then inks ba
 
   var rng = random.new(each(0..10)), ink = List<Postmark>(), head = sitting, misses = 0
   while misses < 3 {
-    intent = Intent { dies: [:obliterator], target: head, warning: 40, reserve: 1 }
+    intent = Intent { dies: [:obliterator], aim_point: head, warning: 40, reserve: 1 }
     volley = plan(intent, head, ink, head, edit rng)
     (mark, before) = (volley.marks[0], envelope.percent_inked(ink))
     is_miss = not mark.touches(head)

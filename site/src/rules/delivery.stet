@@ -47,18 +47,18 @@ pub spec fn ticks_to_go(now: Game) -> Int {
     + route.rounds_beyond(now.letter.office) * longest_round
 }
 
-// Plays a new game, steering her toward one target in each tick.
-pub fn play(seed: Int, targets: [Spot]) -> Game {
+// Plays a new game, steering her toward one destination in each tick.
+pub fn play(seed: Int, destinations: [Spot]) -> Game {
   claim terminates
   claim never panics
-  claim if targets.size * frame.tick_ms >= 4 * 60_000 { result.phase == :delivered }
+  claim if destinations.size * frame.tick_ms >= 4 * 60_000 { result.phase == :delivered }
 
   var journey = Game(seed)
-  for played, target in targets {
+  for played, destination in destinations {
     invariant journey.phase == :delivered
       or (played + ticks_to_go(journey)) * frame.tick_ms <= 4 * 60_000
 
-    journey.tick(target)
+    journey.tick(destination)
   }
 
   journey

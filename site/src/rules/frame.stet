@@ -44,15 +44,15 @@ table stride(is_in_ink: Bool, is_diagonal: Bool) -> Int {
   true  | true  => 3
 }
 
-// Where she is after sliding toward `target` for one tick.
-pub fn slide(from: Spot, target: Spot, is_in_ink: Bool) -> Spot {
-  claim gap(result, target) <= max(0, gap(from, target) - slowest_stride)
+// Where she is after sliding toward `destination` for one tick.
+pub fn slide(from: Spot, destination: Spot, is_in_ink: Bool) -> Spot {
+  claim gap(result, destination) <= max(0, gap(from, destination) - slowest_stride)
   claim gap(from, result) <= 7
 
-  (across, down) = (target.x - from.x, target.y - from.y)
-  whole = gap(from, target)
+  (across, down) = (destination.x - from.x, destination.y - from.y)
+  whole = gap(from, destination)
   part = stride(is_in_ink, 2 * min(across.abs(), down.abs()) > whole)
-  if whole <= part { return target }
+  if whole <= part { return destination }
   Spot { x: from.x + share(across, part, whole), y: from.y + share(down, part, whole) }
 }
 

@@ -1,6 +1,6 @@
 expect Spot.nearest(-500, 9000) == Spot { x: 62, y: 470 }
 
-test "she slides straight at her target, and more slowly through ink" {
+test "she slides straight at her destination, and more slowly through ink" {
   expect slide(sitting, Spot { x: 330, y: 290 }, false) == Spot { x: 237, y: 290 }
   expect slide(sitting, Spot { x: 330, y: 290 }, true) == Spot { x: 234, y: 290 }
   expect slide(sitting, Spot { x: 130, y: 190 }, false) == Spot { x: 225, y: 285 }

@@ -208,8 +208,8 @@ pub fn Game.dies(self) -> List<Die> {
   route.regulations[@letter.office].rounds[@rounds_done]
 }
 
-// Advances the game by one tick, in which she slides toward `target`.
-pub fn Game.tick(edit self, target: Spot) {
+// Advances the game by one tick, in which she slides toward `destination`.
+pub fn Game.tick(edit self, destination: Spot) {
   claim terminates
   claim never panics
   claim @phase == :delivered or ticks_to_go(self) < ticks_to_go(old self)
@@ -217,19 +217,20 @@ pub fn Game.tick(edit self, target: Spot) {
 
   // While a shadow or an outline shows, she gets her stride, and it never ends early.
   claim if old @phase is :stalking | :falling {
-    @head == frame.slide(old @head, target, envelope.is_in_ink(old @letter.postmarks, old @head))
+    @head
+        == frame.slide(old @head, destination, envelope.is_in_ink(old @letter.postmarks, old @head))
       and (@phase == old @phase) == (old @ticks_left > 1)
       and (@phase != old @phase or @ticks_left >= old @ticks_left - 1)
   }
 
   if @phase == :delivered { return }
-  @head = frame.slide(@head, target, envelope.is_in_ink(@letter.postmarks, @head))
+  @head = frame.slide(@head, destination, envelope.is_in_ink(@letter.postmarks, @head))
   if @ticks_left > 1 {
     @ticks_left -= 1
     if @phase == :falling {
       hold_outlines(edit @volley, @standing, @head, edit @ticks_left)
-    } else if @standing is :target(gold) {
-      aim.wait_for(gold, @head, edit @shadow_ticks, edit @ticks_left)
+    } else if @standing is :target(target) {
+      aim.wait_for(target, @head, edit @shadow_ticks, edit @ticks_left)
     }
 
     return
@@ -237,7 +238,7 @@ pub fn Game.tick(edit self, target: Spot) {
 
   match @phase {
     :arriving => @stalk()
-    :stalking => @show_outlines(target)
+    :stalking => @show_outlines(destination)
     :falling => @land()
     :lifting => @finish_round()
     :inspecting => @finish_inspection()
@@ -262,8 +263,8 @@ fn Game.stalk(edit self) {
   @phase = :stalking
   @ticks_left = stalking_ticks
   @shadow_ticks = stalking_ticks
-  if @standing is :target(gold) {
-    aim.wait_for(gold, @head, edit @shadow_ticks, edit @ticks_left)
+  if @standing is :target(target) {
+    aim.wait_for(target, @head, edit @shadow_ticks, edit @ticks_left)
   }
 }
 
@@ -272,18 +273,18 @@ fn Game.prospect(self) -> Prospect {
   Prospect { room, reserve: @reserve(), tilt: aim.next_tilt(@rng) }
 }
 
-fn Game.show_outlines(edit self, target: Spot) {
+fn Game.show_outlines(edit self, destination: Spot) {
   proved require @phase == :stalking
-  claim if old @standing is :target(gold) and frame.gap(@head, gold) <= 3 {
+  claim if old @standing is :target(target) and frame.gap(@head, target) <= 3 {
     (@volley.marks[0].x, @volley.marks[0].y) == (@head.x, @head.y)
   }
 
-  prove if @standing is :target(gold) and frame.gap(@head, gold) <= 3 {
+  prove if @standing is :target(target) and frame.gap(@head, target) <= 3 {
     @prospect().is_centered_at(@head.x, @head.y)
   }
 
   is_pose_due = @standing == :open and @wanted() == :pose
-  @volley = aim.plan(@intent(target), @head, @letter.postmarks, @volley.ring, edit @rng)
+  @volley = aim.plan(@intent(destination), @head, @letter.postmarks, @volley.ring, edit @rng)
   @phase = :falling
   @ticks_left = @volley.warning
   if is_pose_due {
@@ -295,25 +296,25 @@ fn Game.show_outlines(edit self, target: Spot) {
 // The outlines wait until she could reach the ring, and any wreath.
 fn hold_outlines(edit volley: Volley, standing: Standing, head: Spot, edit ticks_left: Int) {
   aim.wait_for(volley.ring, head, edit volley.warning, edit ticks_left)
-  if standing is :wreath(gold) {
-    aim.wait_for(gold, head, edit volley.warning, edit ticks_left)
+  if standing is :wreath(wreath) {
+    aim.wait_for(wreath, head, edit volley.warning, edit ticks_left)
   }
 }
 
 // An office aims where she is. The clerk is quicker, and aims where she's going.
-fn Game.intent(self, target: Spot) -> Intent {
+fn Game.intent(self, destination: Spot) -> Intent {
   if not @is_clerk_here() {
     return Intent {
       dies: @dies(),
-      target: @head,
+      aim_point: @head,
       warning: route.regulations[@letter.office].warning,
       reserve: @reserve(),
     }
   }
 
   var ahead = @head
-  for _ in 0..10 { ahead = frame.slide(ahead, target, false) }
-  Intent { dies: @dies(), target: ahead, warning: route.shortest_warning, reserve: @reserve() }
+  for _ in 0..10 { ahead = frame.slide(ahead, destination, false) }
+  Intent { dies: @dies(), aim_point: ahead, warning: route.shortest_warning, reserve: @reserve() }
 }
 
 // A mark that only grazes her can usually do so for less than this many clean spots.

@@ -100,9 +100,9 @@ test "if she never moves, she ends up inconsolable" {
 test "the clerk aims where she's going, and an office where she is" {
   var journey = Game(1)
   right = Spot { x: frame.rightmost, y: 290 }
-  expect journey.intent(right).target == frame.sitting
+  expect journey.intent(right).aim_point == frame.sitting
   while not journey.is_clerk_here() { journey.tick(journey.head) }
-  expect journey.intent(right).target == Spot { x: 300, y: 290 }
+  expect journey.intent(right).aim_point == Spot { x: 300, y: 290 }
 }
 
 fn is_threatened(round: Game) -> Bool { round.volley.marks.any(mark => mark.touches(round.head)) }
@@ -430,19 +430,19 @@ test "Sulk Time changes neither where the marks fall nor what the collector offe
 }
 
 // The first office's date circle is stalking her, and this target is showing.
-pub fn with_target(head: Spot, gold: Spot) -> Game {
+pub fn with_target(head: Spot, target: Spot) -> Game {
   Game {
     ..Game(0),
     head,
     phase: :stalking,
     ticks_left: stalking_ticks,
     commissions: [:bulls_eye, :obliterator, :pose, :pose, :pose, :bulls_eye],
-    standing: :target(gold),
+    standing: :target(target),
   }
 }
 
 // The first office's marks are `ticks_left` from landing, and this wreath is showing.
-pub fn with_wreath(head: Spot, gold: Spot, ring: Spot, falling: [Mark], ticks_left: Int) -> Game {
+pub fn with_wreath(head: Spot, wreath: Spot, ring: Spot, falling: [Mark], ticks_left: Int) -> Game {
   Game {
     ..Game(0),
     head,
@@ -450,6 +450,6 @@ pub fn with_wreath(head: Spot, gold: Spot, ring: Spot, falling: [Mark], ticks_le
     ticks_left,
     volley: Volley { marks: falling, ring, warning: route.longest_warning },
     commissions: [:pose, :obliterator, :pose, :pose, :bulls_eye, :bulls_eye],
-    standing: :wreath(gold),
+    standing: :wreath(wreath),
   }
 }
