@@ -23,6 +23,10 @@ pub const inspecting_ticks = 75
 // The clerk gives up after this many tries at one office.
 pub const clerk_patience = 3
 
+// She has 0.36 seconds to notice an outline or the gold. Only claims use this. The code has its own
+// `aim.reaction_ticks`, so that a slip in that can't change what's claimed.
+pub const noticing_ticks = 360 / frame.tick_ms
+
 // How the letter left an office.
 pub data Visit {
   key office: Office,
@@ -61,18 +65,40 @@ pub type Game {
   // The collector draws from numbers of his own, so that he never changes how a mark falls.
   collector_rng: Rng,
 }
-  claim @inked == percent_inked(@letter.postmarks)
+  // --- The phases ---
+  // Each phase has an end, and an office never begins a round that it doesn't have.
+  claim @ticks_left >= 1
+  claim if not @is_clerk_here() and @phase is :arriving | :stalking | :falling {
+    @has_rounds_left()
+  }
+  // Outlines last at least the shortest warning, and at most the longest.
+  claim if @phase == :falling {
+    max(@ticks_left, route.shortest_warning) <= @volley.warning <= route.longest_warning
+  }
+  // A shadow lasts its usual time, unless it waits for a target.
+  claim if @phase == :stalking {
+    max(@ticks_left, stalking_ticks) <= @shadow_ticks <= route.longest_warning
+      and (@shadow_ticks == stalking_ticks or @standing is :target(_))
+  }
+  // These counts can't overflow.
+  claim max(@rounds_done, @face.close_shaves) <= @letter.postmarks.size
+
+  // --- The marks and her room ---
   // There's always clean room for her head, and no mark that's on its way will take it.
   claim has_room_at(@letter.postmarks, @volley.ring)
   claim every mark in @volley.marks { mark.leaves_room_at(@volley.ring) }
   claim every mark in @volley.marks { mark.is_centered_on_stamp() and mark.has_usual_tilt() }
   // Wherever she goes before she can notice the outlines, there will be time to reach that room.
-  claim if @phase == :falling and @ticks_outlined() * frame.tick_ms <= 360 {
-    frame.can_reach(@head, @volley.ring, @volley.warning - 360 / frame.tick_ms)
+  claim if @phase == :falling and @ticks_outlined() <= noticing_ticks {
+    frame.can_reach(@head, @volley.ring, @volley.warning - noticing_ticks)
   }
-  claim if @phase == :falling {
-    max(@ticks_left, route.shortest_warning) <= @volley.warning <= route.longest_warning
+  // Her face is drawn over the ink, and mustn't hide any of it on the finished envelope.
+  claim if @phase == :delivered {
+    every postmark in @letter.postmarks { not postmark.mark.touches(@head) }
   }
+
+  // --- The ink and the clerk ---
+  claim @inked == percent_inked(@letter.postmarks)
   // Whenever the clerk is aiming, the ink is short.
   claim if @is_clerk_here() and @phase is :arriving | :stalking | :falling { @is_short() }
   claim if @phase == :arriving { not @is_clerk_here() }
@@ -80,14 +106,14 @@ pub type Game {
   claim if @phase == :falling {
     every mark in @volley.marks { (mark.die == :obliterator) == (@clerk_tries > 0) }
   }
+  // The collector goes by the last visit, which has all of the ink.
+  claim if @phase == :delivered { @visits.last()?.inked == @inked }
+
+  // --- The route and its dates ---
   // Every office marks the letter, and it isn't delivered before the last one has.
   claim if @phase == :falling { not @volley.marks.is_empty() }
   claim if @phase is :lifting | :inspecting | :delivered { @letter.is_marked_here() }
   claim if @phase == :delivered { @letter.office == route.last_office }
-  // Her face is drawn over the ink, and mustn't hide any of it on the finished envelope.
-  claim if @phase == :delivered {
-    every postmark in @letter.postmarks { not postmark.mark.touches(@head) }
-  }
   // The envelope's address lists each office that it has left, in order, with its postmarks' date.
   claim @visits.size == @letter.office + (if @phase == :delivered { 1 } else { 0 })
   claim every i in 0..@visits.size {
@@ -111,13 +137,11 @@ pub type Game {
   claim if @letter.postmarks.last() is some(last) {
     last.date() <= @letter.calendar().due_date(@letter.day)
   }
-  // The collector goes by the last of them, which has all of the ink.
-  claim if @phase == :delivered { @visits.last()?.inked == @inked }
-  // A shadow lasts its usual time, unless it waits for a target.
-  claim if @phase == :stalking {
-    max(@ticks_left, stalking_ticks) <= @shadow_ticks <= route.longest_warning
-      and (@shadow_ticks == stalking_ticks or @standing is :target(_))
-  }
+
+  // --- The commission and its gold ---
+  // A commission is open from the letter's arrival until her one chance at it.
+  claim if @phase == :arriving { @standing == :open and @rounds_done == 0 }
+  claim if @standing == :open { @has_chance_to_come() }
   // A target belongs to a bull's-eye's date circle, which would be centered on her there. Wherever
   // she goes before she can notice it, there will be time to reach it.
   claim if @standing is :target(_) {
@@ -128,8 +152,8 @@ pub type Game {
   }
   claim if @phase == :stalking and @standing is :target(target) {
     @prospect().is_centered_near(target)
-      and (@ticks_stalked() * frame.tick_ms > 360
-        or frame.can_reach(@head, target, @shadow_ticks - 360 / frame.tick_ms))
+      and (@ticks_stalked() > noticing_ticks
+        or frame.can_reach(@head, target, @shadow_ticks - noticing_ticks))
   }
   // A wreath belongs to a pose's first outlines. It's on clean room, which she has time to reach.
   claim if @standing is :wreath(wreath) {
@@ -138,19 +162,9 @@ pub type Game {
       and @rounds_done == 0
       and @phase == :falling
       and commission.is_fair_wreath(wreath, @volley, @letter.postmarks)
-      and (@ticks_outlined() * frame.tick_ms > 360
-        or frame.can_reach(@head, wreath, @volley.warning - 360 / frame.tick_ms))
+      and (@ticks_outlined() > noticing_ticks
+        or frame.can_reach(@head, wreath, @volley.warning - noticing_ticks))
   }
-  // A commission is open from the letter's arrival until her one chance at it.
-  claim if @phase == :arriving { @standing == :open and @rounds_done == 0 }
-  claim if @standing == :open { @has_chance_to_come() }
-  // Each phase has an end, and an office never begins a round that it doesn't have.
-  claim @ticks_left >= 1
-  claim if not @is_clerk_here() and @phase is :arriving | :stalking | :falling {
-    @has_rounds_left()
-  }
-  // These counts can't overflow.
-  claim max(@rounds_done, @face.close_shaves) <= @letter.postmarks.size
 
 pub fn Game.new(seed: Int) -> Game {
   // No ink is there or on its way, since it would have had no outline.

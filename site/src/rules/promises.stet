@@ -2,7 +2,7 @@
 // game can be in, and for wherever the player steers.
 import ./envelope { Postmark, percent_inked }
 import ./frame { Spot, can_reach }
-import ./game { Game }
+import ./game { Game, noticing_ticks }
 import ./route
 
 pub fn after_tick(take now: Game, destination: Spot) -> Game {
@@ -28,7 +28,7 @@ pub proof fn outlines_appear_in_good_time(now: Game, destination: Spot) {
     if now.phase != :falling and next.phase == :falling {
       next.ticks_outlined() == 0
         and next.ticks_left * frame.tick_ms >= 700
-        and can_reach(next.head, next.volley.ring, next.ticks_left - 360 / frame.tick_ms)
+        and can_reach(next.head, next.volley.ring, next.ticks_left - noticing_ticks)
     }
   }
 }
@@ -54,14 +54,13 @@ pub proof fn outlines_hold_still(now: Game, destination: Spot) {
 // A mark never comes early. It's put off only in its outline's first 0.36 seconds, and then just
 // for as long as she needs to reach the ring or a wreath.
 pub proof fn outlines_wait_only_while_she_notices_them(now: Game, destination: Spot) {
-  spec noticing = 360 / frame.tick_ms
   claim if after_tick(now, destination) returns next {
     if now.phase == :falling and next.volley.warning != now.volley.warning {
-      next.ticks_outlined() <= noticing
+      next.ticks_outlined() <= noticing_ticks
         and next.volley.warning > now.volley.warning
-        and (not can_reach(next.head, next.volley.ring, next.volley.warning - noticing - 1)
+        and (not can_reach(next.head, next.volley.ring, next.volley.warning - noticing_ticks - 1)
           or next.standing is :wreath(wreath)
-            and not can_reach(next.head, wreath, next.volley.warning - noticing - 1))
+            and not can_reach(next.head, wreath, next.volley.warning - noticing_ticks - 1))
     }
   }
 }

@@ -2,10 +2,8 @@
 // proved for every state that a game can be in, and for wherever the player steers.
 import ./commission { are_apart, is_within }
 import ./frame { Spot, can_reach }
-import ./game { Game }
+import ./game { Game, noticing_ticks }
 import ./promises { after_tick }
-
-const noticing = 360 / frame.tick_ms
 
 // When a bull's-eye's date circle begins to stalk her, she gets a target that she has time to
 // reach, unless it's withdrawn. No target appears at any other time.
@@ -26,7 +24,7 @@ pub proof fn a_target_comes_with_the_date_circle(now: Game, destination: Spot) {
         and next.phase == :stalking
         and next.ticks_stalked() == 0
         and are_apart(100, next.head, target)
-        and can_reach(next.head, target, next.ticks_left - noticing)
+        and can_reach(next.head, target, next.ticks_left - noticing_ticks)
     }
   }
 }
@@ -42,7 +40,7 @@ pub proof fn a_wreath_comes_with_the_first_outlines(now: Game, destination: Spot
 
   claim if after_tick(now, destination) returns next {
     if now.standing is not :wreath(_) and next.standing is :wreath(wreath) {
-      is_due and can_reach(next.head, wreath, next.ticks_left - noticing)
+      is_due and can_reach(next.head, wreath, next.ticks_left - noticing_ticks)
     }
   }
 }
