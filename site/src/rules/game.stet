@@ -274,12 +274,17 @@ fn Game.stalk(edit self) {
     @standing = commission.place_target(@head, @letter.postmarks, @prospect(), edit @collector_rng)
   }
 
-  @phase = :stalking
-  @ticks_left = stalking_ticks
-  @shadow_ticks = stalking_ticks
+  start_shadow(edit @phase, edit @shadow_ticks, edit @ticks_left)
   if @standing is :target(target) {
     aim.wait_for(target, @head, edit @shadow_ticks, edit @ticks_left)
   }
+}
+
+// This takes fields and not the game, since its callers are partway through a change.
+fn start_shadow(edit phase: Phase, edit shadow_ticks: Int, edit ticks_left: Int) {
+  phase = :stalking
+  shadow_ticks = stalking_ticks
+  ticks_left = stalking_ticks
 }
 
 fn Game.prospect(self) -> Prospect {
@@ -388,9 +393,7 @@ fn Game.finish_inspection(edit self) {
 
   if @needs_clerk() {
     @clerk_tries += 1
-    @phase = :stalking
-    @ticks_left = stalking_ticks
-    @shadow_ticks = stalking_ticks
+    start_shadow(edit @phase, edit @shadow_ticks, edit @ticks_left)
   } else {
     @send_on()
   }
