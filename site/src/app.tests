@@ -23,6 +23,21 @@ test "the first screen explains commissions" {
   expect open_tab("/").has_text(css(".how-to"), "Each office has a commission worth 200 crowns")
 }
 
+test "the first journey in README.md goes as it says" {
+  tab = player.start_with(each("Bull’s-eye", "Pose", "Obliterator"))
+  expect tab.texts(css(".arrival > *"))[..2] == ["Great Ormolu", "28 March 1887 · 8% must be inked"]
+
+  player.wait_for(tab, ".outline")
+  tab.key_down("left")
+  player.wait_for(tab, ".thump")
+  expect tab.texts(css(".reading p")) == ["Poise 100", "Stamp inked 3%"]
+
+  tab.key_up("left")
+  player.wait_for(tab, ".outline")
+  player.wait_for(tab, ".thump")
+  expect tab.texts(css(".poise p")) == ["Poise 80"]
+}
+
 test "the first screen fits a phone" {
   tab = open_tab("/")
   tab.resize(360, 740)

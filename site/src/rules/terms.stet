@@ -163,7 +163,10 @@ pub proof fn a_commission_changes_only_the_waits(now: Game, other: Game, destina
   prove if now.phase == :stalking { stay_alike(now, other, destination) }
   prove if now.phase == :falling { stay_alike(now, other, destination) }
   prove if now.phase == :inspecting and now.needs_clerk() { stay_alike(now, other, destination) }
-  prove if now.phase == :inspecting and not now.needs_clerk() { stay_alike(now, other, destination) }
+  prove if now.phase == :inspecting and not now.needs_clerk() {
+    stay_alike(now, other, destination)
+  }
+
   prove if now.phase is :arriving | :lifting { stay_alike(now, other, destination) }
 }
 
