@@ -29,12 +29,12 @@ These two commands check everything, in about ten minutes. The tests need Chromi
 
 These hold for every game and every way of steering. They're about the game's own record of a journey, and they take its geometry as given. The numbers that they speak of are in the exact rules.
 
-- **Every mark shows its outline first,** and never for less than the least warning. Outlines hold still and have their middles on the stamp, and just those marks then land. A stall can't skip one, since a frame's play is limited and nothing else moves the game on.
+- **Every mark shows its outline first,** for at least the time that the rules give. Outlines hold still and have their middles on the stamp, and just those marks then land. A stall can't skip one, since a frame's play is limited and nothing else moves the game on.
 - **Every mark leaves her room that she can reach,** at the ring. If a mouse or a finger steers her straight at it in time, her face takes no ink. The keys get her within their leeway of it in the same time, if they're held toward it and each is let go the moment she's that near.
 - **A round's first mark is aimed at her,** and falls off center or misses only as the rules allow. The clerk's mark is placed in the same way around the point that he aims at.
 - **Ink stays where it lands.** A journey starts with none, and no mark or stain is ever moved or removed. Her face takes ink only when marks land, and then just if some ink touches it.
 - **The clerk returns just when the measured ink falls short,** until he has had his tries. Each time he lands his obliterator, which nobody else uses.
-- **Nothing moves her unasked.** The keys' help has to be earned with the ring turned on, lapses when it should, never overrides the player, and only heads her for the ring or the gold from within its range. It does so for the ring only while ink or an outline touches her face. A pause lets go of the keys and their help, and keeps the place that a mouse or a finger was sending her to.
+- **Nothing moves her unasked.** The keys' help comes only with the ring turned on, after it's earned and before it lapses. It never overrides a key, the mouse or a finger. It only heads her for the gold, or for the ring while her face is in danger, and only from within its range. A pause lets go of the keys and their help, and keeps the place that a mouse or a finger was sending her to.
 - **Help that's been earned at the gold does come,** unless the ring gets her by being at least as near. From clean paper to a wreath, that holds whenever she has time to wade there.
 - **Commissions are drawn in the right mix,** and never change on the way. They change only how long the shadow or the outlines wait. If she's in the same place and steered the same way when a wait ends, she gets the same marks, ring and clerk.
 - **Any gold that's shown can be won.** It appears at its time and distance, holds still and goes at the thump. She has time to reach it, and the help never draws her off it. If she's on a wreath at the thump, she wins. If she's within the keys' leeway of a target when the outline appears, the date circle is centered on her.
@@ -46,7 +46,7 @@ These hold for every game and every way of steering. They're about the game's ow
 
 ### Only tested
 
-- **What the page shows is tested.** Page tests play whole journeys, and check the outlines, the ring, the gold, the seals, the printed dates, the envelope and her expressions. They also check that the page doesn't crash, and plays one frame for each that the browser draws. test/pixels.py reads ten screenshots, to check that what's drawn can really be seen.
+- **What the page shows is tested.** Page tests play whole journeys, and check the outlines, the ring, the gold, the seals, the printed dates, the envelope and her expressions. They also check that the page doesn't crash, and that it plays one frame for each that the browser draws. test/pixels.py reads ten screenshots, to check that what's drawn can really be seen.
 - **The fit of each screen is tested** in windows of many shapes, as are the collector's note, the island's slip and the lettering on its date circle.
 - **Turning keys, the mouse and a finger into steering is tested.** So are which keys pause, and the rest of pausing, including what becomes of the mouse's moves meanwhile.
 - **The geometry is tested** against slow models and sums worked out by hand. It says whether a mark touches her, and how much of the stamp is inked, which is sampled on a grid. That her face is clean within the keys' leeway of the ring or a wreath is tested for every die, place and tilt.
@@ -77,13 +77,13 @@ The code is in site/src. A file's tests and styles are beside it, under the same
 | The desk's four layouts | site/layouts.css |
 | The tests' helpers | player.tests, windows.tests, kept.tests and rules/goals.tests |
 
-Nothing in rules/ has a var or a view. Most of the other files are the screens' parts. In the code, the *ring* is the green safe spot, and *gold* is a bull's-eye's *target* or a pose's *wreath*. A *destination* is where she's steered, and an *aim point* is where a mark is aimed.
+Nothing in rules/ has a var or a view. In the code, the *ring* is the green safe spot, and *gold* is a bull's-eye's *target* or a pose's *wreath*. A *destination* is where she's steered, and an *aim point* is where a mark is aimed.
 
 The page uses Stet's look, dialog, shortcuts, icons and zoomable. The steering keys don't go through shortcuts, which hears presses but not releases. The collector's offer doesn't use data_table, since it's a sum of a few lines and not rows of records. A win doesn't use toasts, which float over the page and could cover the stamp in the middle of a round.
 
 ## The exact rules
 
-Distances are in units, of which the stamp is 460 wide. Times are in play, and one frame plays at most 0.1 seconds.
+Distances are in units, of which the stamp is 460 wide. Times are seconds of play, and one frame plays at most 0.1 seconds.
 
 ### Steering
 
@@ -95,15 +95,15 @@ She's steered with the mouse, the arrow keys or WASD, or dragged with a finger. 
   - Beside the gold, she eases onto it. She leaves clean paper for a wreath only if her real strides would win it with a clean face.
   - If both could help, the nearer place gets her, and the ring on a tie. Once either has moved her, the other gives up until a key earns it again.
 - **P or Escape pauses,** and so does leaving the tab. P is any key that types p or P, or the key in its usual place if that types a letter of another alphabet. The pause's dialog can turn off the sound or the ring.
-- **A pause** lets go of the keys and their help, and keys that go down during it don't steer. Afterward she goes on to wherever the mouse or a finger was sending her. If that was the mouse, and it has since moved to somewhere over the paper, she heads there instead. A finger's moves during a pause don't count.
+- **A pause** lets go of the keys and their help, and a key that goes down during it doesn't steer unless it repeats afterward. Afterward she goes on to wherever the mouse or a finger was sending her. If that was the mouse, and it has since moved to somewhere over the paper, she heads there instead. A finger's moves during a pause don't count.
 
 ### A round
 
 - **The shadow** follows her, and the first mark is aimed where she is when its red outline appears. Her room is the clean spots of a grid that has one every 14 units. Each round tries to leave a reserve of 6 for each of the offices' rounds to come, plus 4, so packing the marks side by side saves room for later.
 - **The first mark** is centered on her if that leaves the reserve, or takes no room at all. It goes off center only to leave more room, and misses her face only if it can't both touch it and leave her a spot. It then seeks bare paper, as does any other mark that has to give way.
-- **The outlines** last at least 0.7 seconds, which is the least warning. The green ring is on a spot where no ink touches her face, old or falling. She has 0.36 seconds to notice them. Wherever she goes meanwhile, the marks wait until she could reach the ring, even through ink all the way.
+- **The outlines** last at least 0.7 seconds. The green ring is on a spot where no ink touches her face, old or falling. She has 0.36 seconds to notice them. Wherever she goes meanwhile, the marks wait until she could reach the ring, even through ink all the way.
 - **At the thump** her face has to be on clean paper, though her wig and gown don't matter. Of her 100 poise, a direct hit costs 20, a graze 10, and a splash from old ink that she's touching 5. She can cross old ink between thumps, but it slows her.
-- **The clerk** checks the ink after an office's rounds. Each office wants more of the stamp inked, from 8% to 50%. Ink on ink counts once, and ink off the edge doesn't count. If it's short, he has up to three tries by hand. He aims where she's going, and gives only the least warning that lets her reach the ring. The ink shows through his stamper.
+- **The clerk** checks the ink after an office's rounds. Each office wants more of the stamp inked, from 8% to 50%. Ink on ink counts once, and ink off the edge doesn't count. If it's short, he has up to three tries by hand. He aims where she's going, and gives only the least warning that these rules allow. The ink shows through his stamper.
 
 ### Commissions
 

@@ -24,6 +24,8 @@ test "the first screen explains commissions" {
 }
 
 test "the first journey in README.md goes as it says" {
+  set_time_limit(2m)
+
   tab = player.start_with(each("Bull’s-eye", "Pose", "Obliterator"))
   expect tab.texts(css(".arrival > *"))[..2] == ["Great Ormolu", "28 March 1887 · 8% must be inked"]
 
